@@ -43,11 +43,17 @@ pub fn zero() -> Polynomial { Polynomial { monomials: [] } }
 
 pub fn one() -> Polynomial { constant(Integer.from_int(1)) }
 
-pub fn constant(number: Integer) -> Polynomial { of(Monomial { coefficient: number, powers: [] }) }
+pub fn constant(number: Integer) -> Polynomial { single(number, []) }
 
 pub fn symbol_power(symbol: Size, power: Size) -> Polynomial {
-  powers: Powers = List.filled_by(symbol + 1, at => if at == symbol { power } else { 0 })
-  of(Monomial { coefficient: Integer.from_int(1), powers: without_last_zeros(powers) })
+  single(
+    Integer.from_int(1),
+    List.filled_by(symbol + 1, at => if at == symbol { power } else { 0 }),
+  )
+}
+
+pub fn single(coefficient: Integer, take powers: Powers) -> Polynomial {
+  of(Monomial { coefficient, powers: without_last_zeros(powers) })
 }
 
 fn of(take monomial: Monomial) -> Polynomial {
@@ -55,6 +61,10 @@ fn of(take monomial: Monomial) -> Polynomial {
 }
 
 pub fn Polynomial.is_zero(self) -> Bool { @monomials.is_empty() }
+
+pub fn Polynomial.leads_with_minus(self) -> Bool {
+  @monomials.last() is some(highest) and highest.coefficient.negative
+}
 
 pub fn Polynomial.negated(self) -> Polynomial {
   Polynomial {

@@ -1,0 +1,130 @@
+// Greatest common divisors of polynomials, which put fractions in lowest terms.
+import big { Integer, Nat }
+import ./polynomial { Polynomial, power_of }
+
+// Returns the greatest common divisor, with a positive coefficient on its highest monomial.
+pub fn gcd(a: Polynomial, b: Polynomial) -> Polynomial {
+  if a.is_zero() or a == b { return made_positive(b) }
+  if b.is_zero() { return made_positive(a) }
+  if a.monomials.size == 1 or b.monomials.size == 1 { return common_monomial(a, b) }
+
+  a_degrees = a.degrees()
+  b_degrees = b.degrees()
+  var shared_symbols = List<Size>()
+  for symbol in 0..max(a_degrees.size, b_degrees.size) {
+    // If only one side has a symbol, the divisor has to divide each of its coefficients.
+    match (power_of(a_degrees, symbol) > 0, power_of(b_degrees, symbol) > 0) {
+      (true, false) => return gcd_with_coefficients(b, a, symbol)
+      (false, true) => return gcd_with_coefficients(a, b, symbol)
+      (true, true) => shared_symbols.push(symbol)
+      (false, false) => {}
+    }
+  }
+
+  symbol = shared_symbols.min_by(it => min(a_degrees[it], b_degrees[it]))
+    else panic("a polynomial with two monomials has a symbol")
+  if a_degrees[symbol] == 1 { return gcd_with_linear(a, b, symbol) }
+  if b_degrees[symbol] == 1 { return gcd_with_linear(b, a, symbol) }
+  gcd_by_evaluation(a, b, symbol)
+}
+
+// Divides by something that's known to be a divisor.
+pub fn cancel(dividend: Polynomial, divisor: Polynomial) -> Polynomial {
+  if divisor == polynomial.one() { return dividend }
+  dividend.divided_by(divisor) else panic("a common divisor divides exactly")
+}
+
+fn made_positive(value: Polynomial) -> Polynomial {
+  if value.leads_with_minus() { value.negated() } else { value }
+}
+
+fn common_monomial(a: Polynomial, b: Polynomial) -> Polynomial {
+  var powers = copy a.monomials[0].powers
+  for monomial in a.monomials + b.monomials {
+    for symbol in 0..powers.size {
+      powers[symbol] = min(powers[symbol], power_of(monomial.powers, symbol))
+    }
+  }
+
+  polynomial.single(common_number(a).gcd(common_number(b)).to_integer(), powers)
+}
+
+// Returns the greatest divisor of `start` that divides every coefficient of `symbol` in `value`.
+fn gcd_with_coefficients(start: Polynomial, value: Polynomial, symbol: Size) -> Polynomial {
+  var divisor = copy start
+  for coefficient in value.coefficients_of(symbol).values().sorted_by(it => it.monomials.size) {
+    divisor = gcd(divisor, coefficient)
+    if divisor == polynomial.one() { break }
+  }
+
+  divisor
+}
+
+// Without its factors that lack `symbol`, `linear` can't be factored. So that part divides `other`
+// either whole or not at all.
+fn gcd_with_linear(linear: Polynomial, other: Polynomial, symbol: Size) -> Polynomial {
+  content = gcd_with_coefficients(polynomial.zero(), linear, symbol)
+  prime = made_positive(cancel(linear, content))
+  rest = gcd(content, other)
+  if other.divided_by(prime) is none { rest } else { prime.times(rest) }
+}
+
+// The method of Char, Geddes and Gonnet: put a large number in place of `symbol`, take the divisor
+// of what's left, and read its digits in that base as coefficients. If the base is over twice the
+// coefficients, a result that divides both is the greatest. Euclid's algorithm is simpler, but its
+// remainders grow too fast with several symbols.
+fn gcd_by_evaluation(a: Polynomial, b: Polynomial, symbol: Size) -> Polynomial {
+  number = polynomial.constant(common_number(a).gcd(common_number(b)).to_integer())
+  (left, right) = (without_common_number(a), without_common_number(b))
+  var bits = max(coefficient_bits(left), coefficient_bits(right)) + 4
+  loop {
+    base = Integer.from_int(1).shl(bits).add_int(1)
+    image = gcd(evaluated(left, symbol, base), evaluated(right, symbol, base))
+    guess = made_positive(without_common_number(from_digits(image, symbol, base)))
+    if left.divided_by(guess) is not none and right.divided_by(guess) is not none {
+      return guess.times(number)
+    }
+
+    bits += bits / 2
+  }
+}
+
+fn common_number(value: Polynomial) -> Nat {
+  var number = Nat.zero()
+  for monomial in value.monomials { number = number.gcd(monomial.coefficient.magnitude) }
+  number
+}
+
+fn without_common_number(value: Polynomial) -> Polynomial {
+  cancel(value, polynomial.constant(common_number(value).to_integer()))
+}
+
+fn coefficient_bits(value: Polynomial) -> Int {
+  value.monomials.map(it => it.coefficient.magnitude.bit_length()).max() else 0
+}
+
+fn evaluated(value: Polynomial, symbol: Size, number: Integer) -> Polynomial {
+  var sum = polynomial.zero()
+  for power, coefficient in value.coefficients_of(symbol) {
+    sum = sum.plus(coefficient.times(polynomial.constant(number.pow(power))))
+  }
+
+  sum
+}
+
+// Undoes `evaluated`, for coefficients that are less than half of `base`, whatever their signs.
+fn from_digits(image: Polynomial, symbol: Size, base: Integer) -> Polynomial {
+  var sum = polynomial.zero()
+  for monomial in image.monomials {
+    var rest = copy monomial.coefficient, power = 0
+    while not rest.is_zero() {
+      higher = rest.div_rounded(base, :half_even) else panic("the base isn't zero")
+      digit = polynomial.single(rest.sub(higher.mul(base)), monomial.powers)
+      sum = sum.plus(digit.times(polynomial.symbol_power(symbol, power)))
+      rest = higher
+      power += 1
+    }
+  }
+
+  sum
+}
