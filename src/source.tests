@@ -1,0 +1,58 @@
+fn read_back(line: Str) -> Text {
+  equation = parse(line).equations[0]
+  "{equation.signal} = {equation.formula.plain()}"
+}
+
+fn refusal(text: Str) -> Text {
+  _ = parse(text) catch e { return e.text() }
+  "accepted"
+}
+
+test "an equation can be in words or in symbols" {
+  expect read_back("error equals target minus measurement") == "error = target - measurement"
+  expect read_back("output equals motor times error") == "output = motor*error"
+  expect read_back("y equals x over 2 plus z") == "y = x/2 + z"
+  expect read_back("θ = ω × 2 − a·b  # a comment") == "θ = ω*2 - a*b"
+  expect read_back("overshoot = minus plush times timesheet") == "overshoot = -plush*timesheet"
+}
+
+test "operators bind as they do in algebra" {
+  expect read_back("y = K / (s*(s + 1)) * e") == "y = (K/(s*(s + 1)))*e"
+  expect read_back("y = -s^2*x - (a - b)") == "y = -s^2*x - (a - b)"
+  expect read_back("y = a/b/c + 0.25 * -x") == "y = (a/b)/c + 0.25*(-x)"
+  expect read_back("y = (s^2)^3*x") == "y = (s^2)^3*x"
+}
+
+test "a numbered name is the same with or without its underscore" {
+  expect read_back("x_1 = G_12*K_p*a1_2") == "x1 = G12*K_p*a1_2"
+}
+
+test "the lines that aren't equations" {
+  source = parse("\u{feff}# note\r\ntitle: Lab #2\n\ninput: r\noutput: y # c\nkeep: a, b\nkeep: c")
+  expect source.title?.text == "Lab #2" and source.input == Mention { text: "r", line: 4 }
+  expect source.output?.text == "y" and source.kept.map(it => it.text) == ["a", "b", "c"]
+}
+
+test "a mistake is refused, with its place" {
+  expect refusal("\ny = G(s)*e")
+    == "line 2: column 6: expected the end of the line (a product needs a *)"
+  expect refusal("y G") == "line 1: column 3: expected ="
+  expect refusal("y = (a + b") == "line 1: column 11: expected an operator or )"
+  expect refusal("y = a +") == "line 1: column 8: expected a name, a number or ("
+  expect refusal("y = 1.*a") == "line 1: column 5: expected a name, a number or ("
+  expect refusal("y = times") == "line 1: column 5: expected a name"
+  expect refusal("y = s^-1") == "line 1: column 7: expected a whole number as the power"
+  expect refusal("input: a\ninput: b") == "line 2: column 1: there's already an input"
+  expect refusal("input: a, b") == "line 1: column 9: expected the end of the line"
+  expect refusal("kept: a").ends_with("only title, input, output or keep can come before a colon")
+  expect refusal("y = {"(".repeat(500)}") == "line 1: the brackets are nested too deeply"
+}
+
+test "powers are bounded, even when they're nested" {
+  expect refusal("y = s^1000*(s^10 + 1)^100") == "accepted"
+  for power in ["s^1001", "(s^10 + 1)^101", "s^99999999999999999999"] {
+    expect refusal("y = {power}").ends_with("a power can't be above 1000")
+  }
+}
+
+test "any text is read or refused" (text: Text) { _ = refusal("y = {text}") + refusal(text) }
