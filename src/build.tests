@@ -1,0 +1,52 @@
+fn equations_of(text: Str) -> List<Text> {
+  built = system(source.parse(text)).diagram
+  built.equations.map((signal, _) => "{signal} = {built.formula_for(signal).plain()}")
+}
+
+fn refusal(text: Str) -> Text {
+  _ = system(source.parse(text)) catch e { return e.text() }
+  "accepted"
+}
+
+test "each term keeps the sign that it's written with" {
+  built = system(source.parse("output = -a + r - G*output + (-2)*a - (-a)\na = r")).diagram
+  terms = built.equations["output"]
+  expect terms.map(it => it.sign.ascii).join("") == "-+-++"
+  expect terms.map(it => it.label().plain()) == ["1", "1", "G", "-2", "1"]
+  expect terms.map(it => it.from) == ["a", "r", "output", "a", "a"]
+}
+
+test "a coefficient can be on either side of its signal" {
+  expect equations_of("e = r\noutput = K*e*G/(s + 1) + e/2")
+    == ["e = r", "output = (K*G/(s + 1))*e + (1/2)*e"]
+}
+
+test "signals in brackets get their own summing circle" {
+  expect equations_of("output = (Kp + Ki/s)*(r - (output - Σ1*r))")
+    == ["Σ3 = output - Σ1*r", "Σ2 = r - Σ3", "output = (Kp + Ki/s)*Σ2"]
+}
+
+test "the input and the output can be named or found" {
+  named = system(source.parse("input: r\noutput: y\nkeep: r, y, y\ny = G*r")).diagram
+  expect named.input == "r" and named.output == "y" and named.kept == ["y"]
+  expect system(source.parse("output = (a + b)*e\ne = target - output")).diagram.input == "target"
+}
+
+test "equations that aren't a diagram are refused" {
+  expect refusal("") == "there are no equations"
+  expect refusal("output = r\noutput = r") == "line 2: output already has an equation"
+  expect refusal("output = G*r") == "name the input, with a line such as `input: r`"
+  expect refusal("y = r") == "name the output, with a line such as `output: y`"
+  expect refusal("input: output\noutput = r")
+    == "line 1: output can't be the input, since it has an equation"
+  expect refusal("output: z\ny = r") == "line 1: the output, z, has no equation"
+  expect refusal("output = r\nkeep: G") == "line 2: G can't be kept, since it isn't a signal"
+  expect refusal("output = r + x\nx = G*x") == "line 2: no path leads from the input, r, to x"
+  expect refusal("output = r + r/(s - s)") == "line 1: `1/(s - s)` divides by zero"
+  expect refusal("error = target - measurement\noutput = motor*error")
+    .starts_with("line 1: `measurement` has no signal in it")
+  expect refusal("output = r + G*(r + 1)").starts_with("line 1: `1` has no signal in it")
+  for part in ["r*output", "G/r", "r^2", "r/output"] {
+    expect refusal("output = r + {part}").starts_with("line 1: `{part}` isn't linear")
+  }
+}
