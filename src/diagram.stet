@@ -70,3 +70,14 @@ pub fn Diagram.all_uses(self) -> Map<Text, List<Use>> {
 }
 
 pub fn Diagram.term(self, use: Use) -> read Term { @equations[use.reader][use.at] }
+
+pub fn Diagram.is_protected(self, signal: Str) -> Bool { signal == @output or @kept.has(signal) }
+
+pub fn Diagram.set(edit self, signal: Str, take terms: List<Term>) { @equations[signal] = terms }
+
+// This is the only way for a signal to leave a diagram.
+pub fn Diagram.remove(edit self, signal: Str) {
+  require not @is_protected(signal)
+
+  @equations.retain((name, _) => name != signal)
+}

@@ -1,0 +1,86 @@
+// Chooses the next simplification. The algebra for each is in reduce.stet.
+import ./diagram { Diagram, Term, Use }
+import ./fraction
+
+pub type Move =
+  | rename(Text)  // The signal only labels a wire, so the picture keeps its shape without it.
+  | drop(Text)  // Nothing reads the signal.
+  | series(Text)  // The signal lies between two blocks.
+  | parallel(signal: Text, first: Size, second: Size)  // Two of its terms read the same signal.
+  | feedback(sum: Text, after: Text, at: Size)  // A block leads from sum to after, and a term back.
+  | self_loop(signal: Text, at: Size)  // One of its terms reads the signal itself.
+
+// Returns none if nothing more can be done.
+pub fn next(diagram: Diagram) -> Move? {
+  all_uses = diagram.all_uses()
+  inner = diagram.equations.keys()
+    .filter(it => not diagram.is_protected(it) and not reads_itself(diagram, it))
+  if inner.first_where(it => only_labels_wire(diagram, it, all_uses[it])) is some(signal) {
+    return :rename(signal)
+  }
+
+  if inner.first_where(it => all_uses[it].is_empty()) is some(signal) { return :drop(signal) }
+
+  if inner.first_where(it => diagram.equations[it].size == 1 and all_uses[it].size == 1)
+      is some(signal) {
+    return :series(signal)
+  }
+
+  if find_parallel(diagram) is some(move) { return move }
+
+  for sum in inner {
+    if find_feedback(diagram, sum, all_uses[sum]) is some((after, at)) {
+      return :feedback(sum, after, at)
+    }
+  }
+
+  find_self_loop(diagram)
+}
+
+fn reads_itself(diagram: Diagram, signal: Str) -> Bool {
+  diagram.equations[signal].any(it => it.from == signal)
+}
+
+fn is_plain_wire(terms: [Term]) -> Bool { terms is [Term { sign: :plus, block: none, .. }] }
+
+fn only_labels_wire(diagram: Diagram, signal: Str, signal_uses: [Use]) -> Bool {
+  terms = diagram.equations[signal]
+  if is_plain_wire(terms) { return not signal_uses.is_empty() }
+
+  [use] = signal_uses else return false
+  is_plain_wire(diagram.equations[use.reader])
+    or (terms is [Term { sign: :plus, .. }] and diagram.term(use).block is none)
+}
+
+fn find_parallel(diagram: Diagram) -> Move? {
+  for signal, terms in diagram.equations {
+    for second, term in terms {
+      if terms[..second].find_where(it => it.from == term.from) is some(first) {
+        return :parallel(signal, first, second)
+      }
+    }
+  }
+
+  none
+}
+
+// A loop with a gain of exactly 1 is passed over, here and below, since its formula would divide by
+// zero. An outer loop may still change its gain.
+fn find_feedback(diagram: Diagram, sum: Str, sum_uses: [Use]) -> (Text, Size)? {
+  [use] = sum_uses else return none
+  [forward] = diagram.equations[use.reader] else return none
+  at = try diagram.equations[sum].find_where(it => it.from == use.reader)
+  loop_gain = forward.signed_gain().times(diagram.equations[sum][at].signed_gain())
+  if loop_gain == fraction.one() { none } else { (use.reader, at) }
+}
+
+fn find_self_loop(diagram: Diagram) -> Move? {
+  for signal, terms in diagram.equations {
+    if terms.find_where(it => it.from == signal and it.signed_gain() != fraction.one())
+        is some(at) {
+      return :self_loop(signal, at)
+    }
+  }
+
+  none
+}
