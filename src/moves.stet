@@ -1,4 +1,5 @@
 // Chooses the next simplification. The algebra for each is in reduce.stet.
+import graph
 import ./diagram { Diagram, Term, Use }
 import ./fraction
 
@@ -9,12 +10,14 @@ pub type Move =
   | parallel(signal: Text, first: Size, second: Size)  // Two of its terms read the same signal.
   | feedback(sum: Text, after: Text, at: Size)  // A block leads from sum to after, and a term back.
   | self_loop(signal: Text, at: Size)  // One of its terms reads the signal itself.
+  | eliminate(Text)  // No pattern fits, so the signal's equation takes its place everywhere.
+  | bypass(signal: Text, readers: List<Text>)  // The same for these readers, and the signal stays.
 
 // Returns none if nothing more can be done.
 pub fn next(diagram: Diagram) -> Move? {
   all_uses = diagram.all_uses()
   inner = diagram.equations.keys()
-    .filter(it => not diagram.is_protected(it) and not reads_itself(diagram, it))
+    .filter(it => not diagram.is_protected(it) and not reads(diagram, it, it))
   if inner.first_where(it => only_labels_wire(diagram, it, all_uses[it])) is some(signal) {
     return :rename(signal)
   }
@@ -34,11 +37,17 @@ pub fn next(diagram: Diagram) -> Move? {
     }
   }
 
-  find_self_loop(diagram)
+  if find_self_loop(diagram) is some(move) { return move }
+
+  if inner.min_by(it => elimination_cost(diagram, it, all_uses[it])) is some(signal) {
+    return :eliminate(signal)
+  }
+
+  find_bypass(diagram, all_uses)
 }
 
-fn reads_itself(diagram: Diagram, signal: Str) -> Bool {
-  diagram.equations[signal].any(it => it.from == signal)
+pub fn reads(diagram: Diagram, reader: Str, signal: Str) -> Bool {
+  diagram.equations.get(reader) is some(terms) and terms.any(it => it.from == signal)
 }
 
 fn is_plain_wire(terms: [Term]) -> Bool { terms is [Term { sign: :plus, block: none, .. }] }
@@ -83,4 +92,39 @@ fn find_self_loop(diagram: Diagram) -> Move? {
   }
 
   none
+}
+
+// Prefers to add few paths, then to leave a loop or a parallel pair for the next step, and then to
+// move a summing point and not a branch point.
+fn elimination_cost(diagram: Diagram, signal: Str, signal_uses: [Use]) -> (Int, Bool, Int) {
+  terms = diagram.equations[signal]
+  opens_pattern = terms.any(term => signal_uses.any(use => {
+    term.from == use.reader
+      or reads(diagram, use.reader, term.from)
+      or reads(diagram, term.from, use.reader)
+  }))
+
+  (
+    terms.size * signal_uses.size - terms.size - signal_uses.size,
+    not opens_pattern,
+    signal_uses.size,
+  )
+}
+
+// Opens a loop whose signals all have to stay. The one furthest from the input is taken out of the
+// loop, by giving its equation to the others in the loop.
+fn find_bypass(diagram: Diagram, all_uses: Map<Text, List<Use>>) -> Move? {
+  nearest_first = graph.reachable([diagram.input], it => all_uses[it].map(use => use.reader)).keys()
+  for signal in reverse nearest_first[1..] {
+    if reads(diagram, signal, signal) { continue }
+    upstream = graph.reachable([copy signal], it => sources(diagram, it))
+    readers = all_uses[signal].map(it => it.reader).filter(it => upstream.has(it))
+    if not readers.is_empty() { return :bypass(signal, readers) }
+  }
+
+  none
+}
+
+fn sources(diagram: Diagram, signal: Str) -> List<Text> {
+  if signal == diagram.input { [] } else { diagram.equations[signal].map(it => it.from) }
 }

@@ -4,6 +4,7 @@ import ./diagram { Block, Diagram, Term }
 import ./formula { Addend, Formula }
 import ./fraction { Fraction }
 import ./moves { Move }
+import ./source { Mistake }
 import ./symbols
 
 // A new block, with the rule that gives it and the ids of the blocks that went into it.
@@ -14,12 +15,22 @@ pub data Step { move: Move, definitions: List<Definition>, diagram: Diagram }
 // Makes the blocks of one step after another, and names them T1, T2 and so on.
 type Workshop { letter: Text, made: Int = 0, definitions: List<Definition> = [] }
 
+// Ends at a diagram with no loops, and no signals but the input, the output and the kept ones.
 pub fn steps(system: System) -> List<Step> {
   var workshop = Workshop { letter: free_letter(system.names) }
   var diagram = copy system.diagram, taken = List<Step>()
   while moves.next(diagram) is some(move) {
     workshop.apply(edit diagram, move)
     taken.push(Step { move, definitions: replace(edit workshop.definitions, []), diagram })
+  }
+
+  for signal, _ in diagram.equations {
+    if moves.reads(diagram, signal, signal) {
+      name = signal.replace("′", "")
+      message =
+        "the loop through {name} has a gain of exactly 1, so closing it would divide by zero"
+      fail Mistake { line: none, message }
+    }
   }
 
   taken
@@ -39,10 +50,11 @@ fn free_letter(names: Set<Text>) -> Text {
 
 fn Workshop.apply(edit self, edit diagram: Diagram, move: Move) {
   match move {
-    :rename(signal) | :drop(signal) | :series(signal) => {
+    :rename(signal) | :drop(signal) | :series(signal) | :eliminate(signal) => {
       @substitute(edit diagram, signal, diagram.equations.keys())
       diagram.remove(signal)
     }
+    :bypass(signal, readers) => @substitute(edit diagram, signal, readers)
     :parallel(signal, first, second) => {
       var terms = copy diagram.equations[signal]
       removed = terms.remove(second)
@@ -55,8 +67,7 @@ fn Workshop.apply(edit self, edit diagram: Diagram, move: Move) {
       forward = diagram.equations[after][0]
 
       // Without the loop, what's left of the sum is a different signal.
-      var rest = "{sum}′"
-      while diagram.equations.has(rest) { rest.add("′") }
+      rest = "{sum}′"
       diagram.set(after, [Term { ..@around_loop(forward, [forward, back]), from: rest }])
       diagram.set(rest, others)
       diagram.remove(sum)
@@ -73,7 +84,7 @@ fn Workshop.apply(edit self, edit diagram: Diagram, move: Move) {
 fn Workshop.substitute(edit self, edit diagram: Diagram, signal: Str, readers: [Text]) {
   replacements = copy diagram.equations[signal]
   for reader in readers {
-    if not diagram.equations[reader].any(it => it.from == signal) { continue }
+    if not moves.reads(diagram, reader, signal) { continue }
     var terms = List<Term>()
     for term in diagram.equations[reader] {
       if term.from == signal {

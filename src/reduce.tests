@@ -1,4 +1,5 @@
 import ./source
+import ./systems { Flow, Generated }
 
 // Returns each step's move, with the rule and the value of each block that it makes.
 fn story(text: Str) -> List<Text> {
@@ -47,4 +48,76 @@ test "a signal that leads nowhere is dropped" {
 
 test "a new block doesn't take one of the instructor's names" {
   expect ending("y = T2*r + W*r") == ["y = M1*r"]
+}
+
+const interlocked = """
+  a = r - y + H1*c
+  b = G1*a - H2*y
+  c = G2*b
+  y = G3*c
+  """
+
+test "interlocked loops lose an inner signal, and then close" {
+  told = story(interlocked)
+  expect told[0].starts_with("eliminate(\"a\")")
+  expect told.any(it => it.ends_with("= G1*G2*G3/(1 + G1*G2*G3 - G1*G2*H1 + G2*G3*H2);"))
+  expect ending(interlocked).size == 1
+}
+
+test "a kept signal stays, and its loop still closes" {
+  expect story("keep: e\ne = r - H*y\ny = G*e") == [
+    "bypass(\"y\", [\"e\"]) T1 = G*H = G*H;",
+    "self_loop(\"e\", 1) T2 = 1/(1 + T1) = 1/(1 + G*H);",
+  ]
+  expect ending("keep: e\ne = r - H*y\ny = G*e") == ["e = T2*r", "y = G*e"]
+  expect ending("keep: meter\ny = G*r\nmeter = M*y") == []
+}
+
+test "a loop with a gain of 1 is refused, unless an outer loop changes it" {
+  expect story("e = r + y/G\ny = G*e") fails Mistake {
+    line: none,
+    message: "the loop through y has a gain of exactly 1, so closing it would divide by zero",
+  }
+
+  expect story("u = r - H*y + u\ny = G*u").any(it => it.ends_with("= 1/H;"))
+}
+
+fn flows_of(diagram: Diagram, system: System) -> List<Flow> {
+  diagram.equations.entry_list().flat_map(entry => entry.value.map(term => {
+    gain = systems.value_of(system.symbols.formula_of(term.signed_gain()), Map())
+    Flow { from: term.from, to: entry.key, gain }
+  }))
+}
+
+test "every step agrees with a plain solution of the equations" (generated: Generated) {
+  system = build.system(source.parse(generated.file()))
+  taken = steps(system) catch _ {
+    expect systems.has_singular_part(generated.flows())
+    return
+  }
+
+  expected = systems.solve(generated.flows()) else panic("equations with no solution were reduced")
+  protected = Set.of(generated.kept_signals() + ["x{generated.output + 1}"])
+  var named_blocks = Map<Text, Int>(), last = copy system.diagram
+  for step in taken {
+    solution = systems.solve(flows_of(step.diagram, system)) else panic("a stage has no solution")
+    expect protected.all(signal => solution.has(signal))
+    for signal, value in solution {
+      if not signal.ends_with("′") { expect value == expected[signal] }
+    }
+
+    // The rule that's printed for a block gives the value that's printed for it.
+    for definition in step.definitions {
+      value = systems.value_of(system.symbols.formula_of(definition.block.gain), Map())
+      expect systems.value_of(definition.rule, named_blocks) == value
+      named_blocks[definition.block.label.plain()] = value
+    }
+
+    last = step.diagram
+  }
+
+  expect Set.of(last.equations.keys()) == protected
+  if protected.size == 1 {
+    expect last.equations[last.output].map(it => it.from) == ["x0"]
+  }
 }
