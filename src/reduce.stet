@@ -65,9 +65,7 @@ fn Workshop.apply(edit self, edit diagram: Diagram, move: Move) {
       var others = copy diagram.equations[sum]
       back = others.remove(at)
       forward = diagram.equations[after][0]
-
-      // Without the loop, what's left of the sum is a different signal.
-      rest = "{sum}′"
+      rest = rest_of(sum)
       diagram.set(after, [Term { ..@around_loop(forward, [forward, back]), from: rest }])
       diagram.set(rest, others)
       diagram.remove(sum)
@@ -79,6 +77,9 @@ fn Workshop.apply(edit self, edit diagram: Diagram, move: Move) {
     }
   }
 }
+
+// Without its loop, what's left of a sum is a different signal. No name in a file can have a prime.
+pub fn rest_of(sum: Str) -> Text { "{sum}′" }
 
 // Puts the equation of `signal` in its place, wherever one of `readers` reads it.
 fn Workshop.substitute(edit self, edit diagram: Diagram, signal: Str, readers: [Text]) {

@@ -1,0 +1,26 @@
+import ./build
+import ./source
+
+// Verifies stages that are written by hand, and returns y as a multiple of r.
+fn verdict(texts: [Str]) -> Text {
+  // The unused signal gives every stage the same symbols.
+  systems = texts.map(it => build.system(source.parse("input: r\noutput: y\nall = G*H*r\n{it}")))
+  solution = verified(systems.map(it => it.diagram)) else return "rejected"
+  systems[0].symbols.formula_of(solution["y"]).plain()
+}
+
+const servo = "e = r - H*y\ny = G*e"
+
+test "a right reduction is solved" {
+  expect verdict([servo, "y = G*r - G*H*y", "y = G/(1 + G*H)*r"]) == "G/(1 + G*H)"
+  expect verdict(["y = G*e + r\ne = H*r"]) == "1 + G*H"
+}
+
+test "a wrong reduction is rejected" {
+  expect verdict([servo, "y = G/(1 - G*H)*r"]) == "rejected"
+  expect verdict([servo, "y = G*r + G*H*y", "y = G/(1 + G*H)*r"]) == "rejected"
+  expect verdict([servo]) == "rejected"
+
+  // The output is right, but e has changed its meaning.
+  expect verdict([servo, "e = r\ny = G/(1 + G*H)*e"]) == "rejected"
+}
