@@ -119,7 +119,7 @@ fn from_digits(image: Polynomial, symbol: Size, base: Integer) -> Polynomial {
     var rest = copy monomial.coefficient, power = 0
     while not rest.is_zero() {
       higher = rest.div_rounded(base, :half_even) else panic("the base isn't zero")
-      digit = polynomial.single(rest.sub(higher.mul(base)), monomial.powers)
+      digit = polynomial.single(rest.sub(higher.mul(base)), copy monomial.powers)
       sum = sum.plus(digit.times(polynomial.symbol_power(symbol, power)))
       rest = higher
       power += 1

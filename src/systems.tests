@@ -17,6 +17,7 @@ pub data Generated {
   output: Index,
   kept: [Index?; 2],
   is_chain: Bool,
+  has_plain_loops: Bool,  // which makes a loop gain of exactly 1 likely
 }
 
 pub data Edge { from: Int, to: Int, is_negative: Bool, gain: Gain }
@@ -31,7 +32,8 @@ pub fn Generated.edges(self) -> List<Edge> {
   for extra in @extras {
     link = extra else continue
     from = if link.from == link.to and link.is_negative { 0 } else { link.from + 1 }
-    edges.push(Edge { from, to: link.to + 1, is_negative: link.is_negative, gain: link.gain })
+    gain: Gain = if @has_plain_loops { :wire } else { link.gain }
+    edges.push(Edge { from, to: link.to + 1, is_negative: link.is_negative, gain })
   }
 
   edges

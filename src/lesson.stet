@@ -1,0 +1,196 @@
+// Decides what the handout says: its stages, each with a diagram, a caption and formulas.
+import ./build { System }
+import ./diagram { Diagram }
+import ./formula { Formula }
+import ./reduce { Step }
+import ./solution
+import ./source
+import ./symbols
+
+// Formulas that are all equal, as in T1 = G1*G2 = K/s.
+pub type Identity = List<Formula>
+
+pub data Stage {
+  heading: Text,
+  caption: Text,  // with the names of signals in backticks
+  diagram: Diagram,
+  identities: List<Identity>,
+  made: List<Int> = [],       // the ids of the blocks that are new in this stage
+  used_next: List<Int> = [],  // and of those that the next stage combines
+}
+
+pub data Lesson {
+  title: Text,
+  symbols: symbols.Symbols,
+  stages: List<Stage>,
+  conclusion: Text,
+  results: List<Identity>,
+}
+
+pub fn of(text: Str) -> Lesson {
+  parsed = source.parse(text)
+  system = build.system(parsed)
+  steps = reduce.steps(system)
+  start = system.diagram
+  answer = solution.verified([start] + steps.map(it => it.diagram))
+    else panic("a step changed what the equations mean")
+
+  var stages: List<Stage> = [first_stage(start)]
+  for group in grouped(steps) {
+    number = stages.size
+    stage = stage_for(number, stages[number - 1].diagram, group, system)
+    stages[number - 1].used_next = group.flat_map(step => step.definitions.flat_map(it => it.parts))
+    stages.push(stage)
+  }
+
+  others = start.kept.filter(it => it != start.output)
+  results = ([start.output] + others).map(signal => {
+    identity: Identity = [
+      :quotient(:name(signal), :name(start.input)),
+      system.symbols.formula_of(answer[signal]),
+    ]
+    identity
+  })
+
+  conclusion = if others.is_empty() {
+    "The whole diagram is one block."
+  } else {
+    "No loops remain. The diagram stops short of one block, to keep {listed(others)}."
+  }
+
+  title = parsed.title?.text else "Block diagram reduction"
+  Lesson { title, symbols: system.symbols, stages, conclusion, results }
+}
+
+fn first_stage(start: Diagram) -> Stage {
+  keeping = if start.kept.is_empty() { "" } else { " Every step keeps {listed(start.kept)}." }
+  Stage {
+    heading: "The equations",
+    caption: "The input is `{start.input}`, and the output is `{start.output}`.{keeping}",
+    diagram: start,
+    identities: start.equations.map((signal, _) => equation_of(start, signal)),
+  }
+}
+
+fn equation_of(diagram: Diagram, signal: Str) -> Identity {
+  [:name(signal), diagram.formula_for(signal)]
+}
+
+// A rename leaves the picture as it was, so it shares a stage with the step beside it.
+fn grouped(steps: [Step]) -> List<List<Step>> {
+  var groups = List<List<Step>>()
+  for step in steps {
+    if edit groups.last() is some(group) and (is_rename(step) or group.all(is_rename)) {
+      group.push(step)
+    } else {
+      groups.push([step])
+    }
+  }
+
+  groups
+}
+
+fn is_rename(step: Step) -> Bool { step.move is :rename(_) }
+
+fn stage_for(number: Int, before: Diagram, group: [Step], system: System) -> Stage {
+  main = group[group.find_where(it => not is_rename(it)) else 0]
+  after = group[group.size - 1].diagram
+  (heading, explanation) = describe(main, after)
+  renamed = group.filter_map(it => {
+    if it.move is :rename(signal) and before.equations.has(signal) { copy signal } else { none }
+  })
+
+  renaming = match renamed {
+    [] => ""
+    [signal] => " The name `{signal}` only labels a wire, so it is left out."
+    else => " The names {listed(renamed)} only label wires, so they are left out."
+  }
+
+  var identities = List<Identity>()
+  for definition in main.definitions {
+    var identity: Identity = [definition.block.label, definition.rule]
+    identity.push_unique(system.symbols.formula_of(definition.block.gain))
+    identities.push(identity)
+  }
+
+  for signal, terms in after.equations {
+    if before.equations.get(signal) != terms { identities.push(equation_of(after, signal)) }
+  }
+
+  Stage {
+    heading: "Step {number}: {heading}",
+    caption: "{explanation}{renaming}".trim(),
+    diagram: after,
+    identities,
+    made: main.definitions.map(it => it.block.id),
+  }
+}
+
+// Returns a heading and an explanation.
+fn describe(step: Step, after: Diagram) -> (Text, Text) {
+  match step.move {
+    :rename(_) => ("Tidy the labels", "")
+    :drop(signal) =>
+      ("Drop an unused branch", "Nothing reads `{signal}`, so it has no effect on the output.")
+    :series(signal) if step.definitions.is_empty() => (
+      "Remove a signal in series",
+      "Only a sign comes between `{signal}` and its neighbor, so the signs multiply.",
+    )
+    :series(signal) =>
+      ("Combine blocks in series", "The blocks on each side of `{signal}` multiply.")
+    :parallel(signal, first, _) => {
+      from = step.diagram.equations[signal][first].from
+      (
+        "Combine blocks in parallel",
+        "The two paths from `{from}` to `{signal}` add, each with its sign.",
+      )
+    }
+    :feedback(sum, end, _) => {
+      rest = reduce.rest_of(sum)
+      note = if after.equations.has(rest) {
+        " What is left of `{sum}` is called `{rest}`."
+      } else {
+        ""
+      }
+
+      (
+        "Close a feedback loop",
+        "The loop from `{end}` back to `{sum}` becomes its forward gain over one minus its loop gain.{note}",
+      )
+    }
+    :self_loop(signal, _) => (
+      "Close a feedback loop",
+      "A loop leads from `{signal}` back to itself, so each other path into `{signal}` is divided by one minus the loop gain.",
+    )
+    :eliminate(signal) => (
+      "Eliminate an inner signal",
+      "The paths interlock, so no series, parallel or loop pattern fits. Wherever `{signal}` is read, its equation takes its place.",
+    )
+    :bypass(signal, readers) => (
+      "Move a branch point",
+      "No pattern fits, and `{signal}` cannot be eliminated. It stays, but its equation takes its place in {listed(readers)}.",
+    )
+  }
+}
+
+fn listed(names: [Text]) -> Text {
+  marked = names.map(it => "`{it}`")
+  if marked.size < 2 { return marked.join("") }
+  "{marked[..marked.size - 1].join(", ")} and {marked[marked.size - 1]}"
+}
+
+pub fn plain(identity: Identity) -> Text { identity.map(it => it.plain()).join(" = ") }
+
+// The whole lesson without its pictures.
+pub fn Lesson.plain(self) -> Text {
+  var text = "{@title}\n"
+  for stage in @stages {
+    text.add(section(stage.heading, stage.caption, stage.identities))
+  }
+
+  text + section("Result", @conclusion, @results)
+}
+
+fn section(heading: Str, caption: Str, identities: [Identity]) -> Text {
+  "\n{heading}\n{caption}\n{identities.map(it => "  {plain(it)}\n").join("")}"
+}
