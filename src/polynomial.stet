@@ -111,16 +111,35 @@ fn Polynomial.times_all(self, factors: [Monomial]) -> Polynomial {
 
 // Returns none unless the division is exact.
 pub fn Polynomial.divided_by(self, divisor: Polynomial) -> Polynomial? {
-  leading = try divisor.monomials.last()
-  var quotient = zero(), remainder = copy self
-  while remainder.monomials.last() is some(highest) {
-    part = of(try highest.divided_by(leading))
-    remainder = remainder.minus(divisor.times(part))
-    quotient = quotient.plus(part)
-  }
-
+  quotient = try @long_division(divisor)
+  if divisor.times(quotient) != self { panic("long division is exact") }
   quotient
 }
+
+// The remainder is a heap, since rewriting it as a list for each monomial would be quadratic.
+fn Polynomial.long_division(self, divisor: Polynomial) -> Polynomial? {
+  leading = try divisor.monomials.last()
+  lower = Polynomial { monomials: divisor.monomials[..divisor.monomials.size - 1] }.negated()
+  var remainder = Heap<Monomial>(), quotient = List<Monomial>()
+  for monomial in reverse @monomials { remainder.push(monomial, is_higher) }
+  while remainder.pop(is_higher) is some(first) {
+    var highest = first
+    while remainder.peek() is some(next) and next.powers == highest.powers {
+      highest.coefficient = highest.coefficient.add(next.coefficient)
+      _ = remainder.pop(is_higher)
+    }
+
+    if highest.coefficient.is_zero() { continue }
+    part = try highest.divided_by(leading)
+    for monomial in lower.monomials { remainder.push(monomial.times(part), is_higher) }
+    quotient.push(part)
+  }
+
+  quotient.reverse()
+  Polynomial { monomials: quotient }
+}
+
+fn is_higher(a: Monomial, b: Monomial) -> Bool { a.powers > b.powers }
 
 // Returns the highest power of each symbol.
 pub fn Polynomial.degrees(self) -> Powers {
