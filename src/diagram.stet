@@ -71,6 +71,11 @@ pub fn Diagram.all_uses(self) -> Map<Text, List<Use>> {
 
 pub fn Diagram.term(self, use: Use) -> read Term { @equations[use.reader][use.at] }
 
+// Returns the signals that `signal` reads.
+pub fn Diagram.sources(self, signal: Str) -> List<Text> {
+  if signal == @input { [] } else { @equations[signal].map(it => it.from) }
+}
+
 pub fn Diagram.is_protected(self, signal: Str) -> Bool { signal == @output or @kept.has(signal) }
 
 pub fn Diagram.set(edit self, signal: Str, take terms: List<Term>) { @equations[signal] = terms }

@@ -117,14 +117,10 @@ fn find_bypass(diagram: Diagram, all_uses: Map<Text, List<Use>>) -> Move? {
   nearest_first = graph.reachable([diagram.input], it => all_uses[it].map(use => use.reader)).keys()
   for signal in reverse nearest_first[1..] {
     if reads(diagram, signal, signal) { continue }
-    upstream = graph.reachable([copy signal], it => sources(diagram, it))
+    upstream = graph.reachable([copy signal], it => diagram.sources(it))
     readers = all_uses[signal].map(it => it.reader).filter(it => upstream.has(it))
     if not readers.is_empty() { return :bypass(signal, readers) }
   }
 
   none
-}
-
-fn sources(diagram: Diagram, signal: Str) -> List<Text> {
-  if signal == diagram.input { [] } else { diagram.equations[signal].map(it => it.from) }
 }

@@ -1,0 +1,131 @@
+// Splits a diagram into tracks, which are the chains of terms that are each drawn on one straight
+// line. The first is the forward path, and each later one branches from an earlier one.
+import graph
+import ./diagram { Diagram, Use }
+
+pub data Track {
+  source: Text,
+  links: List<Use>,  // Each leads to a signal that lies on this track.
+  join: Use?,  // The last term, which enters a summing circle. Without one, the track just ends.
+}
+
+type Uses = Map<Text, List<Use>>
+
+// Every term of the diagram is on exactly one of the tracks.
+pub fn of(diagram: Diagram) -> List<Track> {
+  all_uses = diagram.all_uses()
+  forward = Track { source: diagram.input, links: forward_path(diagram, all_uses), join: none }
+
+  // The signals that are on a track, with how far each is along the forward path.
+  var placed = Map<Text, Int>()
+  placed[diagram.input] = 0
+  for at, link in forward.links { placed[link.reader] = at + 1 }
+
+  var drawn = Set.of(forward.links), tracks: List<Track> = [forward]
+
+  // Starting from the output lets the longest loop claim a path that several loops share.
+  var waiting = placed.keys()
+  while waiting.pop() is some(source) {
+    for use in all_uses[source] {
+      if drawn.has(use) { continue }
+      track = branch(diagram, source, use, all_uses, placed)
+      for link in track.links {
+        placed[link.reader] = placed[source]
+        waiting.insert(0, link.reader)
+      }
+
+      drawn.extend(track.links)
+      if track.join is some(join) { drawn.add(join) }
+      tracks.push(track)
+    }
+  }
+
+  tracks
+}
+
+// Returns a path from the input to the output that has many signals and few minus signs.
+fn forward_path(diagram: Diagram, all_uses: Uses) -> List<Use> {
+  order = flow_order(diagram, all_uses)
+  var best = Map<Text, (Int, Use?)>()
+  best[diagram.input] = (0, none)
+  for signal in order[1..] {
+    var choice: (Int, Use?)? = none
+    for at, term in diagram.equations[signal] {
+      if term.from == diagram.output { continue }
+      (before, _) = best.get(term.from) else continue
+      score = before + if term.sign is :plus { 1 } else { -1 }
+      if choice is not some((highest, _)) or score > highest {
+        choice = (score, Use { reader: signal, at })
+      }
+    }
+
+    best[signal] = choice else panic("the search reached this signal from an earlier one")
+  }
+
+  var path = List<Use>(), signal = copy diagram.output
+  while best[signal].1 is some(use) {
+    path.push(use)
+    signal = diagram.term(use).from
+  }
+
+  path.reversed()
+}
+
+// Orders the signals so that only feedback leads backward. The search takes the long way to the
+// output first, or it would mistake the path that a feedforward skips for feedback.
+fn flow_order(diagram: Diagram, all_uses: Uses) -> List<Text> {
+  nearest_output_first = graph.reachable([diagram.output], it => diagram.sources(it)).keys()
+  var distance = Map<Text, Int>()
+  for at, signal in nearest_output_first { distance[signal] = at }
+
+  var seen = Set<Text>(), finished = List<Text>(), stack: List<Text> = [diagram.input]
+  seen.add(diagram.input)
+  while stack.last() is some(signal) {
+    readers =
+      all_uses[signal].map(it => it.reader).filter(it => distance.has(it) and not seen.has(it))
+    if signal != diagram.output and readers.max_by(it => distance[it]) is some(next) {
+      seen.add(next)
+      stack.push(next)
+    } else {
+      finished.push(signal)
+      _ = stack.pop()
+    }
+  }
+
+  finished.reversed()
+}
+
+// Follows `first` through signals that aren't placed yet, to the furthest one that is.
+fn branch(
+  diagram: Diagram,
+  source: Str,
+  first: Use,
+  all_uses: Uses,
+  placed: Map<Text, Int>,
+) -> Track {
+  var reached_by = Map<Text, Use>(), joins = List<Use>(), waiting = Deque<Use>()
+  waiting.push_back(first)
+  while waiting.pop_front() is some(use) {
+    if placed.has(use.reader) {
+      joins.push(use)
+    } else if not reached_by.has(use.reader) {
+      reached_by[use.reader] = use
+      for next in all_uses[use.reader] { waiting.push_back(next) }
+    }
+  }
+
+  join: Use? = joins.max_by(it => (placed[it.reader] - placed[source]).abs())
+  var signal = if join is some(use) {
+    copy diagram.term(use).from
+  } else {
+    reached_by.keys().pop() else panic("a branch that joins nothing has a signal")
+  }
+
+  var links = List<Use>()
+  while reached_by.get(signal) is some(link) {
+    links.push(link)
+    signal = diagram.term(link).from
+  }
+
+  Track { source, links: links.reversed(), join }
+}
