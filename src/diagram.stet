@@ -71,6 +71,11 @@ pub fn Diagram.all_uses(self) -> Map<Text, List<Use>> {
 
 pub fn Diagram.term(self, use: Use) -> read Term { @equations[use.reader][use.at] }
 
+// A term that's alone in its equation has no summing circle, so its block has to show a minus sign.
+pub fn Diagram.is_negation(self, use: Use) -> Bool {
+  @equations[use.reader] is [Term { sign: :minus, .. }]
+}
+
 // Returns the signals that `signal` reads.
 pub fn Diagram.sources(self, signal: Str) -> List<Text> {
   if signal == @input { [] } else { @equations[signal].map(it => it.from) }

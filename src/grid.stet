@@ -1,0 +1,218 @@
+// Arranges the tracks without measuring anything: it gives each a row, and puts all that lies on
+// them in one order from left to right.
+import ./diagram { Diagram, Use }
+import ./tracks { Track }
+
+pub type Part =
+  | label(Text)
+  | block(Use)
+  | tap(branch: Size)                   // the branch point where another track starts
+  | circle(branch: Size, signal: Text)  // the summing circle where another track ends
+  | start
+  | end
+
+pub data Item { part: Part, track: Size }
+
+// The forward path is row 0, and the rows beneath it are positive.
+pub data Lane { track: Track, row: Int, runs_left: Bool }
+
+pub data Grid { lanes: List<Lane>, items: List<Item> }
+
+// Places in the order that hold several items. A signal's entry has its block and its circles, and
+// its exit has its label and its taps.
+type Slot = entry(Text) | exit(Text) | last(track: Size)
+
+type Plan {
+  diagram: read Diagram,
+  tracks: List<Track>,
+  owners: Map<Text, Size> = Map(),  // the track that each signal lies on
+  slots: List<Slot> = [],
+  runs_left: List<Bool> = [],
+}
+
+pub fn of(diagram: Diagram) -> Grid {
+  var plan = Plan { diagram, tracks: tracks.of(diagram) }
+  plan.owners[diagram.input] = 0
+  plan.slots = [:exit(diagram.input)]
+  for index in 0..plan.tracks.size { plan.insert_track(index) }
+
+  items = [Item { part: :start, track: 0 }] + plan.slots.flat_map(it => plan.items_in(it))
+  rows = plan.rows(items)
+  lanes = List.filled_by(rows.size, at => Lane {
+    track: plan.tracks[at],
+    row: rows[at],
+    runs_left: plan.runs_left[at],
+  })
+
+  Grid { lanes, items }
+}
+
+fn Plan.position(self, slot: Slot) -> Size {
+  @slots.find(slot) else panic("a track only touches earlier ones")
+}
+
+// Puts a track's slots between its two ends. From its first summing circle on they go near its
+// target, which leaves room for the paths that join it.
+fn Plan.insert_track(edit self, index: Size) {
+  track = @tracks[index]
+  var near_source = List<Slot>(), near_target = List<Slot>()
+  for link in track.links {
+    @owners[link.reader] = index
+    is_late = not near_target.is_empty() or @diagram.equations[link.reader].size > 1
+    edit group = if is_late { near_target } else { near_source }
+    group.extend([:entry(link.reader), :exit(link.reader)])
+  }
+
+  near_target.push(:last(index))
+  source = @position(:exit(track.source))
+  join = track.join else {
+    runs_left = index > 0 and @runs_left[@owners[track.source]]
+    @runs_left.push(runs_left)
+    return @insert_beside(
+      :exit(track.source),
+      near_source + near_target,
+      runs_left,
+      is_downstream: true,
+    )
+  }
+
+  runs_left = @position(:entry(join.reader)) < source
+  @runs_left.push(runs_left)
+  @insert_beside(:exit(track.source), near_source, runs_left, is_downstream: true)
+  @insert_beside(:entry(join.reader), near_target, runs_left, is_downstream: false)
+}
+
+// `slots` are in the order that the signal flows through them.
+fn Plan.insert_beside(
+  edit self,
+  anchor: Slot,
+  slots: [Slot],
+  runs_left: Bool,
+  is_downstream: Bool,
+) {
+  at = @position(anchor) + if runs_left == is_downstream { 0 } else { 1 }
+  for offset, slot in mirrored_if(runs_left, slots) { @slots.insert(at + offset, slot) }
+}
+
+fn mirrored_if<T: Copy + Owned>(runs_left: Bool, flow: [T]) -> List<T> {
+  if runs_left { flow.reversed() } else { copy flow }
+}
+
+// Returns a slot's items from left to right.
+fn Plan.items_in(self, slot: Slot) -> List<Item> {
+  track = match slot {
+    :entry(signal) | :exit(signal) => @owners[signal]
+    :last(index) => index
+  }
+
+  runs_left = @runs_left[track]
+  var flow = List<Part>()
+  match slot {
+    :entry(signal) => {
+      link =
+        @tracks[track].links.first_where(it => it.reader == signal) else panic("it's on its owner")
+      if @has_block(link) { flow.push(:block(link)) }
+      joining = @nested(it => it.join?.reader == signal, it => :exit(@tracks[it].source), slot)
+      for branch in mirrored_if(runs_left, joining) { flow.push(:circle(branch, copy signal)) }
+    }
+    :exit(signal) => {
+      if not @ends_at(track, signal) { flow.push(:label(signal)) }
+      leaving = @nested(it => it.source == signal, it => @far_end(it), slot)
+      for branch in mirrored_if(runs_left, leaving) { flow.push(:tap(branch)) }
+    }
+    :last(_) => if @tracks[track].join is some(join) {
+      if @has_block(join) { flow.push(:block(join)) }
+    } else {
+      links = @tracks[track].links
+      flow.extend([:label(links[links.size - 1].reader), :end])
+    }
+  }
+
+  mirrored_if(runs_left, flow).map(part => Item { part, track })
+}
+
+// The label of a track's last signal goes by its arrowhead, after any taps.
+fn Plan.ends_at(self, track: Size, signal: Str) -> Bool {
+  @tracks[track].join is none and @tracks[track].links.last()?.reader == signal
+}
+
+fn Plan.has_block(self, use: Use) -> Bool {
+  @diagram.term(use).block is not none or @diagram.is_negation(use)
+}
+
+fn Plan.far_end(self, branch: Size) -> Slot {
+  if @tracks[branch].join is some(join) { :entry(join.reader) } else { :last(branch) }
+}
+
+// Orders the branches that meet at one slot from left to right, so that short ones lie inside long
+// ones.
+fn Plan.nested(
+  self,
+  meets: fn(Track) -> Bool,
+  other_end: fn(Size) -> Slot,
+  here: Slot,
+) -> List<Size> {
+  var branches = List<Size>()
+  for index in 1..@tracks.size {
+    if meets(@tracks[index]) { branches.push(index) }
+  }
+
+  branches.sorted_by(index => {
+    far = @position(other_end(index))
+    goes_right = far > @position(here)
+    (goes_right, -far, if goes_right { -index } else { Int(index) })
+  })
+}
+
+data Span { low: Int, high: Int }
+
+fn Span.overlaps(self, other: Span) -> Bool { @low <= other.high and other.low <= @high }
+
+// Gives short tracks the rows nearest to the forward path, so that loops nest.
+fn Plan.rows(self, items: [Item]) -> List<Int> {
+  var spans = List.filled(@tracks.size, Span { low: items.size, high: 0 })
+  for at, item in items {
+    for index in item.tracks() {
+      spans[index] = Span { low: min(spans[index].low, at), high: at }
+    }
+  }
+
+  var sides: List<Int> = [0], ranks: List<Int> = [0]
+  for index in 1..@tracks.size {
+    track = @tracks[index]
+    parents = (track.join.map(it => @owners[it.reader]) else 0, @owners[track.source])
+    var side = if track.join is none or @runs_left[index] { 1 } else { -1 }
+    var rank = spans[index].high - spans[index].low
+    for parent in [parents.1, parents.0] {
+      if parent == 0 { continue }
+      side = sides[parent]
+
+      // A track that reaches past the end of its parent has to go around it.
+      if spans[index].low < spans[parent].low or spans[index].high > spans[parent].high {
+        rank = max(rank, ranks[parent] + 1)
+      }
+    }
+
+    sides.push(side)
+    ranks.push(rank)
+  }
+
+  var rows = List.filled(@tracks.size, 0)
+  for index in List.filled_by(@tracks.size - 1, at => at + 1).sorted_by(it => ranks[it]) {
+    var depth = 1
+    for other, row in rows {
+      if row.sign() == sides[index] and spans[other].overlaps(spans[index]) {
+        depth = max(depth, row.abs() + 1)
+      }
+    }
+
+    rows[index] = sides[index] * depth
+  }
+
+  rows
+}
+
+// Returns the track that it lies on, and then the one that starts or ends at it, if any.
+pub fn Item.tracks(self) -> List<Size> {
+  if @part is :tap(branch) | :circle(branch, _) { [@track, branch] } else { [@track] }
+}

@@ -1,0 +1,57 @@
+import ./build
+import ./source
+import ./systems { Generated }
+
+fn grid_of(text: Str) -> Grid {
+  of(build.system(source.parse("input: r\noutput: y\n{text}")).diagram)
+}
+
+// Spells out the forward path, with each circle and tap followed by the row that it leads to.
+fn forward_line(text: Str) -> Text {
+  grid = grid_of(text)
+  grid.items
+    .filter(it => it.track == 0)
+    .map(item => {
+      word: Text = match item.part {
+        :label(signal) => signal
+        :block(_) => "[]"
+        :tap(branch) => ".{grid.lanes[branch].row}"
+        :circle(branch, _) => "O{grid.lanes[branch].row}"
+        :start | :end => "|"
+      }
+
+      word
+    })
+    .join(" ")
+}
+
+test "loops nest beneath the forward path" {
+  expect forward_line("e = r - H*y\ny = G*e") == "| r O1 e [] .1 y |"
+  expect forward_line("e = r - y\nu = K*e - F*y\ny = G*u") == "| r O2 e [] O1 u [] .1 .2 y |"
+  expect forward_line("e = r - y - F*v\nv = G*e\ny = P*v") == "| r O2 O1 e [] v .1 [] .2 y |"
+}
+
+test "loops that follow each other share a row, and interlocked ones don't" {
+  expect forward_line("a = r - b\nb = G*a\nc = b - y\ny = P*c") == "| r O1 a [] b .1 O1 c [] .1 y |"
+  expect forward_line("a = r - c\nb = G*a - y\nc = P*b\ny = Q*c")
+    == "| r O2 a [] O1 b [] c .2 [] .1 y |"
+}
+
+test "parallel paths nest above it" {
+  expect forward_line("y = A*r + B*r + C*r") == "| r .-2 .-1 [] O-1 O-2 y |"
+}
+
+test "a lone minus sign gets a block" { expect forward_line("y = -r") == "| r [] y |" }
+
+test "a loop on the forward path is always beneath it" (generated: Generated) {
+  diagram = build.system(source.parse(generated.file())).diagram
+  lanes = of(diagram).lanes
+  forward = [diagram.input] + lanes[0].track.links.map(it => it.reader)
+  expect lanes[0].row == 0 and forward.last() == diagram.output
+  for lane in lanes[1..] {
+    expect lane.row != 0
+    from = forward.find(lane.track.source) else continue
+    to = forward.find((lane.track.join else continue).reader) else continue
+    expect (lane.row > 0) == (to <= from) and lane.runs_left == (to <= from)
+  }
+}
