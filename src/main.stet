@@ -1,15 +1,17 @@
-// blockdiagram [FILE] [-o OUT]
+// blockdiagram [FILE] [-o OUT] [--text]
 //
-// Reads signal equations, and writes the steps that reduce their block diagram.
+// Reads signal equations, and writes an SVG handout that reduces their block diagram step by step.
 import cli
 import io
 import system
+import ./handout
 import ./lesson
 
 // Draws signal equations as a block diagram, and reduces it step by step.
 data Options {
   file: cli.File?,  // the equations (standard input if there's no file)
   out: cli.File?,   // save the handout here, and don't print it
+  text: Bool,       // write the steps as plain text, without pictures
 }
 
 Options is cli.Cli { file as "FILE", out as "-o --out" }
@@ -31,7 +33,7 @@ fn run(options: Options) {
   bytes = contents else fail Failure.read_failed("the handout would overwrite the equations")
   equations = bytes.utf8() else fail Failure.refused("the equations aren't UTF-8")
   taught = lesson.of(equations) catch e { fail Failure.refused(e.text()) }
-  output = taught.plain()
+  output = if options.text { taught.plain() } else { handout.svg(taught) }
   io.save_or_print(options.out?.path(), add => add(output)) catch e {
     fail Failure.write_failed("the handout wasn't written: {e.text()}")
   }

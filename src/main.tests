@@ -38,10 +38,11 @@ fn refusal(exit_code: u8, message: Str) -> CommandResult {
 
 test "the spec's example, from a file or from standard input" with scenarios {
   with_tool(() => {
-    expect run_command("servo") == CommandResult { stdout: servo_steps }
-    expect run_command("", input: servo) == CommandResult { stdout: servo_steps }
+    expect run_command("servo --text") == CommandResult { stdout: servo_steps }
+    expect run_command("--text", input: servo) == CommandResult { stdout: servo_steps }
     expect run_command("servo -o old") == CommandResult {}
-    expect read_file("old") == servo_steps
+    picture = run_command("servo").stdout
+    expect picture.starts_with("<svg ") and read_file("old") == picture
   })
 }
 

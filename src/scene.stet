@@ -38,7 +38,7 @@ pub data Scene {
 
 pub const radius = 11.0
 const label_lift = 5.0
-const row_gap = 14.0
+const row_gap = 18.0
 
 // A formula that's wider than this is left to the text, and its block shows its name.
 const widest_in_crowd = 230.0
@@ -86,7 +86,7 @@ fn measure(item: Item, diagram: Diagram, symbols: Symbols, widest: F64) -> Measu
     :block(use) => {
       (content, tag) = block_writing(diagram, use, symbols, widest)
       (width, height) = box_size(content)
-      tag_height = if tag is some(name) { name.setting.height() + 3.0 } else { 0.0 }
+      tag_height = if tag is some(name) { name.setting.height() + 7.0 } else { 0.0 }
       Measured {
         half_width: width / 2.0 + 15.0,
         above: height / 2.0 + tag_height,

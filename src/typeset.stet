@@ -14,9 +14,9 @@ pub data Setting { width: F64 = 0.0, above: F64 = 0.0, below: F64 = 0.0, marks: 
 // Part of a row. A row that's too long can break before an operator.
 data Piece { setting: Setting, can_start_row: Bool = false }
 
-pub const font_size = 18.0
+const font_size = 18.0
 const script_size = 12.5
-pub const axis = 4.6  // how far the bar of a fraction is above the baseline
+const axis = 4.6  // how far the bar of a fraction is above the baseline
 const row_gap = 7.0
 
 // The widths of A to Z and a to z in Times Italic, in thousandths of the font size.
@@ -73,28 +73,31 @@ fn glyphs(text: Str, size: F64 = font_size, is_italic: Bool = false, margin: F64
   Setting { width, above: 0.72 * size, below: 0.24 * size, marks }
 }
 
-// Splits G12 or K_p into a base and a subscript, which may be empty.
-pub fn split_name(name: Str) -> (Text, Text) {
-  if name.cut('_') is (base, some(rest)) {
-    return if base.char_count() == 1 and not rest.is_empty() { (base, rest) } else { (name, "") }
+// The parts of a name such as G12, K_p or e′. All but the base may be empty.
+pub data Name { base: Text, subscript: Text, primes: Text }
+
+pub fn Name.new(text: Str) -> Name {
+  unprimed = text.replace("′", "")
+  primes = text[unprimed.size..]
+  if unprimed.cut('_') is (base, some(subscript)) {
+    if base.char_count() == 1 and not subscript.is_empty() {
+      return Name { base, subscript, primes }
+    }
+
+    return Name { base: unprimed, subscript: "", primes }
   }
 
-  stem = symbols.stem(name)
-  (stem, name[stem.size..])
+  stem = symbols.stem(unprimed)
+  Name { base: stem, subscript: unprimed[stem.size..], primes }
 }
 
-fn set_name(name: Str) -> Setting {
-  unprimed = name.replace("′", "")
-  (base, subscript) = split_name(unprimed)
-  var setting = glyphs(base, is_italic: true, margin: 0.5)
-  if not subscript.is_empty() {
-    setting.append(
-      glyphs(subscript, script_size, is_italic: not subscript.bytes[0].is_digit()),
-      4.0,
-    )
+fn set_name(name: Name) -> Setting {
+  var setting = glyphs(name.base, is_italic: true, margin: 0.5)
+  if name.subscript.bytes.first() is some(first) {
+    setting.append(glyphs(name.subscript, script_size, is_italic: not first.is_digit()), 4.0)
   }
 
-  if unprimed != name { setting.append(glyphs(name[unprimed.size..], margin: 0.5)) }
+  if not name.primes.is_empty() { setting.append(glyphs(name.primes, margin: 0.5)) }
   setting
 }
 
@@ -151,7 +154,7 @@ fn attach_before(edit parts: List<Piece>, take setting: Setting, can_start_row: 
 fn pieces(written: Formula, max_width: F64) -> List<Piece> {
   match written {
     :number(digits) => [Piece { setting: glyphs(digits) }]
-    :name(name) => [Piece { setting: set_name(name) }]
+    :name(name) => [Piece { setting: set_name(Name(name)) }]
     :sum(addends) => sum_pieces(addends, max_width)
     :product(factors) => product_pieces(factors, max_width)
     :quotient(top, bottom) => [
@@ -210,7 +213,7 @@ fn needs_dot(left: Formula, right: Formula) -> Bool {
 
 fn is_word(factor: Formula) -> Bool {
   match factor {
-    :name(name) => split_name(name.replace("′", "")).0.char_count() > 1
+    :name(name) => Name(name).base.char_count() > 1
     :power(base, _) => is_word(base)
     else => false
   }

@@ -19,7 +19,7 @@ expect_text() {
 }
 
 printf 'error = target - output\noutput = K/s * error\n' > in
-expect_exit 0 "$PROGRAM" in
+expect_exit 0 "$PROGRAM" in --text
 expect_text out 'output/target = K/(s + K)'
 
 expect_exit 2 "$PROGRAM" missing

@@ -1,0 +1,160 @@
+// Lays a lesson out as one SVG page.
+import markup
+import unicode/wrapping
+import ./drawing { px }
+import ./lesson { Identity, Lesson, Stage }
+import ./scene { Point, Scene }
+import ./typeset
+
+const margin = 44.0
+const least_width = 760.0  // of the text, which a wider diagram stretches
+const muted = "#4a5563"
+const caption_size = 16.0
+
+// `y` and `right` are how far the page is filled.
+type Page { width: F64, right: F64 = 0.0, y: F64 = 0.0, parts: List<Html> = [] }
+
+pub fn svg(taught: Lesson) -> Text {
+  scenes = taught.stages.map(it => scene.of(it.diagram, taught.symbols))
+  var page = Page { width: least_width }
+  for drawn in scenes { page.width = max(page.width, drawn.width.ceil()) }
+
+  page.add_title(taught.title)
+  page.add_legend(taught)
+  for at, stage in taught.stages { page.add_stage(stage, scenes[at]) }
+  page.add_result(taught)
+
+  (width, height) = (px(page.right + 2.0 * margin), px(page.y.ceil() + 2.0 * margin))
+  document: Html = """
+    <svg xmlns='http://www.w3.org/2000/svg' width='{width}' height='{height}' viewBox='0 0 {width} {height}' font-family='Times New Roman, Times, Liberation Serif, serif' fill='{drawing.ink}'>
+    <title>{taught.title}</title>
+    <rect width='{width}' height='{height}' fill='#ffffff'/>
+    <g transform='translate({px(margin)} {px(margin)})'>
+    {page.parts}</g>
+    </svg>
+
+    """
+  document.xml()
+}
+
+// Upright and bold letters are a little wider than the italics that typeset measures.
+fn rows_of(text: Str, size: F64, width: F64) -> List<Text> {
+  wrapping.at_spaces(text, width, word => 1.1 * typeset.text_width(word.replace("`", ""), size))
+}
+
+fn Page.add_title(edit self, title: Str) {
+  for row in rows_of(title, 28.0, @width) {
+    @parts.push("<text y='{px(@y + 22.0)}' font-size='28' font-weight='bold'>{row}</text>\n")
+    @y += 34.0
+  }
+}
+
+fn Page.add_legend(edit self, taught: Lesson) {
+  y = @y + 14.0
+  var x = 0.0
+  if taught.stages.any(it => not it.made.is_empty()) {
+    @parts.push(drawing.frame(Point { x: x + 12.0, y }, 22.0, 14.0, :made))
+    x = @add_key(x, y, "made in this step")
+  }
+
+  if taught.stages.any(it => not it.used_next.is_empty()) {
+    @parts.push(drawing.halo(Point { x: x + 12.0, y }, 14.0, 6.0))
+    x = @add_key(x, y, "used in the next step")
+  }
+
+  if not taught.stages[0].diagram.kept.is_empty() {
+    @parts.push(drawing.pill(Point { x: x + 12.0, y }, 22.0, 14.0))
+    x = @add_key(x, y, "kept signal")
+  }
+
+  if x > 0.0 { @y += 24.0 }
+}
+
+// Returns where the next key starts.
+fn Page.add_key(edit self, x: F64, y: F64, meaning: Str) -> F64 {
+  @parts.push(
+    "<text x='{px(x + 30.0)}' y='{px(y + 4.5)}' font-size='14' fill='{muted}'>{meaning}</text>\n"
+  )
+  x + 56.0 + typeset.text_width(meaning, 14.0)
+}
+
+fn Page.add_stage(edit self, stage: Stage, drawn: Scene) {
+  @add_heading(stage.heading, stage.caption)
+  @y += 22.0
+  picture = drawing.diagram(drawn, stage)
+  left = ((@width - drawn.width) / 2.0).round()
+  @parts.push(
+    "<g class='diagram' transform='translate({px(left)} {px(@y.ceil())})'>\n{picture}</g>\n"
+  )
+  @y = @y.ceil() + drawn.height
+  @add_identities(stage.identities, "#f4f6f9")
+}
+
+fn Page.add_result(edit self, taught: Lesson) {
+  @add_heading("Result", taught.conclusion)
+  @add_identities(taught.results, "#fdf6e3")
+}
+
+fn Page.add_heading(edit self, heading: Str, caption: Str) {
+  @y += 46.0
+  @parts.push("<text y='{px(@y)}' font-size='20' font-weight='bold'>{heading}</text>\n")
+  @parts.push("<rect y='{px(@y + 7.0)}' width='{px(@width)}' height='1' fill='#c5ccd6'/>\n")
+  @y += 7.0
+  for row in rows_of(caption, caption_size, @width) {
+    @y += 21.0
+    var spans = List<Html>()
+    for at, text in row.split('`').list() { spans.push(span(text, is_name: at % 2 == 1)) }
+    @parts.push("<text y='{px(@y)}' font-size='{px(caption_size)}' fill='{muted}'>{spans}</text>\n")
+  }
+}
+
+fn span(text: Str, is_name: Bool) -> Html {
+  if not is_name { return "{text}" }
+
+  name = typeset.Name.new(text)
+  subscript: Html = if name.subscript.is_empty() {
+    ""
+  } else {
+    "<tspan font-size='11' baseline-shift='-3'>{name.subscript}</tspan>"
+  }
+
+  "<tspan font-style='italic' fill='{drawing.ink}'>{name.base}{subscript}{name.primes}</tspan>"
+}
+
+// Sets the formulas on a tinted panel, in as many columns as fit.
+fn Page.add_identities(edit self, identities: [Identity], tint: Str) {
+  if identities.is_empty() { return }
+
+  (padding, gap) = (18.0, 12.0)
+  inner_width = @width - 2.0 * padding
+  settings = identities.map(it => typeset.set_identity(it, inner_width))
+  var widest = 0.0
+  for setting in settings { widest = max(widest, setting.width) }
+  columns = (inner_width / (widest + 30.0)).floor().to_int_clamped(1, 3)
+
+  top = @y + 18.0
+  var formulas = List<Html>(), bottom = top + gap, done = 0
+  for row in settings.chunks(columns) {
+    var above = 0.0, below = 0.0
+    for setting in row {
+      (above, below) = (max(above, setting.above), max(below, setting.below))
+    }
+
+    for column, setting in row {
+      x = padding + F64(column) * inner_width / F64(columns)
+      formulas.push(drawing.setting(setting, x, bottom + above, lesson.plain(identities[done])))
+      done += 1
+    }
+
+    bottom += above + below + gap
+  }
+
+  // A formula with nowhere to break widens the page, so that it isn't cut off.
+  panel_width = max(@width, widest + 2.0 * padding)
+  @right = max(@right, panel_width)
+  @parts.push(
+    "<rect y='{px(top)}' width='{px(panel_width)}' height='{px(bottom - top)}' rx='6' fill='{tint}'/>\n"
+  )
+  @parts.append(formulas)
+  @y = bottom
+}
