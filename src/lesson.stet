@@ -117,6 +117,8 @@ fn stage_for(number: Int, before: Diagram, group: [Step], system: System) -> Sta
     if before.equations.get(signal) != terms { identities.push(equation_of(after, signal)) }
   }
 
+  if identities.is_empty() { identities.push(equation_of(after, after.output)) }
+
   Stage {
     heading: "Step {number}: {heading}",
     caption: "{explanation}{renaming}".trim(),
@@ -164,7 +166,7 @@ fn describe(step: Step, after: Diagram) -> (Text, Text) {
     )
     :eliminate(signal) => (
       "Eliminate an inner signal",
-      "The paths interlock, so no series, parallel or loop pattern fits. Wherever `{signal}` is read, its equation takes its place.",
+      "No series, parallel or loop pattern fits, so the equation for `{signal}` takes its place wherever it is read.",
     )
     :bypass(signal, readers) => (
       "Move a branch point",

@@ -21,6 +21,7 @@ test "every printed formula is true of the plain solution" (generated: Generated
     return
   }
 
+  expect lesson.stages.all(it => not it.identities.is_empty())
   var known = systems.solve(generated.flows()) else panic("equations with no solution were reduced")
   known["x0"] = 1
   identities = lesson.stages.flat_map(it => it.identities) + lesson.results

@@ -24,7 +24,7 @@ test "blocks in series multiply" {
 }
 
 test "blocks in parallel add, with their signs" {
-  expect story("y = -A*r + B*r") == ["parallel(\"y\", 0, 1) T1 = B - A = -A + B;"]
+  expect story("y = -A*r + B*r") == ["parallel(\"y\", 0, 1) T1 = B - A = B - A;"]
   expect ending("y = -A*r - r") == ["y = -T1*r"]
 }
 

@@ -66,6 +66,7 @@ fn decimal_value(text: Str) -> Fraction {
 pub fn Symbols.formula_of(self, value: Fraction) -> Formula {
   var top = @addends(value.numerator), bottom = @addends(value.denominator)
   if bottom[0].sign is :minus { (top, bottom) = (opposites(top), opposites(bottom)) }
+  if top is [Addend { sign: :minus, .. }, Addend { sign: :plus, .. }] { top.reverse() }
   if top.is_empty() or top.any(it => it.sign is :plus) {
     formula.quotient(formula.sum(top), formula.sum(bottom))
   } else {

@@ -13,7 +13,7 @@ test "a fraction is written as a textbook would write it" {
   expect simplified("G / (G*H - 1)") == "-G/(1 - G*H)"
   expect simplified("G10*G2 + H*G1*G2 + G1*G3 + 1") == "1 + G1*G3 + G2*G10 + G1*G2*H"
   expect simplified("K / ((s + a)*(s + b) + K)") == "K/(s^2 + (a + b)*s + K + a*b)"
-  expect simplified("1 - s*z - s*a") == "-(a + z)*s + 1"
+  expect simplified("1 - s*z - s*a") == "1 - (a + z)*s"
   expect simplified("(s^2 - 1) / (s + 1)") == "s - 1"
   expect simplified("G - G") == "0"
 }

@@ -43,7 +43,8 @@ pub fn of(diagram: Diagram) -> List<Track> {
   tracks
 }
 
-// Returns a path from the input to the output that has many signals and few minus signs.
+// Returns a path from the input to the output that has many signals. It avoids terms that are
+// subtracted from others, since those are usually feedback.
 fn forward_path(diagram: Diagram, all_uses: Uses) -> List<Use> {
   order = flow_order(diagram, all_uses)
   var best = Map<Text, (Int, Use?)>()
@@ -53,7 +54,7 @@ fn forward_path(diagram: Diagram, all_uses: Uses) -> List<Use> {
     for at, term in diagram.equations[signal] {
       if term.from == diagram.output { continue }
       (before, _) = best.get(term.from) else continue
-      score = before + if term.sign is :plus { 1 } else { -1 }
+      score = before + if at > 0 and term.sign is :minus { -3 } else { 1 }
       if choice is not some((highest, _)) or score > highest {
         choice = (score, Use { reader: signal, at })
       }
