@@ -24,6 +24,13 @@ type Builder {
 data Scaled { sign: Sign, coefficient: Formula, signal: Text }
 
 pub fn system(source: Source) -> System {
+  // Every signal on a `keep:` line is kept. The input needs no keeping, since it has no equation.
+  claim if succeeds {
+    every mention in source.kept {
+      mention.text == result.diagram.input or result.diagram.kept.has(mention.text)
+    }
+  }
+
   defined = defined_signals(source)
   input = find_input(source, defined)
   output = find_output(source, defined)

@@ -83,11 +83,16 @@ pub fn Diagram.sources(self, signal: Str) -> List<Text> {
 
 pub fn Diagram.is_protected(self, signal: Str) -> Bool { signal == @output or @kept.has(signal) }
 
+// Reports whether two diagrams have the same input, output and kept signals.
+pub spec fn Diagram.has_same_marks(self, other: Diagram) -> Bool {
+  @input == other.input and @output == other.output and @kept == other.kept
+}
+
 pub fn Diagram.set(edit self, signal: Str, take terms: List<Term>) { @equations[signal] = terms }
 
 // This is the only way for a signal to leave a diagram.
 pub fn Diagram.remove(edit self, signal: Str) {
-  require not @is_protected(signal)
+  proved require not @is_protected(signal)
 
   @equations.retain((name, _) => name != signal)
 }

@@ -13,8 +13,22 @@ pub type Move =
   | eliminate(Text)  // No pattern fits, so the signal's equation takes its place everywhere.
   | bypass(signal: Text, readers: List<Text>)  // The same for these readers, and the signal stays.
 
+// Reports whether a move leaves the output and the kept signals in the diagram.
+pub spec fn Move.is_allowed(self, diagram: Diagram) -> Bool {
+  match self {
+    :rename(signal)
+      | :drop(signal)
+      | :series(signal)
+      | :eliminate(signal)
+      | :feedback(signal, _, _) => signal != diagram.output and not diagram.kept.has(signal)
+    :parallel(_, _, _) | :self_loop(_, _) | :bypass(_, _) => true
+  }
+}
+
 // Returns none if nothing more can be done.
 pub fn next(diagram: Diagram) -> Move? {
+  claim if result is some(move) { move.is_allowed(diagram) }
+
   all_uses = diagram.all_uses()
   inner = diagram.equations.keys()
     .filter(it => not diagram.is_protected(it) and not reads(diagram, it, it))

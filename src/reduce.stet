@@ -17,6 +17,14 @@ type Workshop { letter: Text, made: Int = 0, definitions: List<Definition> = [] 
 
 // Ends at a diagram with no loops, and no signals but the input, the output and the kept ones.
 pub fn steps(system: System) -> List<Step> {
+  // No step eliminates the output or a kept signal.
+  claim if succeeds {
+    every step in result {
+      step.diagram.equations.has(system.diagram.output)
+        and every signal in system.diagram.kept { step.diagram.equations.has(signal) }
+    }
+  }
+
   var workshop = Workshop { letter: free_letter(system.names) }
   var diagram = copy system.diagram, taken = List<Step>()
   while moves.next(diagram) is some(move) {
@@ -49,6 +57,9 @@ fn free_letter(names: Set<Text>) -> Text {
 }
 
 fn Workshop.apply(edit self, edit diagram: Diagram, move: Move) {
+  proved require move.is_allowed(diagram)
+  claim diagram.has_same_marks(old diagram)
+
   match move {
     :rename(signal) | :drop(signal) | :series(signal) | :eliminate(signal) => {
       @substitute(edit diagram, signal, diagram.equations.keys())
