@@ -30,6 +30,8 @@ pub fn gcd(a: Polynomial, b: Polynomial) -> Polynomial {
 
 // Divides by something that's known to be a divisor.
 pub fn cancel(dividend: Polynomial, divisor: Polynomial) -> Polynomial {
+  claim every point: [Int] { divisor.at(point) * result.at(point) == dividend.at(point) }
+
   if divisor == polynomial.one() { return dividend }
   dividend.divided_by(divisor) else panic("a common divisor divides exactly")
 }

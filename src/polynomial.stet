@@ -12,6 +12,23 @@ pub type Polynomial { pub readonly monomials: List<Monomial> }
 
 pub Polynomial is Equal
 
+// The claims below say that the arithmetic is right at every `point`, which gives each symbol a
+// whole number. Polynomials that agree at every point are the same.
+pub spec fn Polynomial.at(self, point: [Int]) -> Int { total(@monomials, point) }
+
+pub spec fn total(monomials: [Monomial], point: [Int]) -> Int { monomials.sum(it => it.at(point)) }
+
+pub spec fn Monomial.at(self, point: [Int]) -> Int {
+  @coefficient.value() * raised(point, @powers, @powers.size)
+}
+
+// Multiplies the first `count` symbols, each to its power.
+pub spec fn raised(point: [Int], powers: [Size], count: Int) -> Int {
+  if count <= 0 { return 1 }
+  raised(point, powers, count - 1)
+    * (point.get(count - 1) else 0).power(powers.get(count - 1) else 0)
+}
+
 // Returns the power of `symbol`, which is 0 past the end of the list.
 pub fn power_of(powers: [Size], symbol: Int) -> Size { powers.get(symbol) else 0 }
 
@@ -21,9 +38,18 @@ fn without_last_zeros(take powers: Powers) -> Powers {
 }
 
 fn Monomial.times(self, other: Monomial) -> Monomial {
+  claim every point: [Int] { result.at(point) == @at(point) * other.at(point) }
+
   size = max(@powers.size, other.powers.size)
   powers: Powers = List.filled_by(size, at => power_of(@powers, at) + power_of(other.powers, at))
-  Monomial { coefficient: @coefficient.mul(other.coefficient), powers }
+  product = Monomial { coefficient: @coefficient.mul(other.coefficient), powers }
+  prove every point: [Int] { product.at(point) == @at(point) * other.at(point) } by {
+    powers_add(point, @powers, other.powers, product.powers, size)
+    last_zeros_are_ignored(point, @powers, size)
+    last_zeros_are_ignored(point, other.powers, size)
+  }
+
+  product
 }
 
 // Returns none unless the division is exact.
@@ -67,15 +93,31 @@ pub fn Polynomial.leads_with_minus(self) -> Bool {
 }
 
 pub fn Polynomial.negated(self) -> Polynomial {
+  claim every point: [Int] { result.at(point) == -@at(point) }
+
   Polynomial {
     monomials: @monomials.map(it => Monomial { ..it, coefficient: it.coefficient.neg() }),
   }
 }
 
 pub fn Polynomial.plus(self, other: Polynomial) -> Polynomial {
+  claim every point: [Int] { result.at(point) == @at(point) + other.at(point) }
+
   var monomials = List<Monomial>(), next = 0
-  for left in @monomials {
+  for done, left in @monomials {
+    invariant 0 <= next <= other.monomials.size
+    invariant every point: [Int] {
+      total(monomials, point)
+        == total(@monomials[..done], point) + total(other.monomials[..next], point)
+    }
+
     while next < other.monomials.size and other.monomials[next].powers < left.powers {
+      invariant 0 <= next <= other.monomials.size
+      invariant every point: [Int] {
+        total(monomials, point)
+          == total(@monomials[..done], point) + total(other.monomials[..next], point)
+      }
+
       monomials.push(other.monomials[next])
       next += 1
     }
@@ -95,13 +137,19 @@ pub fn Polynomial.plus(self, other: Polynomial) -> Polynomial {
 
 pub fn Polynomial.minus(self, other: Polynomial) -> Polynomial { @plus(other.negated()) }
 
-pub fn Polynomial.times(self, other: Polynomial) -> Polynomial { @times_all(other.monomials) }
+pub fn Polynomial.times(self, other: Polynomial) -> Polynomial {
+  claim every point: [Int] { result.at(point) == @at(point) * other.at(point) }
+
+  @times_all(other.monomials)
+}
 
 // Halving the list keeps the sums that are merged about the same size.
 fn Polynomial.times_all(self, factors: [Monomial]) -> Polynomial {
+  claim every point: [Int] { result.at(point) == @at(point) * total(factors, point) }
+
   match factors {
     [] => zero()
-    [factor] => Polynomial { monomials: @monomials.map(it => it.times(factor)) }
+    [factor] => @times_one(factor)
     else => {
       half = factors.size / 2
       @times_all(factors[..half]).plus(@times_all(factors[half..]))
@@ -109,8 +157,28 @@ fn Polynomial.times_all(self, factors: [Monomial]) -> Polynomial {
   }
 }
 
+fn Polynomial.times_one(self, factor: Monomial) -> Polynomial {
+  claim every point: [Int] { result.at(point) == @at(point) * factor.at(point) }
+
+  var monomials = List<Monomial>()
+  for done, monomial in @monomials {
+    invariant every point: [Int] {
+      total(monomials, point) == total(@monomials[..done], point) * factor.at(point)
+    }
+
+    monomials.push(monomial.times(factor))
+  }
+
+  Polynomial { monomials }
+}
+
 // Returns none unless the division is exact.
 pub fn Polynomial.divided_by(self, divisor: Polynomial) -> Polynomial? {
+  // This holds because the quotient is multiplied back on every call.
+  claim if result is some(quotient) {
+    every point: [Int] { divisor.at(point) * quotient.at(point) == @at(point) }
+  }
+
   quotient = try @long_division(divisor)
   if divisor.times(quotient) != self { panic("long division is exact") }
   quotient
@@ -163,4 +231,24 @@ pub fn Polynomial.coefficients_of(self, symbol: Size) -> Map<Size, Polynomial> {
   }
 
   coefficients
+}
+
+proof fn last_zeros_are_ignored(point: [Int], powers: [Size], count: Int) {
+  require count >= powers.size
+  claim raised(point, powers, count) == raised(point, powers, powers.size)
+  decreases count
+
+  if count > powers.size { last_zeros_are_ignored(point, powers, count - 1) }
+}
+
+proof fn powers_add(point: [Int], a: [Size], b: [Size], sum: [Size], count: Int) {
+  require count <= sum.size
+  require every at in 0..sum.size { sum[at] == (a.get(at) else 0) + (b.get(at) else 0) }
+  claim raised(point, sum, count) == raised(point, a, count) * raised(point, b, count)
+  decreases count
+
+  if count > 0 {
+    powers_add(point, a, b, sum, count - 1)
+    power_of_sum(point.get(count - 1) else 0, a.get(count - 1) else 0, b.get(count - 1) else 0)
+  }
 }
