@@ -45,6 +45,8 @@ fn Monomial.times(self, other: Monomial) -> Monomial {
   product = Monomial { coefficient: @coefficient.mul(other.coefficient), powers }
   prove every point: [Int] { product.at(point) == @at(point) * other.at(point) } by {
     powers_add(point, @powers, other.powers, product.powers, size)
+
+    // Either list may be the shorter one.
     last_zeros_are_ignored(point, @powers, size)
     last_zeros_are_ignored(point, other.powers, size)
   }
@@ -105,7 +107,6 @@ pub fn Polynomial.plus(self, other: Polynomial) -> Polynomial {
 
   var monomials = List<Monomial>(), next = 0
   for done, left in @monomials {
-    invariant 0 <= next <= other.monomials.size
     invariant every point: [Int] {
       total(monomials, point)
         == total(@monomials[..done], point) + total(other.monomials[..next], point)
