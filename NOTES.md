@@ -17,3 +17,23 @@
    over anything else.
 6. The forward path is one straight line, with its feedback loops nested beneath it.
 7. Equations that can't be drawn or reduced are refused with a reason, and no handout is written.
+
+## Other rules
+- A sum of more than two terms is a row of circles. Each passes its total to the next with a plus.
+- An equation with a single, negative term has no circle, so its block shows the minus sign.
+- A sum of signals in brackets gets a circle of its own, and its signal is called Σ1, Σ2 and so on.
+- New blocks are called T1, T2 and so on, or by another letter if the equations use T. A block whose
+  formula is too wide shows just that name.
+- When a loop is closed, what's left of its sum gets a prime, as in e′, since it's a new signal.
+- A name that only labels a wire is left out along with a neighboring step, whose caption says so.
+- A signal that nothing reads is drawn, and then dropped unless it's kept.
+- The forward path is the route with the most signals, avoiding terms that are subtracted from
+  others. Feedforward paths go above it. A path that starts or ends on another branch stays on that
+  branch's side, even if it's feedback. Where wires have to cross, the level one hops.
+- Symbols commute, so blocks can't be matrices. `s` is only special in how a formula is arranged.
+- `G_1` and `G1` are the same name. `equals`, `plus`, `minus`, `times` and `over` can't be names.
+- A loop with a gain of exactly 1 is refused, unless an outer loop changes its gain. So equations
+  that could only be solved by rearranging them, and not by substitution, are refused too.
+- A signal that the input doesn't reach is refused, and so is a term that isn't linear in the signals.
+- A power can't be above 1,000, with nested powers multiplied, and brackets can't nest about 200 deep.
+- The handout is never saved over the file of equations that's named on the command line.
