@@ -40,9 +40,10 @@ Symbols work as well as words, and a coefficient can be any ratio of polynomials
 Each step combines two blocks in series, combines two in parallel or closes a loop. When none of
 those fits, it eliminates an inner signal.
 
-Formulas are multiplied out, so many interlocked loops that each have their own symbols get slow. A
-ladder of 12 such stages takes under a second, and one of 16, whose answer has 1,597 terms, takes
-about 45 seconds. A chain of 400 blocks takes half a second.
+Formulas are multiplied out, so many interlocked loops with many symbols get slow. A ladder of 12
+such stages takes under a second, and one of 16, whose answer has 1,597 terms, takes most of a
+minute. Ten tangled signals with second-order blocks can take half a minute. A chain of 400 blocks
+takes under a second.
 
 ## How sure it is
 

@@ -72,13 +72,13 @@ fn gcd_with_linear(linear: Polynomial, other: Polynomial, symbol: Size) -> Polyn
 }
 
 // The method of Char, Geddes and Gonnet: put a large number in place of `symbol`, take the divisor
-// of what's left, and read its digits in that base as coefficients. If the base is over twice the
-// coefficients, a result that divides both is the greatest. Euclid's algorithm is simpler, but its
-// remainders grow too fast with several symbols.
+// of what's left, and read its digits in that base as coefficients. If the base is well over twice
+// the coefficients of either side, a result that divides both is the greatest. Euclid's algorithm
+// is simpler, but its remainders grow too fast with several symbols.
 fn gcd_by_evaluation(a: Polynomial, b: Polynomial, symbol: Size) -> Polynomial {
   number = polynomial.constant(common_number(a).gcd(common_number(b)).to_integer())
   (left, right) = (without_common_number(a), without_common_number(b))
-  var bits = max(coefficient_bits(left), coefficient_bits(right)) + 4
+  var bits = min(coefficient_bits(left), coefficient_bits(right)) + 4
   loop {
     base = Integer.from_int(1).shl(bits).add_int(1)
     image = gcd(evaluated(left, symbol, base), evaluated(right, symbol, base))
