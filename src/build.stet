@@ -23,30 +23,24 @@ type Builder {
 // A signal times a coefficient.
 data Scaled { sign: Sign, coefficient: Formula, signal: Text }
 
-pub fn system(source: Source) -> System {
-  // Every signal on a `keep:` line is kept. The input needs no keeping, since it has no equation.
-  claim if succeeds {
-    every mention in source.kept {
-      mention.text == result.diagram.input or result.diagram.kept.has(mention.text)
+// Reports whether a diagram has the input and the output that the file names, and an equation for
+// every signal on a `keep:` line. The input needs no keeping, since it has no equation.
+pub spec fn has_marks_of(diagram: Diagram, source: Source) -> Bool {
+  (if source.input is some(input) { diagram.input == input.text } else { true })
+    and diagram.output == (source.output?.text else "output")
+    and every mention in source.kept {
+      mention.text == diagram.input
+        or (diagram.kept.has(mention.text) and diagram.equations.has(mention.text))
     }
-  }
+}
+
+pub fn system(source: Source) -> System {
+  claim if succeeds { has_marks_of(result.diagram, source) }
 
   defined = defined_signals(source)
   input = find_input(source, defined)
   output = find_output(source, defined)
-  var kept = List<Text>()
-  for mention in source.kept {
-    if mention.text == input { continue }
-    if not defined.has(mention.text) {
-      fail Mistake {
-        line: mention.line,
-        message: "{mention.text} can't be kept, since it isn't a signal",
-      }
-    }
-
-    kept.push_unique(mention.text)
-  }
-
+  kept = find_kept(source, defined, input)
   signals = defined.union(Set.of([input]))
   mentioned = source.equations.flat_map(it => it.formula.names())
   symbols = Symbols.new(mentioned.filter(name => not signals.has(name)))
@@ -57,6 +51,7 @@ pub fn system(source: Source) -> System {
   }
 
   diagram = Diagram.new(input, output, kept, builder.equations)
+  prove has_marks_of(diagram, source)
   check_connected(diagram, source)
   System { diagram, symbols, names: builder.names }
 }
@@ -79,6 +74,8 @@ fn defined_signals(source: Source) -> Set<Text> {
 }
 
 fn find_input(source: Source, defined: Set<Text>) -> Text {
+  claim if succeeds and source.input is some(input) { result == input.text }
+
   if source.input is some(input) {
     if not defined.has(input.text) { return input.text }
     fail Mistake {
@@ -112,6 +109,8 @@ fn lone_name(side: Formula, defined: Set<Text>) -> Text? {
 }
 
 fn find_output(source: Source, defined: Set<Text>) -> Text {
+  claim if succeeds { result == (source.output?.text else "output") }
+
   if source.output is some(output) {
     if defined.has(output.text) { return output.text }
     fail Mistake { line: output.line, message: "the output, {output.text}, has no equation" }
@@ -119,6 +118,27 @@ fn find_output(source: Source, defined: Set<Text>) -> Text {
 
   if defined.has("output") { return "output" }
   fail Mistake { line: none, message: "name the output, with a line such as `output: y`" }
+}
+
+fn find_kept(source: Source, defined: Set<Text>, input: Str) -> List<Text> {
+  claim if succeeds {
+    every mention in source.kept { mention.text == input or result.has(mention.text) }
+  }
+
+  var kept = List<Text>()
+  for mention in source.kept {
+    if mention.text == input { continue }
+    if not defined.has(mention.text) {
+      fail Mistake {
+        line: mention.line,
+        message: "{mention.text} can't be kept, since it isn't a signal",
+      }
+    }
+
+    kept.push_unique(mention.text)
+  }
+
+  kept
 }
 
 fn check_connected(diagram: Diagram, source: Source) {

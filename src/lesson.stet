@@ -28,6 +28,11 @@ pub data Lesson {
 }
 
 pub fn of(text: Str) -> Lesson {
+  // Every stage has the output, and each signal on a `keep:` line.
+  claim if succeeds and source.parse(text) returns written {
+    every stage in result.stages { build.has_marks_of(stage.diagram, written) }
+  }
+
   parsed = source.parse(text)
   system = build.system(parsed)
   steps = reduce.steps(system)
@@ -35,14 +40,8 @@ pub fn of(text: Str) -> Lesson {
   answer = solution.verified([start] + steps.map(it => it.diagram))
     else panic("a step changed what the equations mean")
 
-  var stages: List<Stage> = [first_stage(start)]
-  for group in grouped(steps) {
-    number = stages.size
-    stage = stage_for(number, stages[number - 1].diagram, group, system)
-    stages[number - 1].used_next = group.flat_map(step => step.definitions.flat_map(it => it.parts))
-    stages.push(stage)
-  }
-
+  stages = stages_of(system, steps)
+  prove every stage in stages { stage.diagram.has_same_marks(start) }
   others = start.kept.filter(it => it != start.output)
   results = ([start.output] + others).map(signal => {
     identity: Identity = [
@@ -62,7 +61,30 @@ pub fn of(text: Str) -> Lesson {
   Lesson { title, symbols: system.symbols, stages, conclusion, results }
 }
 
+// Reports whether a diagram is the first one, or the one after some step.
+spec fn is_reached(diagram: Diagram, start: Diagram, steps: [Step]) -> Bool {
+  identical(diagram, start) or any step in steps { identical(diagram, step.diagram) }
+}
+
+fn stages_of(system: System, steps: [Step]) -> List<Stage> {
+  claim every stage in result { is_reached(stage.diagram, system.diagram, steps) }
+
+  var stages: List<Stage> = [first_stage(system.diagram)]
+  for group in grouped(steps) {
+    invariant every stage in stages { is_reached(stage.diagram, system.diagram, steps) }
+
+    number = stages.size
+    stage = stage_for(number, stages[number - 1].diagram, group, system)
+    stages[number - 1].used_next = group.flat_map(step => step.definitions.flat_map(it => it.parts))
+    stages.push(stage)
+  }
+
+  stages
+}
+
 fn first_stage(start: Diagram) -> Stage {
+  claim identical(result.diagram, start)
+
   keeping = if start.kept.is_empty() { "" } else { " Every step keeps {listed(start.kept)}." }
   Stage {
     heading: "The equations",
@@ -78,6 +100,12 @@ fn equation_of(diagram: Diagram, signal: Str) -> Identity {
 
 // A rename leaves the picture as it was, so it shares a stage with the step beside it.
 fn grouped(steps: [Step]) -> List<List<Step>> {
+  claim every group in result {
+    every step in group {
+      any taken in steps { identical(step, taken) }
+    }
+  }
+
   var groups = List<List<Step>>()
   for step in steps {
     if edit groups.last() is some(group) and (is_rename(step) or group.all(is_rename)) {
@@ -93,6 +121,8 @@ fn grouped(steps: [Step]) -> List<List<Step>> {
 fn is_rename(step: Step) -> Bool { step.move is :rename(_) }
 
 fn stage_for(number: Int, before: Diagram, group: [Step], system: System) -> Stage {
+  claim group.last() is some(step) and identical(result.diagram, step.diagram)
+
   main = group[group.find_where(it => not is_rename(it)) else 0]
   after = group[group.size - 1].diagram
   (heading, explanation) = describe(main, after)

@@ -19,6 +19,10 @@ Options is cli.Cli { file as "FILE", out as "-o --out" }
 // The ways that a run can fail. Each one holds the message for the user.
 type Failure = refused(Text) | read_failed(Text) | write_failed(Text)
 
+// Nothing is written unless the equations were accepted.
+claim before io.save_or_print(_, _) { lesson.of returned _ }
+claim never uses files except [files.read, io.save_or_print]
+
 // Returns none if the handout would be saved over the equations.
 fn read_equations(options: Options) -> List<u8>? {
   if options.file is some(file) and options.out is some(out) {
@@ -29,6 +33,15 @@ fn read_equations(options: Options) -> List<u8>? {
 }
 
 fn run(options: Options) {
+  // What's drawn or printed is the lesson that `lesson.of` made, so its claims cover the handout.
+  claim before handout.svg(drawn) {
+    any lesson.of(_) returned made { identical(made, drawn) }
+  }
+
+  claim before lesson.Lesson.plain(told) {
+    any lesson.of(_) returned made { identical(made, told) }
+  }
+
   contents = read_equations(options) catch e { fail Failure.read_failed("{e}") }
   bytes = contents else fail Failure.read_failed("the handout would overwrite the equations")
   equations = bytes.utf8() else fail Failure.refused("the equations aren't UTF-8")

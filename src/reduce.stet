@@ -25,6 +25,10 @@ pub fn steps(system: System) -> List<Step> {
     }
   }
 
+  claim if succeeds {
+    every step in result { step.diagram.has_same_marks(system.diagram) }
+  }
+
   var workshop = Workshop { letter: free_letter(system.names) }
   var diagram = copy system.diagram, taken = List<Step>()
   while moves.next(diagram) is some(move) {
