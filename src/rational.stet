@@ -211,3 +211,79 @@ pub proof fn inverse_cancels(x: Rational) {
   product_of_ratios(x.top, x.bottom, x.bottom, x.top)
   equal_ratios(x.top * x.bottom, x.bottom * x.top, 1, 1)
 }
+
+pub proof fn addends_swap(x: Rational, y: Rational, z: Rational) {
+  claim x.plus(y).plus(z) == x.plus(z).plus(y)
+
+  addition_associates(x, y, z)
+  addition_associates(x, z, y)
+  addition_commutes(y, z)
+}
+
+pub proof fn factors_swap(x: Rational, y: Rational, z: Rational) {
+  claim x.times(y).times(z) == x.times(z).times(y)
+
+  multiplication_associates(x, y, z)
+  multiplication_associates(x, z, y)
+  multiplication_commutes(y, z)
+}
+
+pub proof fn products_regroup(a: Rational, b: Rational, c: Rational, d: Rational) {
+  claim a.times(b).times(c.times(d)) == a.times(c).times(b.times(d))
+
+  multiplication_associates(a.times(b), c, d)
+  multiplication_associates(a.times(c), b, d)
+  factors_swap(a, b, c)
+}
+
+pub proof fn addend_moves(x: Rational, y: Rational, z: Rational) {
+  claim (x == y.plus(z)) == (x.minus(z) == y)
+
+  addition_associates(y, z, z.negated())
+  addends_swap(x, z.negated(), z)
+  addition_associates(x, z, z.negated())
+  negation_cancels(z)
+  zero_and_one(x)
+  zero_and_one(y)
+}
+
+pub proof fn factor_moves(x: Rational, y: Rational, factor: Rational) {
+  require factor != zero()
+  claim (factor.times(x) == y) == (x == factor.inverse().times(y))
+
+  multiplication_associates(factor.inverse(), factor, x)
+  multiplication_associates(factor, factor.inverse(), y)
+  multiplication_commutes(factor, factor.inverse())
+  inverse_cancels(factor)
+  zero_and_one(x)
+  zero_and_one(y)
+}
+
+pub proof fn sum_distributes(x: Rational, y: Rational, z: Rational) {
+  claim x.plus(y).times(z) == x.times(z).plus(y.times(z))
+
+  multiplication_distributes(z, x, y)
+  multiplication_commutes(z, x)
+  multiplication_commutes(z, y)
+  multiplication_commutes(z, x.plus(y))
+}
+
+pub proof fn difference_is_zero(x: Rational, y: Rational) {
+  claim (x.minus(y) == zero()) == (x == y)
+
+  addend_moves(x, zero(), y)
+  zero_and_one(y)
+}
+
+// The textbook's rule for a loop: x = t + g*x just when x = t/(1 - g).
+pub proof fn loop_closes(x: Rational, t: Rational, g: Rational) {
+  require g != one()
+  claim (x == t.plus(g.times(x))) == (x == one().minus(g).inverse().times(t))
+
+  addend_moves(x, t, g.times(x))
+  sum_distributes(one(), g.negated(), x)
+  multiplication_associates(whole(-1), g, x)
+  zero_and_one(x)
+  difference_is_zero(one(), g)
+  factor_moves(x, t, one().minus(g))
+}

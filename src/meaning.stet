@@ -1,0 +1,106 @@
+// What a diagram means, for claims to use. None of this is built into the program.
+//
+// A `point` gives each symbol a whole number, so that each block's gain is a rational number.
+// Ratios of polynomials that agree wherever neither divides by zero are the same.
+import ./diagram { Diagram, Term }
+import ./formula { Sign }
+import ./rational { Rational }
+
+part proofs/meaning
+
+// A number for every name.
+pub spec data Values { settings: List<Setting> }
+pub spec data Setting { name: Text, value: Rational }
+
+pub spec fn Values.of(self, name: Str) -> Rational {
+  opaque
+
+  decreases @settings.size
+
+  last = @settings.last() else return rational.zero()
+  if last.name == name {
+    last.value
+  } else {
+    Values { settings: @settings[..@settings.size - 1] }.of(name)
+  }
+}
+
+pub spec fn Values.changed(self, name: Str, value: Rational) -> Values {
+  opaque
+
+  claim every other: Text {
+    result.of(other) == if other == name { value } else { @of(other) }
+  }
+
+  Values { settings: @settings + [Setting { name, value }] }
+}
+
+pub spec fn unit(sign: Sign) -> Rational {
+  if sign is :plus { rational.one() } else { rational.whole(-1) }
+}
+
+// What a term's block multiplies by.
+pub spec fn gain(term: Term, point: [Int]) -> Rational {
+  if term.block is some(block) { block.gain.at(point) } else { rational.one() }
+}
+
+pub spec fn signed_gain(term: Term, point: [Int]) -> Rational {
+  unit(term.sign).times(gain(term, point))
+}
+
+// The gain of a path through all of the terms.
+pub spec fn path_gain(terms: [Term], point: [Int]) -> Rational {
+  last = terms.last() else return rational.one()
+  path_gain(terms[..terms.size - 1], point).times(signed_gain(last, point))
+}
+
+// What a term adds to its signal.
+pub spec fn flow(term: Term, point: [Int], values: Values) -> Rational {
+  signed_gain(term, point).times(values.of(term.from))
+}
+
+pub spec fn total(terms: [Term], point: [Int], values: Values) -> Rational {
+  last = terms.last() else return rational.zero()
+  total(terms[..terms.size - 1], point, values).plus(flow(last, point, values))
+}
+
+// Reports whether a term's block avoids dividing by zero.
+pub spec fn has_gain(term: Term, point: [Int]) -> Bool {
+  if term.block is some(block) { block.gain.is_defined(point) } else { true }
+}
+
+pub spec fn have_gains(terms: [Term], point: [Int]) -> Bool {
+  every term in terms { has_gain(term, point) }
+}
+
+pub spec fn is_defined(diagram: Diagram, point: [Int]) -> Bool {
+  every _, terms in diagram.equations { have_gains(terms, point) }
+}
+
+pub spec fn solves(values: Values, diagram: Diagram, point: [Int]) -> Bool {
+  every signal, terms in diagram.equations { values.of(signal) == total(terms, point, values) }
+}
+
+// Reports whether the input, the output and the kept signals have the same values in both.
+pub spec fn agree(a: Values, b: Values, diagram: Diagram) -> Bool {
+  a.of(diagram.input) == b.of(diagram.input)
+    and a.of(diagram.output) == b.of(diagram.output)
+    and every signal in diagram.kept { a.of(signal) == b.of(signal) }
+}
+
+// Reports whether `diagram` has a solution with these values for its input, its output and its kept
+// signals.
+pub spec fn allows(diagram: Diagram, values: Values, point: [Int]) -> Bool {
+  opaque
+  any solution: Values {
+    solves(solution, diagram, point) and agree(solution, values, diagram)
+  }
+}
+
+// Reports whether both have the same relationship between input, output and kept signals.
+pub spec fn is_equivalent(before: Diagram, after: Diagram, point: [Int]) -> Bool {
+  opaque
+  after.has_same_marks(before) and is_defined(after, point) and every values: Values {
+    allows(before, values, point) == allows(after, values, point)
+  }
+}
