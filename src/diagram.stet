@@ -2,6 +2,8 @@
 // circle, and one that several terms read is a branch point.
 import ./formula { Addend, Formula, Sign }
 import ./fraction { Fraction }
+import ./meaning
+import ./rational
 
 pub data Block {
   id: Int,
@@ -23,6 +25,9 @@ pub type Diagram {
   claim @equations.has(@output)
   claim every signal in @kept { @equations.has(signal) }
 
+  // Nothing determines the input.
+  claim not @equations.has(@input)
+
 pub fn Diagram.new(
   input: Str,
   output: Str,
@@ -30,6 +35,7 @@ pub fn Diagram.new(
   take equations: Map<Text, List<Term>>,
 ) -> Diagram {
   require equations.has(output), kept.all(signal => equations.has(signal))
+  require not equations.has(input)
 
   Diagram { input, output, kept, equations }
 }
@@ -40,10 +46,20 @@ pub fn Term.label(self) -> Formula {
 
 // The block's gain, without the term's sign.
 pub fn Term.gain(self) -> Fraction {
+  claim every p: [Int] {
+    if meaning.has_gain(self, p) { result.equals_at(p, meaning.gain(self, p)) }
+  }
+
   if @block is some(block) { block.gain } else { fraction.one() }
 }
 
 pub fn Term.signed_gain(self) -> Fraction {
+  claim every p: [Int] {
+    if meaning.has_gain(self, p) { result.equals_at(p, meaning.signed_gain(self, p)) }
+  } by {
+    rational.zero_and_one(meaning.gain(self, p))
+  }
+
   if @sign is :plus { @gain() } else { @gain().negated() }
 }
 
@@ -59,14 +75,50 @@ pub data Use { reader: Text, at: Size }
 
 // Returns the uses of every signal, including the input.
 pub fn Diagram.all_uses(self) -> Map<Text, List<Use>> {
+  claim @has_uses(result)
+  claim every reader, terms in @equations {
+    every at, term in terms { is_listed(result, term.from, reader, at) }
+  }
+
   var found = Map<Text, List<Use>>()
   found[@input] = []
   for signal, _ in @equations { found[signal] = [] }
   for reader, terms in @equations {
-    for at, term in terms { found[term.from].push(Use { reader, at }) }
+    invariant @has_uses(found)
+    invariant every name, done in @equations {
+      _rest.has(name) or every at, term in done { is_listed(found, term.from, name, at) }
+    }
+
+    spec earlier = found
+    for at, term in terms {
+      invariant @has_uses(found)
+      invariant every signal, listed in earlier {
+        found.get(signal) is some(now) and listed.is_prefix_of(now)
+      }
+
+      invariant every i in 0..at { is_listed(found, terms[i].from, reader, i) }
+
+      found[term.from].push(Use { reader, at })
+    }
   }
 
   found
+}
+
+// Reports whether each use that's listed is a real one.
+pub spec fn Diagram.has_uses(self, all_uses: Map<Text, List<Use>>) -> Bool {
+  every signal, listed in all_uses {
+    every use in listed { @reads_at(use.reader, use.at, signal) }
+  }
+}
+
+pub spec fn Diagram.reads_at(self, reader: Str, at: Int, signal: Str) -> Bool {
+  @equations.get(reader) is some(terms) and 0 <= at < terms.size and terms[at].from == signal
+}
+
+pub spec fn is_listed(all_uses: Map<Text, List<Use>>, signal: Str, reader: Str, at: Int) -> Bool {
+  all_uses.get(signal) is some(listed)
+    and any use in listed { use.reader == reader and use.at == at }
 }
 
 pub fn Diagram.term(self, use: Use) -> read Term { @equations[use.reader][use.at] }
@@ -81,6 +133,16 @@ pub fn Diagram.sources(self, signal: Str) -> List<Text> {
   if signal == @input { [] } else { @equations[signal].map(it => it.from) }
 }
 
+pub fn Diagram.mentions(self, signal: Str) -> Bool {
+  claim result or every _, terms in @equations {
+    every term in terms { term.from != signal }
+  }
+
+  signal == @input
+    or @equations.has(signal)
+    or @equations.any((_, terms) => terms.any(it => it.from == signal))
+}
+
 pub fn Diagram.is_protected(self, signal: Str) -> Bool { signal == @output or @kept.has(signal) }
 
 // Reports whether two diagrams have the same input, output and kept signals.
@@ -88,7 +150,11 @@ pub spec fn Diagram.has_same_marks(self, other: Diagram) -> Bool {
   @input == other.input and @output == other.output and @kept == other.kept
 }
 
-pub fn Diagram.set(edit self, signal: Str, take terms: List<Term>) { @equations[signal] = terms }
+pub fn Diagram.set(edit self, signal: Str, take terms: List<Term>) {
+  proved require signal != @input
+
+  @equations[signal] = terms
+}
 
 // This is the only way for a signal to leave a diagram.
 pub fn Diagram.remove(edit self, signal: Str) {

@@ -25,9 +25,29 @@ pub spec fn Move.is_allowed(self, diagram: Diagram) -> Bool {
   }
 }
 
+// Reports whether the diagram has the pattern that the move's algebra needs.
+pub spec fn Move.fits(self, diagram: Diagram) -> Bool {
+  match self {
+    :rename(signal) | :drop(signal) | :series(signal) | :eliminate(signal) | :bypass(signal, _) =>
+      not reads(diagram, signal, signal)
+    :parallel(signal, first, second) => diagram.equations.get(signal) is some(terms)
+      and first < second < terms.size
+      and terms[first].from == terms[second].from
+    :feedback(sum, after, at) => sum != after
+      and diagram.reads_at(sum, at, after)
+      and diagram.equations.get(after) is some([forward])
+      and forward.from == sum
+      and every reader, _ in diagram.equations {
+        reader == after or not reads(diagram, reader, sum)
+      }
+    :self_loop(signal, at) => diagram.reads_at(signal, at, signal)
+  }
+}
+
 // Returns none if nothing more can be done.
 pub fn next(diagram: Diagram) -> Move? {
   claim if result is some(move) { move.is_allowed(diagram) }
+  claim if result is some(move) { move.fits(diagram) }
 
   all_uses = diagram.all_uses()
   inner = diagram.equations.keys()
@@ -76,6 +96,8 @@ fn only_labels_wire(diagram: Diagram, signal: Str, signal_uses: [Use]) -> Bool {
 }
 
 fn find_parallel(diagram: Diagram) -> Move? {
+  claim if result is some(move) { move.is_allowed(diagram) and move.fits(diagram) }
+
   for signal, terms in diagram.equations {
     for second, term in terms {
       if terms[..second].find_where(it => it.from == term.from) is some(first) {
@@ -90,6 +112,13 @@ fn find_parallel(diagram: Diagram) -> Move? {
 // A loop with a gain of exactly 1 is passed over, here and below, since its formula would divide by
 // zero. An outer loop may still change its gain.
 fn find_feedback(diagram: Diagram, sum: Str, sum_uses: [Use]) -> (Text, Size)? {
+  claim if result is some((after, at)) {
+    sum_uses is [use]
+      and use.reader == after
+      and diagram.reads_at(sum, at, after)
+      and diagram.equations.get(after) is some([_])
+  }
+
   [use] = sum_uses else return none
   [forward] = diagram.equations[use.reader] else return none
   at = try diagram.equations[sum].find_where(it => it.from == use.reader)
@@ -98,6 +127,8 @@ fn find_feedback(diagram: Diagram, sum: Str, sum_uses: [Use]) -> (Text, Size)? {
 }
 
 fn find_self_loop(diagram: Diagram) -> Move? {
+  claim if result is some(move) { move.is_allowed(diagram) and move.fits(diagram) }
+
   for signal, terms in diagram.equations {
     if terms.find_where(it => it.from == signal and it.signed_gain() != fraction.one())
         is some(at) {
@@ -128,6 +159,8 @@ fn elimination_cost(diagram: Diagram, signal: Str, signal_uses: [Use]) -> (Int, 
 // Opens a loop whose signals all have to stay. The one furthest from the input is taken out of the
 // loop, by giving its equation to the others in the loop.
 fn find_bypass(diagram: Diagram, all_uses: Map<Text, List<Use>>) -> Move? {
+  claim if result is some(move) { move.is_allowed(diagram) and move.fits(diagram) }
+
   nearest_first = graph.reachable([diagram.input], it => all_uses[it].map(use => use.reader)).keys()
   for signal in reverse nearest_first[1..] {
     if reads(diagram, signal, signal) { continue }
