@@ -139,6 +139,23 @@ pub fn Fraction.times(self, other: Fraction) -> Fraction {
   Fraction { numerator: top_left.times(top_right), denominator: bottom_left.times(bottom_right) }
 }
 
+pub fn Fraction.raised(self, power: Size) -> Fraction {
+  claim every p: [Int] {
+    if @is_defined(p) { result.equals_at(p, @at(p).power(power)) }
+  }
+
+  var product = one()
+  for done in 0..power {
+    invariant every p: [Int] {
+      if @is_defined(p) { product.equals_at(p, @at(p).power(done)) }
+    }
+
+    product = product.times(self)
+  }
+
+  product
+}
+
 // Returns none if `divisor` is zero.
 pub fn Fraction.divided_by(self, divisor: Fraction) -> Fraction? {
   claim (result is none) == divisor.is_zero()

@@ -1,9 +1,10 @@
-// What a diagram means, for claims to use. None of this is built into the program.
+// What formulas and diagrams mean, for claims to use. None of this is built into the program.
 //
 // A `point` gives each symbol a whole number, so that each block's gain is a rational number.
 // Ratios of polynomials that agree wherever neither divides by zero are the same.
+import big
 import ./diagram { Diagram, Term }
-import ./formula { Sign }
+import ./formula { Addend, Formula, Sign }
 import ./rational { Rational }
 
 part proofs/meaning
@@ -25,18 +26,61 @@ pub spec fn Values.of(self, name: Str) -> Rational {
   }
 }
 
-pub spec fn Values.changed(self, name: Str, value: Rational) -> Values {
+pub spec fn Values.changed(self, name: Str, number: Rational) -> Values {
   opaque
 
   claim every other: Text {
-    result.of(other) == if other == name { value } else { @of(other) }
+    result.of(other) == if other == name { number } else { @of(other) }
   }
 
-  Values { settings: @settings + [Setting { name, value }] }
+  Values { settings: @settings + [Setting { name, value: number }] }
 }
 
 pub spec fn unit(sign: Sign) -> Rational {
   if sign is :plus { rational.one() } else { rational.whole(-1) }
+}
+
+pub spec fn value(written: Formula, values: Values) -> Rational {
+  match written {
+    :number(text) => numeral(text)
+    :name(name) => values.of(name)
+    :sum(addends) => sum_of(addends, values)
+    :product(factors) => product_of(factors, values)
+    :quotient(top, bottom) => value(top, values).over(value(bottom, values))
+    :power(base, power) => value(base, values).power(power)
+  }
+}
+
+pub spec fn sum_of(addends: [Addend], values: Values) -> Rational {
+  last = addends.last() else return rational.zero()
+  sum_of(addends[..addends.size - 1], values)
+    .plus(unit(last.sign).times(value(last.formula, values)))
+}
+
+pub spec fn product_of(factors: [Formula], values: Values) -> Rational {
+  last = factors.last() else return rational.one()
+  product_of(factors[..factors.size - 1], values).times(value(last, values))
+}
+
+// Digits, perhaps with a decimal point.
+pub spec fn numeral(text: Str) -> Rational {
+  opaque
+  (whole, after_point) = text.bytes.cut('.')
+  places = after_point else []
+  rational.ratio(value_of_digits(whole + places, 10), big.power(10, places.size))
+}
+
+// Reports whether a formula avoids dividing by zero.
+pub spec fn is_finite(written: Formula, values: Values) -> Bool {
+  match written {
+    :number(_) | :name(_) => true
+    :sum(addends) => every addend in addends { is_finite(addend.formula, values) }
+    :product(factors) => every factor in factors { is_finite(factor, values) }
+    :quotient(top, bottom) => is_finite(top, values)
+      and is_finite(bottom, values)
+      and value(bottom, values) != rational.zero()
+    :power(base, _) => is_finite(base, values)
+  }
 }
 
 // What a term's block multiplies by.

@@ -33,6 +33,8 @@ pub spec fn raised(point: [Int], powers: [Size], count: Int) -> Int {
 pub fn power_of(powers: [Size], symbol: Int) -> Size { powers.get(symbol) else 0 }
 
 fn without_last_zeros(take powers: Powers) -> Powers {
+  claim if (old powers).last() != 0 { result == old powers }
+
   while powers.last() == 0 { _ = powers.pop() }
   powers
 }
@@ -71,9 +73,19 @@ pub fn zero() -> Polynomial { Polynomial { monomials: [] } }
 
 pub fn one() -> Polynomial { constant(Integer.from_int(1)) }
 
-pub fn constant(number: Integer) -> Polynomial { single(number, []) }
+pub fn constant(number: Integer) -> Polynomial {
+  claim every point: [Int] { result.at(point) == number.value() }
+
+  single(number, [])
+}
 
 pub fn symbol_power(symbol: Size, power: Size) -> Polynomial {
+  claim every point: [Int] {
+    if power == 1 { result.at(point) == (point.get(symbol) else 0) }
+  } by {
+    zero_powers_give_one(point, result.monomials[0].powers, symbol)
+  }
+
   single(
     Integer.from_int(1),
     List.filled_by(symbol + 1, at => if at == symbol { power } else { 0 }),
@@ -252,4 +264,12 @@ proof fn powers_add(point: [Int], a: [Size], b: [Size], sum: [Size], count: Int)
     powers_add(point, a, b, sum, count - 1)
     power_of_sum(point.get(count - 1) else 0, a.get(count - 1) else 0, b.get(count - 1) else 0)
   }
+}
+
+proof fn zero_powers_give_one(point: [Int], powers: [Size], count: Int) {
+  require count <= powers.size, every at in 0..count { powers[at] == 0 }
+  claim raised(point, powers, count) == 1
+  decreases count
+
+  if count > 0 { zero_powers_give_one(point, powers, count - 1) }
 }

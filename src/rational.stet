@@ -54,6 +54,12 @@ pub spec fn Rational.inverse(self) -> Rational {
 
 pub spec fn Rational.over(self, divisor: Rational) -> Rational { @times(divisor.inverse()) }
 
+pub spec fn Rational.power(self, count: Int) -> Rational {
+  decreases count
+
+  if count <= 0 { one() } else { @power(count - 1).times(self) }
+}
+
 // Euclid's algorithm, as a continued fraction.
 spec fn lowest_terms(top: Int, bottom: Int) -> (Int, Int) {
   opaque
@@ -286,4 +292,13 @@ pub proof fn loop_closes(x: Rational, t: Rational, g: Rational) {
   zero_and_one(x)
   difference_is_zero(one(), g)
   factor_moves(x, t, one().minus(g))
+}
+
+pub proof fn whole_over_whole(top: Int, bottom: Int) {
+  require bottom != 0
+  claim whole(bottom) != zero() and whole(top).over(whole(bottom)) == ratio(top, bottom)
+
+  equal_ratios(bottom, 1, 0, 1)
+  inverse_of_ratio(bottom, 1)
+  product_of_ratios(top, 1, 1, bottom)
 }

@@ -2,10 +2,16 @@
 import big { Integer }
 import ./formula { Addend, Formula }
 import ./fraction { Fraction }
+import ./meaning { Values }
 import ./polynomial { Monomial, Polynomial }
+import ./rational
+
+part proofs/symbols
 
 // The names that coefficients are made of, in the order in which a product lists them.
 pub type Symbols { names: List<Text>, numbers: Map<Text, Size> }
+  // No two symbols share a number.
+  claim every name, number in @numbers { @names.get(number) == name }
 
 // The Laplace variable ends a product, and a sum is arranged by its falling powers.
 const laplace = "s"
@@ -24,40 +30,85 @@ pub fn stem(name: Str) -> Text {
   name[..(name.bytes.find_last_where(it => not it.is_digit()) else -1) + 1]
 }
 
+// Reports whether `values` gives each symbol the number that `point` has for it.
+pub spec fn Symbols.are_at(self, point: [Int], values: Values) -> Bool {
+  every name, number in @numbers { values.of(name) == rational.whole(point.get(number) else 0) }
+}
+
+// Reports whether `exact` equals the formula, wherever that doesn't divide by zero.
+pub spec fn Symbols.is_value(self, exact: Fraction, written: Formula) -> Bool {
+  every p: [Int] {
+    every values: Values {
+      if @are_at(p, values) and meaning.is_finite(written, values) {
+        exact.equals_at(p, meaning.value(written, values))
+      }
+    }
+  }
+}
+
 // Returns none if the formula divides by zero.
 pub fn Symbols.value_of(self, written: Formula) -> Fraction? {
+  claim if result is some(exact) { @is_value(exact, written) }
+
   match written {
     :number(text) => decimal_value(text)
     :name(name) => fraction.whole(polynomial.symbol_power(@numbers[name], 1))
     :sum(addends) => {
       var sum = fraction.zero()
-      for addend in addends {
+      for done, addend in addends {
+        invariant @is_sum(sum, addends[..done])
+
         value = try @value_of(addend.formula)
-        sum = if addend.sign is :plus { sum.plus(value) } else { sum.minus(value) }
+        next = if addend.sign is :plus { sum.plus(value) } else { sum.minus(value) }
+        proof sum_grows(self, addends, done, sum, value, next)
+        sum = next
       }
 
       sum
     }
     :product(factors) => {
       var product = fraction.one()
-      for factor in factors { product = product.times(try @value_of(factor)) }
+      for done, factor in factors {
+        invariant @is_product(product, factors[..done])
+
+        value = try @value_of(factor)
+        next = product.times(value)
+        proof product_grows_by(self, factors, done, product, value, next)
+        product = next
+      }
+
       product
     }
     :quotient(top, bottom) => (try @value_of(top)).divided_by(try @value_of(bottom))
-    :power(base, power) => {
-      value = try @value_of(base)
-      var product = fraction.one()
-      for _ in 0..power { product = product.times(value) }
-      product
-    }
+    :power(base, power) => (try @value_of(base)).raised(power)
   }
 }
 
+fn whole_number(digits: [u8]) -> Integer {
+  claim result.value() == value_of_digits(digits, 10)
+
+  var number = Integer.from_int(0)
+  for done, digit in digits {
+    invariant number.value() == value_of_digits(digits[..done], 10)
+
+    number = number.mul_int(10).add_int(digit.to_digit(10) else panic("a number is digits"))
+  }
+
+  number
+}
+
 fn decimal_value(text: Str) -> Fraction {
-  (whole, after_point) = text.cut('.')
-  places = after_point else ""
-  digits = Integer.parse_decimal("{whole}{places}", text.size) else panic("a number is digits")
+  claim every p: [Int] { result.equals_at(p, meaning.numeral(text)) }
+
+  (whole, after_point) = text.bytes.cut('.')
+  places = after_point else []
+  digits = whole_number(concat([whole, places]))
   scale = Integer.from_int(10).pow(places.size)
+  prove meaning.numeral(text) == rational.ratio(digits.value(), scale.value()) by {
+    unfold meaning.numeral(text)
+  }
+
+  proof rational.whole_over_whole(digits.value(), scale.value())
   fraction.whole(polynomial.constant(digits)).divided_by(fraction.whole(polynomial.constant(scale)))
     else panic("a power of ten isn't zero")
 }
