@@ -1,9 +1,13 @@
 // Turns the instructor's equations into a diagram, or says why they aren't one.
 import graph
 import ./diagram { Block, Diagram, Term }
-import ./formula { Formula, Sign }
-import ./source { Mistake, Source }
+import ./formula { Addend, Formula, Sign }
+import ./meaning { Values, labeled_total, unit, value }
+import ./rational
+import ./source { Equation, Mistake, Source }
 import ./symbols { Symbols }
+
+part proofs/build
 
 pub data System {
   diagram: Diagram,
@@ -11,11 +15,13 @@ pub data System {
   names: Set<Text>,  // every name in use, whether it's a signal or a symbol
 }
 
+type Equations = Map<Text, List<Term>>
+
 type Builder {
   signals: Set<Text>,
   symbols: Symbols,
   names: Set<Text>,
-  equations: Map<Text, List<Term>> = Map(),
+  equations: Equations = Map(),
   block_count: Int = 0,
   line: Int = 0,
 }
@@ -34,8 +40,106 @@ pub spec fn has_marks_of(diagram: Diagram, source: Source) -> Bool {
     }
 }
 
+// Returns the terms of a right side, as they're written.
+spec fn written_terms(side: Formula) -> [Addend] {
+  if side is :sum(addends) { addends } else { [Addend { sign: :plus, formula: side }] }
+}
+
+// Reports whether there's a term for each addend, in order and with its sign.
+spec fn has_signs(terms: [Term], addends: [Addend], equations: Equations) -> Bool {
+  terms.size == addends.size and every at, addend in addends {
+    has_signal_under(addend.formula, terms[at].sign.times(addend.sign), terms[at].from, equations)
+  }
+}
+
+// Reports whether `signal` is a factor of `part`, under minus signs that multiply to `sign`. A sum
+// in brackets stands for a signal whose own terms have that sum's signs.
+spec fn has_signal_under(part: Formula, sign: Sign, signal: Str, equations: Equations) -> Bool {
+  match part {
+    :name(name) => name == signal and sign is :plus
+    :sum([only]) => has_signal_under(only.formula, sign.times(only.sign), signal, equations)
+    :sum(addends) => sign is :plus
+      and equations.get(signal) is some(terms)
+      and has_signs(terms, addends, equations)
+    :product(factors) => any factor in factors { has_signal_under(factor, sign, signal, equations) }
+    :quotient(top, _) => has_signal_under(top, sign, signal, equations)
+    :number(_) | :power(_, _) => false
+  }
+}
+
+// Reports whether every summing input has the sign that its equation gives it.
+pub spec fn has_written_signs(diagram: Diagram, source: Source) -> Bool {
+  every equation in source.equations {
+    diagram.equations.get(equation.signal) is some(terms)
+      and has_signs(terms, written_terms(equation.formula), diagram.equations)
+  }
+}
+
+// Reports whether each signal's terms add up to its right side, whatever numbers the names have.
+// Only the signals that stand for brackets aren't free: they have to satisfy their own equations.
+pub spec fn has_written_sides(diagram: Diagram, source: Source) -> Bool {
+  every equation in source.equations {
+    diagram.equations.get(equation.signal) is some(terms) and every values: Values {
+      if brackets_are_solved(diagram, source, values) {
+        labeled_total(terms, values) == value(equation.formula, values)
+      }
+    }
+  }
+}
+
+spec fn brackets_are_solved(diagram: Diagram, source: Source, values: Values) -> Bool {
+  every signal, terms in diagram.equations {
+    (any equation in source.equations { equation.signal == signal })
+      or values.of(signal) == labeled_total(terms, values)
+  }
+}
+
+// Reports whether each block's gain is what its label says.
+pub spec fn has_labeled_gains(equations: Map<Text, List<Term>>, symbols: Symbols) -> Bool {
+  every _, terms in equations {
+    every term in terms { is_labeled(term.block, symbols) }
+  }
+}
+
+spec fn is_labeled(block: Frozen<Block>?, symbols: Symbols) -> Bool {
+  if block is some(it) { symbols.is_value(it.gain, it.label) } else { true }
+}
+
+// Those two together: whatever solves the diagram solves the equations as they're written.
+pub proof fn solves_written_equations(
+  diagram: Diagram,
+  symbols: Symbols,
+  source: Source,
+  point: [Int],
+  values: Values,
+) {
+  require has_written_sides(diagram, source), has_labeled_gains(diagram.equations, symbols)
+  require symbols.are_at(point, values), meaning.solves(values, diagram, point)
+  require every _, terms in diagram.equations { have_finite_labels(terms, values) }
+  claim every equation in source.equations {
+    values.of(equation.signal) == value(equation.formula, values)
+  }
+
+  prove every signal, terms in diagram.equations {
+    values.of(signal) == labeled_total(terms, values)
+  } by {
+    labels_give_total(terms, symbols, point, values)
+  }
+
+  prove brackets_are_solved(diagram, source, values)
+}
+
+spec fn have_finite_labels(terms: [Term], values: Values) -> Bool {
+  every term in terms {
+    if term.block is some(block) { meaning.is_finite(block.label, values) }
+  }
+}
+
 pub fn system(source: Source) -> System {
   claim if succeeds { has_marks_of(result.diagram, source) }
+  claim if succeeds { has_written_signs(result.diagram, source) }
+  claim if succeeds { has_written_sides(result.diagram, source) }
+  claim if succeeds { has_labeled_gains(result.diagram.equations, result.symbols) }
 
   defined = defined_signals(source)
   input = find_input(source, defined)
@@ -45,24 +149,31 @@ pub fn system(source: Source) -> System {
   mentioned = source.equations.flat_map(it => it.formula.names())
   symbols = Symbols.new(mentioned.filter(name => not signals.has(name)))
   var builder = Builder { signals, symbols, names: signals.union(Set.of(mentioned)) }
-  for equation in source.equations {
-    builder.line = equation.line
-    builder.add_equation(equation.signal, equation.formula)
-  }
-
+  builder.add_equations(source.equations)
+  spec all_signals = builder.signals
   diagram = Diagram.new(input, output, kept, builder.equations)
   prove has_marks_of(diagram, source)
+  proof says_what_is_written(diagram, source, all_signals)
   check_connected(diagram, source)
   System { diagram, symbols, names: builder.names }
 }
 
 fn defined_signals(source: Source) -> Set<Text> {
+  claim if succeeds {
+    every equation in source.equations { result.has(equation.signal) }
+  }
+
+  claim if succeeds { has_distinct_signals(source.equations) }
+
   if source.equations.is_empty() {
     fail Mistake { line: none, message: "there are no equations" }
   }
 
   var defined = Set<Text>()
-  for equation in source.equations {
+  for done, equation in source.equations {
+    invariant every earlier in source.equations[..done] { defined.has(earlier.signal) }
+    invariant has_distinct_signals(source.equations[..done])
+
     if defined.has(equation.signal) {
       fail Mistake { line: equation.line, message: "{equation.signal} already has an equation" }
     }
@@ -154,24 +265,93 @@ fn Builder.mistake(self, message: Str) -> Mistake { Mistake { line: @line, messa
 
 fn Builder.has_signal(self, part: Formula) -> Bool { part.names().any(name => @signals.has(name)) }
 
-fn Builder.add_equation(edit self, signal: Str, side: Formula) {
-  addends: List<formula.Addend> = if side is :sum(parts) {
+fn Builder.add_equations(edit self, written: [Equation]) {
+  proved require @is_sound(), @equations.is_empty(), has_distinct_signals(written)
+  proved require every equation in written { @signals.has(equation.signal) }
+  claim if succeeds {
+    @is_sound() and identical(@signals, old @signals) and identical(@symbols, old @symbols)
+  }
+
+  claim if succeeds {
+    every equation in written { has_equation(@equations, @signals, equation) }
+  }
+
+  spec start = self
+  for done, equation in written {
+    invariant @is_sound()
+      and identical(@signals, start.signals)
+      and identical(@symbols, start.symbols)
+    invariant every earlier in written[..done] { has_equation(@equations, @signals, earlier) }
+    invariant every later in written[done..] { not @equations.has(later.signal) }
+
+    spec before = @equations
+    @line = equation.line
+    terms = @terms_of(equation.formula)
+    spec between = @equations
+    @equations[equation.signal] = terms
+    proof terms_still_match(
+      @equations[equation.signal],
+      written_terms(equation.formula),
+      between,
+      @equations,
+      @signals,
+    )
+    prove every earlier in written[..done] { has_equation(@equations, @signals, earlier) } by {
+      terms_still_match(
+        before[earlier.signal],
+        written_terms(earlier.formula),
+        before,
+        @equations,
+        @signals,
+      )
+    }
+  }
+}
+
+fn Builder.terms_of(edit self, side: Formula) -> List<Term> {
+  proved require @is_sound()
+  claim if succeeds { @grew_from(old self) }
+  claim if succeeds {
+    terms_match(result, written_terms(side), @equations, @signals)
+  }
+
+  claim if succeeds {
+    every term in result { is_labeled(term.block, @symbols) }
+  }
+
+  addends: List<Addend> = if side is :sum(parts) {
     parts
   } else {
-    [formula.Addend { sign: :plus, formula: side }]
+    [Addend { sign: :plus, formula: side }]
   }
 
+  spec start = self
   var terms = List<Term>()
-  for addend in addends {
+  for done, addend in addends {
+    invariant @grew_from(start)
+    invariant terms_match(terms, addends[..done], @equations, @signals)
+    invariant every term in terms { is_labeled(term.block, @symbols) }
+
+    spec (before, earlier) = (@equations, terms)
     scaled = @split(addend.formula)
+    spec piece = scaled
     block = @block(scaled.coefficient)
     terms.push(Term { sign: addend.sign.times(scaled.sign), block, from: scaled.signal })
+    proof terms_still_match(earlier, addends[..done], before, @equations, @signals)
+    proof one_more_term(earlier, terms[done], addends, done, piece, @equations, @signals)
   }
 
-  @equations[signal] = terms
+  terms
 }
 
 fn Builder.block(edit self, label: Formula) -> Frozen<Block>? {
+  claim if succeeds {
+    identical(self, Builder { ..old self, block_count: @block_count })
+  }
+
+  claim if succeeds { is_labeled(result, @symbols) }
+  claim if succeeds { (result?.label else formula.one()) == label }
+
   if label == formula.one() { return none }
   gain = @symbols.value_of(label) else fail @mistake("`{label.plain()}` divides by zero")
   @block_count += 1
@@ -179,6 +359,10 @@ fn Builder.block(edit self, label: Formula) -> Frozen<Block>? {
 }
 
 fn Builder.split(edit self, part: Formula) -> Scaled {
+  proved require @is_sound()
+  claim if succeeds { @grew_from(old self) }
+  claim if succeeds { is_split(part, result, @equations, @signals) }
+
   if not @has_signal(part) {
     fail @mistake(
       "`{part.plain()}` has no signal in it: only the input and the names with equations are signals"
@@ -186,22 +370,36 @@ fn Builder.split(edit self, part: Formula) -> Scaled {
   }
 
   match part {
-    :name(signal) => Scaled { sign: :plus, coefficient: formula.one(), signal }
+    :name(signal) => {
+      proof name_splits(part, signal, @equations, @signals)
+      Scaled { sign: :plus, coefficient: formula.one(), signal }
+    }
     :sum([only]) => {
       inner = @split(only.formula)
+      proof negation_splits(part, only, inner, @equations, @signals)
       Scaled { ..inner, sign: only.sign.times(inner.sign) }
     }
-    :sum(_) => Scaled { sign: :plus, coefficient: formula.one(), signal: @add_bracketed_sum(part) }
+    :sum(_) => {
+      signal = @add_bracketed_sum(part)
+      proof brackets_split(part, signal, @equations, @signals)
+      Scaled { sign: :plus, coefficient: formula.one(), signal }
+    }
     :product(factors) if factors.count(it => @has_signal(it)) == 1 => {
       at = factors.find_where(it => @has_signal(it)) else panic("one factor has a signal")
       inner = @split(factors[at])
+      spec piece = inner
       var others = copy factors
       others[at] = inner.coefficient
-      Scaled { ..inner, coefficient: formula.product(others) }
+      coefficient = formula.product(others)
+      proof product_splits(part, factors, at, piece, coefficient, @equations, @signals)
+      Scaled { ..inner, coefficient }
     }
     :quotient(top, bottom) if not @has_signal(bottom) => {
       inner = @split(top)
-      Scaled { ..inner, coefficient: formula.quotient(inner.coefficient, bottom) }
+      spec piece = inner
+      coefficient = formula.quotient(inner.coefficient, bottom)
+      proof quotient_splits(part, top, bottom, piece, coefficient, @equations, @signals)
+      Scaled { ..inner, coefficient }
     }
     else => fail @mistake(
       "`{part.plain()}` isn't linear: a signal can only be multiplied by a coefficient"
@@ -211,10 +409,20 @@ fn Builder.split(edit self, part: Formula) -> Scaled {
 
 // A sum of signals in brackets gets its own summing circle, so that it keeps its signs.
 fn Builder.add_bracketed_sum(edit self, sum: Formula) -> Text {
+  proved require @is_sound()
+  claim if succeeds { @grew_from(old self) and not @signals.has(result) }
+  claim if succeeds {
+    @equations.get(result) is some(terms)
+      and terms_match(terms, written_terms(sum), @equations, @signals)
+  }
+
   var number = 1
   while @names.has("Σ{number}") { number += 1 }
   signal = "Σ{number}"
   @names.add(signal)
-  @add_equation(signal, sum)
+  terms = @terms_of(sum)
+  spec before = @equations
+  @equations[signal] = terms
+  proof terms_still_match(@equations[signal], written_terms(sum), before, @equations, @signals)
   signal
 }

@@ -1,5 +1,7 @@
 // Expressions as they're written and shown, before any algebra is done on them.
 
+import ./meaning { Values, product_of, value }
+
 pub table Sign | ascii: Str | glyph: Str {
   plus         | "+"        | "+"
   minus        | "-"        | "−"
@@ -35,13 +37,37 @@ pub fn signed(sign: Sign, take formula: Formula) -> Formula { sum([Addend { sign
 
 // Leaves out factors of 1, and opens up factors that are products themselves.
 pub fn product(factors: [Formula]) -> Formula {
+  claim every values: Values { value(result, values) == product_of(factors, values) }
+
   var flat = List<Formula>()
-  for factor in factors {
+  for done, factor in factors {
+    invariant every values: Values {
+      product_of(flat, values) == product_of(factors[..done], values)
+    }
+
+    spec before = flat
     if factor is :product(inner) {
       flat.extend(inner)
     } else if factor != one() {
       flat.push(factor)
     }
+
+    prove every values: Values {
+      product_of(flat, values) == product_of(before, values).times(value(factor, values))
+    } by {
+      meaning.one_changes_nothing(product_of(before, values), values)
+      if factor is :product(inner) { meaning.product_of_join(before, inner, values) }
+    }
+  }
+
+  prove every values: Values { value(one(), values) == product_of([], values) } by {
+    meaning.one_changes_nothing(product_of([], values), values)
+  }
+
+  prove every values: Values {
+    if flat is [only] { product_of(flat, values) == value(only, values) }
+  } by {
+    meaning.product_of_one(flat[0], values)
   }
 
   match flat {
@@ -52,6 +78,12 @@ pub fn product(factors: [Formula]) -> Formula {
 }
 
 pub fn quotient(take top: Formula, take bottom: Formula) -> Formula {
+  claim every values: Values {
+    value(result, values) == value(old top, values).over(value(old bottom, values))
+  } by {
+    meaning.one_changes_nothing(value(old top, values), values)
+  }
+
   if bottom == one() { top } else { :quotient(top, bottom) }
 }
 

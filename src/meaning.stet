@@ -108,6 +108,18 @@ pub spec fn total(terms: [Term], point: [Int], values: Values) -> Rational {
   total(terms[..terms.size - 1], point, values).plus(flow(last, point, values))
 }
 
+// What a term's block says that it multiplies by.
+pub spec fn label_value(term: Term, values: Values) -> Rational {
+  if term.block is some(block) { value(block.label, values) } else { rational.one() }
+}
+
+// The same as `total`, but by what the blocks say.
+pub spec fn labeled_total(terms: [Term], values: Values) -> Rational {
+  last = terms.last() else return rational.zero()
+  labeled_total(terms[..terms.size - 1], values)
+    .plus(unit(last.sign).times(label_value(last, values)).times(values.of(last.from)))
+}
+
 // Reports whether a term's block avoids dividing by zero.
 pub spec fn has_gain(term: Term, point: [Int]) -> Bool {
   if term.block is some(block) { block.gain.is_defined(point) } else { true }

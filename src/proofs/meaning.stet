@@ -177,3 +177,58 @@ pub proof fn equivalence_chains(a: Diagram, b: Diagram, c: Diagram, point: [Int]
   unfold is_equivalent(b, c, point)
   unfold is_equivalent(a, c, point)
 }
+
+pub proof fn one_changes_nothing(x: Rational, values: Values) {
+  claim value(formula.one(), values) == rational.one()
+  claim x.times(rational.one()) == x and x.over(rational.one()) == x
+
+  prove "1".bytes.cut('.') is (whole, none) and whole == "1".bytes
+  prove value_of_digits("1".bytes, 10) == 1
+
+  unfold numeral("1")
+  rational.zero_and_one(x)
+  rational.inverse_of_ratio(1, 1)
+}
+
+pub proof fn product_of_one(factor: Formula, values: Values) {
+  claim product_of([factor], values) == value(factor, values)
+
+  rational.zero_and_one(value(factor, values))
+  unfold product_of([factor], values) 2
+}
+
+pub proof fn product_of_join(a: [Formula], b: [Formula], values: Values) {
+  claim product_of(a + b, values) == product_of(a, values).times(product_of(b, values))
+  decreases b.size
+
+  if b.last() is some(last) {
+    rest = b[..b.size - 1]
+    product_of_join(a, rest, values)
+    prove (a + b)[..a.size + b.size - 1] == a + rest
+    rational.multiplication_associates(
+      product_of(a, values),
+      product_of(rest, values),
+      value(last, values),
+    )
+  } else {
+    rational.zero_and_one(product_of(a, values))
+  }
+}
+
+pub proof fn product_without(factors: [Formula], at: Int, values: Values) {
+  require 0 <= at < factors.size
+  claim product_of(factors, values)
+    == product_of(factors.without(at), values).times(value(factors[at], values))
+
+  (left, right) = (factors[..at], factors[at + 1..])
+  prove factors == factors[..at + 1] + right and factors.without(at) == left + right
+  product_of_join(factors[..at + 1], right, values)
+  product_of_join(left, right, values)
+  prove product_of(factors[..at + 1], values)
+    == product_of(left, values).times(value(factors[at], values))
+  rational.factors_swap(
+    product_of(left, values),
+    value(factors[at], values),
+    product_of(right, values),
+  )
+}
