@@ -2,6 +2,7 @@
 import ./build { System }
 import ./diagram { Diagram }
 import ./formula { Formula }
+import ./meaning
 import ./reduce { Step }
 import ./solution
 import ./source
@@ -27,11 +28,38 @@ pub data Lesson {
   results: List<Identity>,
 }
 
+spec fn are_equivalent(stages: [Stage], point: [Int]) -> Bool {
+  every stage in stages {
+    meaning.is_equivalent(stages[0].diagram, stage.diagram, point)
+  }
+}
+
 pub fn of(text: Str) -> Lesson {
   // Every stage has the output, and each signal on a `keep:` line.
   claim if succeeds and source.parse(text) returns written {
     every stage in result.stages { build.has_marks_of(stage.diagram, written) }
   }
+
+  // The first stage says what the file says.
+  claim if succeeds and source.parse(text) returns written {
+    result.stages.first() is some(first)
+      and build.has_written_signs(first.diagram, written)
+      and build.has_written_sides(first.diagram, written)
+      and build.has_labeled_gains(first.diagram.equations, result.symbols)
+  }
+
+  // Every stage has the same relationship between its input, output and kept signals as the first.
+  claim if succeeds
+      and source.parse(text) returns written
+      and build.system(written) returns built
+      and reduce.steps(built) returns taken {
+    every p: [Int] {
+      if reduce.is_regular(built.diagram, taken, p) { are_equivalent(result.stages, p) }
+    }
+  }
+
+  // No lesson is made without the check of its answer.
+  claim if succeeds { solution.verified returned some(_) }
 
   parsed = source.parse(text)
   system = build.system(parsed)
@@ -42,6 +70,12 @@ pub fn of(text: Str) -> Lesson {
 
   stages = stages_of(system, steps)
   prove every stage in stages { stage.diagram.has_same_marks(start) }
+  prove every p: [Int] {
+    if reduce.is_regular(start, steps, p) { are_equivalent(stages, p) }
+  } by {
+    reduce.start_is_equivalent(start, steps, p)
+  }
+
   others = start.kept.filter(it => it != start.output)
   results = ([start.output] + others).map(signal => {
     identity: Identity = [
@@ -67,10 +101,12 @@ spec fn is_reached(diagram: Diagram, start: Diagram, steps: [Step]) -> Bool {
 }
 
 fn stages_of(system: System, steps: [Step]) -> List<Stage> {
+  claim result.first() is some(first) and identical(first.diagram, system.diagram)
   claim every stage in result { is_reached(stage.diagram, system.diagram, steps) }
 
   var stages: List<Stage> = [first_stage(system.diagram)]
   for group in grouped(steps) {
+    invariant stages.first() is some(first) and identical(first.diagram, system.diagram)
     invariant every stage in stages { is_reached(stage.diagram, system.diagram, steps) }
 
     number = stages.size

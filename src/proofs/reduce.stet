@@ -501,3 +501,11 @@ proof fn one_more_step(start: Diagram, steps: [Step], step: Step, p: [Int]) {
     meaning.equivalence_chains(start, before, step.diagram, p)
   }
 }
+
+pub proof fn start_is_equivalent(start: Diagram, steps: [Step], p: [Int]) {
+  require is_regular(start, steps, p)
+  claim is_equivalent(start, start, p)
+  decreases steps.size
+
+  if steps.size > 0 { start_is_equivalent(start, steps[..steps.size - 1], p) }
+}
