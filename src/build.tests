@@ -1,3 +1,5 @@
+import ./systems { Generated }
+
 fn equations_of(text: Str) -> List<Text> {
   built = system(source.parse(text)).diagram
   built.equations.map((signal, _) => "{signal} = {built.formula_for(signal).plain()}")
@@ -16,6 +18,20 @@ test "each term keeps the sign that it's written with" {
   expect terms.map(it => it.from) == ["a", "r", "output", "a", "a"]
 }
 
+test "each term has its sign, gain and signal, however it's written" (generated: Generated) {
+  built = system(source.parse(generated.file()))
+  (edges, flows) = (generated.edges(), generated.flows())
+  expect Set.of(built.diagram.equations.keys()) == Set.of(edges.map(it => it.to))
+  for signal, terms in built.diagram.equations {
+    expect terms.map(it => it.sign is :minus)
+      == edges.filter(it => it.to == signal).map(it => it.is_negative)
+    expect flows.filter(it => it.to == signal) == terms.map(term => {
+      gain = systems.value_of(built.symbols.formula_of(term.signed_gain()), Map())
+      systems.Flow { from: term.from, to: signal, gain }
+    })
+  }
+}
+
 test "a coefficient can be on either side of its signal" {
   expect equations_of("e = r\noutput = K*e*G/(s + 1) + e/2")
     == ["e = r", "output = (K*G/(s + 1))*e + (1/2)*e"]
@@ -24,6 +40,8 @@ test "a coefficient can be on either side of its signal" {
 test "signals in brackets get their own summing circle" {
   expect equations_of("output = (Kp + Ki/s)*(r - (output - Σ1*r))")
     == ["Σ3 = output - Σ1*r", "Σ2 = r - Σ3", "output = (Kp + Ki/s)*Σ2"]
+  expect equations_of("output = (r - output)") == ["output = r - output"]
+  expect equations_of("output = -(r - output)") == ["Σ1 = r - output", "output = -Σ1"]
 }
 
 test "the input and the output can be named or found" {

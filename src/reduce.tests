@@ -97,7 +97,7 @@ test "every step agrees with a plain solution of the equations" (generated: Gene
   }
 
   expected = systems.solve(generated.flows()) else panic("equations with no solution were reduced")
-  protected = Set.of(generated.kept_signals() + ["x{generated.output + 1}"])
+  protected = Set.of(generated.kept_signals() + [generated.output_signal()])
   var named_blocks = Map<Text, Int>(), last = copy system.diagram
   for step in taken {
     solution = systems.solve(flows_of(step.diagram, system)) else panic("a stage has no solution")

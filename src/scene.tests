@@ -154,7 +154,7 @@ test "the circles of each sum show the signs of its equation" (generated: Genera
   taught = lesson.of(generated.file()) catch _ { return }
   scene = of(taught.stages[0].diagram, taught.symbols)
   for label in scene.labels {
-    edges = generated.edges().filter(it => "x{it.to}" == label.signal)
+    edges = generated.edges().filter(it => it.to == label.signal)
     if edges.size < 2 { continue }
 
     // Go upstream from the label, through one circle after another.
