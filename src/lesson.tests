@@ -1,3 +1,4 @@
+import ./reading
 import ./systems { Generated }
 
 fn headings(text: Str) -> List<Text> {
@@ -15,26 +16,26 @@ test "each kept signal has its own result" {
   expect results == ["output/r = K/(s + K)", "e/r = s/(s + K)"]
 }
 
-test "every printed formula is true of the plain solution" (generated: Generated) {
+test "every formula in the plain text is true of the plain solution" (generated: Generated) {
   lesson = of(generated.file()) catch _ {
     expect systems.has_singular_part(generated.flows())
     return
   }
 
   expect lesson.stages.all(it => not it.identities.is_empty())
-  var known = systems.solve(generated.flows()) else panic("equations with no solution were reduced")
-  known["x0"] = 1
-  identities = lesson.stages.flat_map(it => it.identities) + lesson.results
-
-  // A new block or a primed signal is defined by the first formula for it.
-  for identity in identities {
-    if identity[0] is :name(name) and not known.has(name) {
-      known[name] = systems.value_of(identity[1], known)
-    }
-  }
-
+  identities = lesson.plain().lines().filter(it => it.starts_with("  ")).map(reading.plain_identity)
+  expect identities.size == lesson.stages.sum(it => it.identities.size) + lesson.results.size
+  known = generated.known_values(identities)
   for identity in identities {
     values = identity.map(it => systems.value_of(it, known))
-    expect values.all(it => it == values[0])
+    expect values.size >= 2 and values.all(it => it == values[0])
+  }
+
+  // It ends with the output and each kept signal, as multiples of the input.
+  protected = Set.of([generated.output_signal()] + generated.kept_signals()).keys()
+  expect identities.last_items(protected.size).map(it => it[0].plain())
+    == protected.map(it => "{it}/x0")
+  for result in identities.last_items(protected.size) {
+    expect not result[1].names().any(it => known.has(it))
   }
 }

@@ -254,6 +254,20 @@ pub fn solve(flows: [Flow]) -> Map<Text, Int>? {
   Map.of(List.filled_by(size, at => at), at => (copy signals[at], rows[at][size]))
 }
 
+// Returns the value of each signal when the input is 1. A new block or a primed signal is defined
+// by the first identity for it.
+pub fn Generated.known_values(self, identities: [List<Formula>]) -> Map<Text, Int> {
+  var known = solve(@flows()) else panic("equations with no solution were reduced")
+  known["x0"] = 1
+  for identity in identities {
+    if identity[0] is :name(name) and not known.has(name) {
+      known[name] = value_of(identity[1], known)
+    }
+  }
+
+  known
+}
+
 // Reports whether some group of the signals has no single solution when it's taken by itself.
 pub fn has_singular_part(flows: [Flow]) -> Bool {
   signals = Set.of(flows.map(it => it.to)).keys()
