@@ -1,0 +1,30 @@
+import ./formula { Formula }
+import ./marks
+import ./recipes { Recipe }
+import ./svg
+import ./systems { value_of }
+
+fn expect_reads_as(set: Setting, sides: [Formula]) {
+  shapes = svg.shapes(setting(set, 0.0, 0.0, "").xml())
+  read_back = marks.identity(shapes)
+  expect read_back.map(it => value_of(it, Map())) == sides.map(it => value_of(it, Map()))
+  expect read_back.map(it => it.names()) == sides.map(it => it.names())
+
+  // The layout relies on a formula staying inside the room that it asks for.
+  room = svg.Area { left: 0.0, top: -set.above, right: set.width, bottom: set.below }
+  for at, shape in shapes {
+    expect room.holds(shape.area) and not shapes[..at].any(it => it.area.overlaps(shape.area))
+  }
+}
+
+test "a drawn formula says what its tree says, however its rows break" (recipe: Recipe) {
+  written = recipe.formula()
+  for width in [60.0, 200.0, F64.infinity()] {
+    expect_reads_as(typeset.set(written, width), [written])
+  }
+}
+
+test "and so does each side of an identity" (left: Recipe, right: Recipe) {
+  sides: List<Formula> = [:name("T1"), left.formula(), right.formula()]
+  for width in [200.0, 724.0] { expect_reads_as(typeset.set_identity(sides, width), sides) }
+}
