@@ -1,5 +1,7 @@
 import ./diagram { Diagram }
-import ./picture { Names, Picture }
+import ./marks
+import ./picture { Names, Picture, Wire }
+import ./reading
 import ./svg as viewer
 import ./systems { Flow, Generated, value_of }
 
@@ -161,4 +163,164 @@ test "each picture has its equations' signs, blocks and wires, and their solutio
     expect Set.of(drawn.labels.filter(it => it.is_kept).map(it => it.signal))
       == Set.of(generated.kept_signals())
   }
+}
+
+fn expect_no_clutter(drawn: Picture) {
+  bodies = drawn.blocks.map(it => it.area) + drawn.circles
+  var solids = bodies + drawn.labels.map(it => it.area) + drawn.signs.map(it => it.area)
+  solids.append(drawn.blocks.filter_map(block => block.tag.map(it => it.area)))
+  segments = drawn.wires.flat_map(it => it.segments())
+  ornaments = drawn.wires.map(it => it.head)
+    + drawn.dots.map(it => viewer.around(it, 7.0, 7.0))
+    + drawn.wires.flat_map(wire => wire.hops.map(it => viewer.around(it, 10.0, 10.0)))
+  for at, solid in solids {
+    expect not (solids[..at] + segments + ornaments).any(it => it.overlaps(solid))
+  }
+
+  for at, ornament in ornaments { expect not ornaments[..at].any(it => it.overlaps(ornament)) }
+
+  for at, segment in segments {
+    is_level = segment.height() == 0.0
+    expect is_level != (segment.width() == 0.0)
+
+    // Wires may cross, but two never run along each other.
+    expect not segments[..at].any(it => (it.height() == 0.0) == is_level and it.meets(segment, 6.0))
+  }
+
+  // Where two wires meet, there's a dot if they join, and a hop if they don't.
+  var joins = List<viewer.Point>()
+  for wire in drawn.wires {
+    var crossings = List<viewer.Point>()
+    for level in wire.segments().filter(it => it.height() == 0.0) {
+      for upright in drawn.wires.filter(it => it != wire).flat_map(it => it.segments()) {
+        if upright.width() > 0.0 or not upright.meets(level, viewer.rounding) { continue }
+        point = viewer.Point { x: upright.left, y: level.top }
+        if drawn.wires.any(it => it.start() == point) {
+          joins.push(point)
+        } else {
+          crossings.push(point)
+        }
+      }
+    }
+
+    expect are_same_points(wire.hops, crossings)
+  }
+
+  expect are_same_points(drawn.dots, joins)
+  expect drawn.signs.size == 2 * drawn.circles.size
+  expect bodies.all(body => drawn.wires.count(it => body.touches(it.start())) == 1)
+}
+
+fn are_same_points(a: [viewer.Point], b: [viewer.Point]) -> Bool {
+  a.size == b.size and a.all(point => b.any(it => it.area().touches(point)))
+}
+
+// Follows a wire straight on through blocks and circles, and returns the wires that it's made of.
+fn line_from(first: Wire, drawn: Picture) -> List<Wire> {
+  is_level = first.segments().last()?.height() == 0.0
+  bodies = drawn.blocks.map(it => it.area) + drawn.circles
+  body = bodies.first_where(it => is_level and it.touches(first.tip())) else return [first]
+  next = drawn.wires.first_where(it => body.touches(it.start())) else panic("nothing leaves {body}")
+  [first] + line_from(next, drawn)
+}
+
+fn wire_of(signal: Str, drawn: Picture) -> Wire {
+  drawn.wire_under(
+    drawn.labels.first_where(it => it.signal == signal) else panic("{signal} has no label")
+  )
+}
+
+fn expect_textbook_layout(drawn: Picture, output: Str) {
+  forward = line_from(wire_of("x0", drawn), drawn)
+  level = forward[0].start().y
+  expect forward.all(it => it.points.all(point => point.y == level) and it.start().x < it.tip().x)
+  expect forward.last() == wire_of(output, drawn)
+
+  // A branch that comes back to the forward path is beneath it just when it leads backward.
+  for branch in drawn.wires.filter(it => it.start().y == level and not forward.has(it)) {
+    end = (line_from(branch, drawn).pop() else panic("a line has a wire")).tip()
+    if drawn.circles.any(it => it.touches(end) and it.center().y == level) {
+      expect (branch.points[1].y > level) == (end.x < branch.start().x)
+    }
+  }
+}
+
+test "each picture is clear, with a straight forward path and its loops beneath" (
+  generated: Generated,
+) {
+  taught = lesson.of(generated.file()) catch _ { return }
+  pictures = pictures_in(viewer.shapes(svg(taught)))
+  for drawn in pictures {
+    expect_no_clutter(drawn)
+    expect_textbook_layout(drawn, generated.output_signal())
+  }
+
+  last = pictures[pictures.size - 1]
+  if generated.kept_signals().all(it => it == generated.output_signal()) {
+    expect last.blocks.size <= 1 and last.circles.is_empty() and last.dots.is_empty()
+  }
+}
+
+test "nested loops don't cross" {
+  equations = "e = r - m\nu = K*e - F*v\nv = G*u\ny = P*v\nm = H*y + N*v"
+  drawn = pictures_in(viewer.shapes(page(equations)))[0]
+  forward = line_from(wire_of("r", drawn), drawn)
+  on_forward_path = drawn.labels.filter(it => forward.has(drawn.wire_under(it)))
+  expect on_forward_path.map(it => it.signal) == ["r", "e", "u", "v", "y"]
+  beneath = drawn.blocks.filter(it => it.area.top > forward[0].start().y)
+  expect beneath.map(it => it.content.plain()).sorted() == ["F", "H", "N"]
+  expect_no_clutter(drawn)
+  expect drawn.wires.all(it => it.hops.is_empty())
+}
+
+// Each picture, formula and line of text has a part of the page to itself.
+fn expect_tidy_page(shapes: [viewer.Shape]) {
+  paper = shapes[0].area
+  pieces = shapes[1..]
+    .filter(it => it.fill is :ink or it.groups.picture != 0)
+    .chunks_by(it => if it.groups.picture != 0 {
+      (it.groups.picture, 0.0, 0.0)
+    } else if it.groups.formula != 0 {
+      (it.groups.formula, 0.0, 0.0)
+    } else {
+      (0, it.area.left, it.area.top)
+    })
+    .map(piece => viewer.bounds(piece.map(it => it.area)))
+  for at, piece in pieces {
+    expect paper.holds(piece) and not pieces[..at].any(it => it.overlaps(piece))
+  }
+
+  // A background is painted before what it's behind.
+  for at, shape in shapes {
+    if shape.fill is :tint {
+      expect not shapes[..at].any(it => it.fill is :ink and it.area.overlaps(shape.area))
+    }
+  }
+}
+
+test "every formula on the page is true, and nothing is drawn over it" (generated: Generated) {
+  taught = lesson.of(generated.file()) catch _ { return }
+  shapes = viewer.shapes(svg(taught))
+  expect_tidy_page(shapes)
+
+  formulas = shapes.filter(it => it.groups.formula != 0).chunks_by(it => it.groups.formula)
+  on_panels = formulas.filter(it => it[0].groups.picture == 0).map(it => marks.identity(it))
+  known = generated.known_values(on_panels)
+  meant = taught.stages.flat_map(it => it.identities) + taught.results
+  expect on_panels.map(it => it.map(side => side.names()))
+    == meant.map(it => it.map(side => side.names()))
+  for identity in on_panels {
+    expect identity.all(it => value_of(it, known) == value_of(identity[0], known))
+  }
+
+  // A screen reader says the same.
+  for shown in formulas {
+    spoken = reading.plain_identity(shown[0].groups.spoken)
+    expect spoken.map(it => value_of(it, known))
+      == marks.identity(shown).map(it => value_of(it, known))
+  }
+}
+
+test "the mark on a kept output doesn't cover its arrowhead" {
+  expect_tidy_page(viewer.shapes(page("keep: y\ny = G*r")))
 }

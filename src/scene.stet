@@ -37,7 +37,7 @@ pub data Scene {
 }
 
 pub const radius = 11.0
-const label_lift = 5.0
+const label_lift = 6.0  // so that the mark around a kept signal clears an arrowhead
 const row_gap = 18.0
 
 // A formula that's wider than this is left to the text, and its block shows its name.
