@@ -38,12 +38,17 @@ pub fn svg(taught: Lesson) -> Text {
 }
 
 // Upright and bold letters are a little wider than the italics that typeset measures.
-fn rows_of(text: Str, size: F64, width: F64) -> List<Text> {
-  wrapping.at_spaces(text, width, word => 1.1 * typeset.text_width(word.replace("`", ""), size))
+fn row_width(text: Str, size: F64) -> F64 { 1.1 * typeset.text_width(text.replace("`", ""), size) }
+
+// A word with nowhere to break widens the page, so that it isn't cut off.
+fn Page.rows_of(edit self, text: Str, size: F64) -> List<Text> {
+  rows = wrapping.at_spaces(text, @width, word => row_width(word, size))
+  for row in rows { @right = max(@right, row_width(row, size).floor()) }
+  rows
 }
 
 fn Page.add_title(edit self, title: Str) {
-  for row in rows_of(title, 28.0, @width) {
+  for row in @rows_of(title, 28.0) {
     @parts.push("<text y='{px(@y + 22.0)}' font-size='28' font-weight='bold'>{row}</text>\n")
     @y += 34.0
   }
@@ -100,7 +105,7 @@ fn Page.add_heading(edit self, heading: Str, caption: Str) {
   @parts.push("<text y='{px(@y)}' font-size='20' font-weight='bold'>{heading}</text>\n")
   @parts.push("<rect y='{px(@y + 7.0)}' width='{px(@width)}' height='1' fill='#c5ccd6'/>\n")
   @y += 7.0
-  for row in rows_of(caption, caption_size, @width) {
+  for row in @rows_of(caption, caption_size) {
     @y += 21.0
     var spans = List<Html>()
     for at, text in row.split('`').list() { spans.push(span(text, is_name: at % 2 == 1)) }

@@ -324,3 +324,9 @@ test "every formula on the page is true, and nothing is drawn over it" (generate
 test "the mark on a kept output doesn't cover its arrowhead" {
   expect_tidy_page(viewer.shapes(page("keep: y\ny = G*r")))
 }
+
+test "a title or a name with nowhere to break isn't cut off" {
+  expect_tidy_page(viewer.shapes(page("title: {"速度制御".repeat(10)}\ny = G*r")))
+  name = "速度制御".repeat(15)
+  expect_tidy_page(viewer.shapes(page("{name} = G*r\ny = H*{name}")))
+}
