@@ -1,3 +1,7 @@
+import ./reading
+import ./recipes { Recipe }
+import ./systems { Spelling, value_of }
+
 fn read_back(line: Str) -> Text {
   equation = parse(line).equations[0]
   "{equation.signal} = {equation.formula.plain()}"
@@ -21,6 +25,21 @@ test "operators bind as they do in algebra" {
   expect read_back("y = -s^2*x - (a - b)") == "y = -s^2*x - (a - b)"
   expect read_back("y = a/b/c + 0.25 * -x") == "y = (a/b)/c + 0.25*(-x)"
   expect read_back("y = (s^2)^3*x") == "y = (s^2)^3*x"
+  expect read_back("y = a*-s^2/-2^2*x") == "y = (a*(-s^2)/(-2^2))*x"
+}
+
+test "any formula is read as algebra reads it, in any spelling" (
+  recipe: Recipe,
+  spelling: Spelling,
+) {
+  text = recipe.formula().plain().replace("′", "")
+  parsed = parse(systems.spelled("y = {text}", spelling)) catch e {
+    expect e.message.ends_with("a power can't be above 1000") and text.count("^") >= 3
+    return
+  }
+
+  (found, meant) = (parsed.equations[0].formula, reading.plain_identity(text)[0])
+  expect value_of(found, Map()) == value_of(meant, Map()) and found.names() == meant.names()
 }
 
 test "a numbered name is the same with or without its underscore" {

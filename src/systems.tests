@@ -134,7 +134,7 @@ fn right_side(edges: [Edge], signal: Str) -> Text {
   text.trim_prefix(" + ")
 }
 
-fn spelled(line: Str, spelling: Spelling) -> Text {
+pub fn spelled(line: Str, spelling: Spelling) -> Text {
   match spelling {
     :symbols => line
     :typography => line.replace("-", "−").replace("*x", "·x").replace("*", "×")
