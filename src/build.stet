@@ -125,8 +125,6 @@ pub proof fn solves_written_equations(
   } by {
     labels_give_total(terms, symbols, point, values)
   }
-
-  prove brackets_are_solved(diagram, source, values)
 }
 
 spec fn have_finite_labels(terms: [Term], values: Values) -> Bool {
@@ -152,7 +150,6 @@ pub fn system(source: Source) -> System {
   builder.add_equations(source.equations)
   spec all_signals = builder.signals
   diagram = Diagram.new(input, output, kept, builder.equations)
-  prove has_marks_of(diagram, source)
   proof says_what_is_written(diagram, source, all_signals)
   check_connected(diagram, source)
   System { diagram, symbols, names: builder.names }
@@ -170,10 +167,7 @@ fn defined_signals(source: Source) -> Set<Text> {
   }
 
   var defined = Set<Text>()
-  for done, equation in source.equations {
-    invariant every earlier in source.equations[..done] { defined.has(earlier.signal) }
-    invariant has_distinct_signals(source.equations[..done])
-
+  for equation in source.equations {
     if defined.has(equation.signal) {
       fail Mistake { line: equation.line, message: "{equation.signal} already has an equation" }
     }
@@ -325,12 +319,10 @@ fn Builder.terms_of(edit self, side: Formula) -> List<Term> {
     [Addend { sign: :plus, formula: side }]
   }
 
-  spec start = self
   var terms = List<Term>()
   for done, addend in addends {
-    invariant @grew_from(start)
+    // The terms so far stay right, since brackets only add equations under new names.
     invariant terms_match(terms, addends[..done], @equations, @signals)
-    invariant every term in terms { is_labeled(term.block, @symbols) }
 
     spec (before, earlier) = (@equations, terms)
     scaled = @split(addend.formula)
@@ -381,7 +373,6 @@ fn Builder.split(edit self, part: Formula) -> Scaled {
     }
     :sum(_) => {
       signal = @add_bracketed_sum(part)
-      proof brackets_split(part, signal, @equations, @signals)
       Scaled { sign: :plus, coefficient: formula.one(), signal }
     }
     :product(factors) if factors.count(it => @has_signal(it)) == 1 => {

@@ -60,9 +60,7 @@ pub fn product(factors: [Formula]) -> Formula {
     }
   }
 
-  prove every values: Values { value(one(), values) == product_of([], values) } by {
-    meaning.one_changes_nothing(product_of([], values), values)
-  }
+  prove every values: Values { value(one(), values) == product_of([], values) }
 
   prove every values: Values {
     if flat is [only] { product_of(flat, values) == value(only, values) }

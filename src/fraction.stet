@@ -101,7 +101,6 @@ pub fn Fraction.plus(self, other: Fraction) -> Fraction {
   } by {
     prove left.at(p) != 0 and right.at(p) != 0 and common.at(p) != 0
     prove rest.at(p) != 0
-    prove left.at(p) * right.at(p) != 0
   }
 
   Fraction { numerator, denominator }
@@ -229,7 +228,6 @@ proof fn is_inverse(inverse: Fraction, a: Fraction, p: [Int]) {
     or (inverse.top(p) == -a.bottom(p) and inverse.bottom(p) == -a.top(p))
   claim inverse.equals_at(p, a.at(p).inverse())
 
-  rational.equal_ratios(a.top(p), a.bottom(p), 0, 1)
   rational.inverse_of_ratio(a.top(p), a.bottom(p))
   rational.equal_ratios(inverse.top(p), inverse.bottom(p), a.bottom(p), a.top(p))
 }

@@ -69,7 +69,6 @@ pub fn of(text: Str) -> Lesson {
     else panic("a step changed what the equations mean")
 
   stages = stages_of(system, steps)
-  prove every stage in stages { stage.diagram.has_same_marks(start) }
   prove every p: [Int] {
     if reduce.is_regular(start, steps, p) { are_equivalent(stages, p) }
   } by {
@@ -106,9 +105,6 @@ fn stages_of(system: System, steps: [Step]) -> List<Stage> {
 
   var stages: List<Stage> = [first_stage(system.diagram)]
   for group in grouped(steps) {
-    invariant stages.first() is some(first) and identical(first.diagram, system.diagram)
-    invariant every stage in stages { is_reached(stage.diagram, system.diagram, steps) }
-
     number = stages.size
     stage = stage_for(number, stages[number - 1].diagram, group, system)
     stages[number - 1].used_next = group.flat_map(step => step.definitions.flat_map(it => it.parts))

@@ -125,7 +125,6 @@ pub fn Polynomial.plus(self, other: Polynomial) -> Polynomial {
     }
 
     while next < other.monomials.size and other.monomials[next].powers < left.powers {
-      invariant 0 <= next <= other.monomials.size
       invariant every point: [Int] {
         total(monomials, point)
           == total(@monomials[..done], point) + total(other.monomials[..next], point)

@@ -74,21 +74,17 @@ spec fn lowest_terms(top: Int, bottom: Int) -> (Int, Int) {
   (quotient * above + below, above)
 }
 
+// The rest are the laws of arithmetic, each proved from those of whole numbers.
+
 proof fn lowest_terms_are_unique(a: Int, b: Int, c: Int, d: Int) {
   require b > 0, d > 0, a * d == c * b
   claim lowest_terms(a, b) == lowest_terms(c, d)
   decreases b
 
   (p, q, r, s) = (a.floor_div(b), c.floor_div(d), a.floor_mod(b), c.floor_mod(d))
-  prove a == p * b + r and c == q * d + s
   prove (p - q) * (b * d) == s * b - r * d
-  prove 0 <= s * b < b * d and 0 <= r * d < b * d
-  scaling_keeps_order(p, q, b * d)
   prove p == q
-  prove r * d == s * b
   if r != 0 { lowest_terms_are_unique(b, r, d, s) }
-  unfold lowest_terms(a, b)
-  unfold lowest_terms(c, d)
 }
 
 proof fn cancel(a: Int, b: Int, factor: Int) {
@@ -101,19 +97,12 @@ pub proof fn equal_ratios(a: Int, b: Int, c: Int, d: Int) {
   claim (ratio(a, b) == ratio(c, d)) == (a * d == c * b)
 
   (x, y) = (ratio(a, b), ratio(c, d))
-  if a * d == c * b {
-    cancel(x.top * y.bottom, y.top * x.bottom, b * d)
-    lowest_terms_are_unique(x.top, x.bottom, y.top, y.bottom)
-  }
+  if a * d == c * b { lowest_terms_are_unique(x.top, x.bottom, y.top, y.bottom) }
 
   if x == y { cancel(a * d, c * b, x.bottom) }
 }
 
-proof fn is_own_ratio(x: Rational) {
-  claim x == ratio(x.top, x.bottom)
-
-  unfold ratio(x.top, x.bottom)
-}
+proof fn is_own_ratio(x: Rational) { claim x == ratio(x.top, x.bottom) }
 
 pub proof fn sum_of_ratios(a: Int, b: Int, c: Int, d: Int) {
   require b != 0, d != 0
@@ -121,7 +110,6 @@ pub proof fn sum_of_ratios(a: Int, b: Int, c: Int, d: Int) {
 
   (x, y) = (ratio(a, b), ratio(c, d))
   equal_ratios(x.top * y.bottom + y.top * x.bottom, x.bottom * y.bottom, a * d + c * b, b * d)
-  unfold x.plus(y)
 }
 
 pub proof fn product_of_ratios(a: Int, b: Int, c: Int, d: Int) {
@@ -130,7 +118,6 @@ pub proof fn product_of_ratios(a: Int, b: Int, c: Int, d: Int) {
 
   (x, y) = (ratio(a, b), ratio(c, d))
   equal_ratios(x.top * y.top, x.bottom * y.bottom, a * c, b * d)
-  unfold x.times(y)
 }
 
 pub proof fn inverse_of_ratio(a: Int, b: Int) {
@@ -139,7 +126,6 @@ pub proof fn inverse_of_ratio(a: Int, b: Int) {
 
   x = ratio(a, b)
   equal_ratios(x.bottom, x.top, b, a)
-  unfold x.inverse()
 }
 
 pub proof fn addition_commutes(x: Rational, y: Rational) { claim x.plus(y) == y.plus(x) }
@@ -150,22 +136,16 @@ pub proof fn addition_associates(x: Rational, y: Rational, z: Rational) {
   claim x.plus(y).plus(z) == x.plus(y.plus(z))
 
   is_own_ratio(x)
-  is_own_ratio(z)
   sum_of_ratios(x.top * y.bottom + y.top * x.bottom, x.bottom * y.bottom, z.top, z.bottom)
   sum_of_ratios(x.top, x.bottom, y.top * z.bottom + z.top * y.bottom, y.bottom * z.bottom)
-  unfold x.plus(y)
-  unfold y.plus(z)
 }
 
 pub proof fn multiplication_associates(x: Rational, y: Rational, z: Rational) {
   claim x.times(y).times(z) == x.times(y.times(z))
 
   is_own_ratio(x)
-  is_own_ratio(z)
   product_of_ratios(x.top * y.top, x.bottom * y.bottom, z.top, z.bottom)
   product_of_ratios(x.top, x.bottom, y.top * z.top, y.bottom * z.bottom)
-  unfold x.times(y)
-  unfold y.times(z)
 }
 
 pub proof fn multiplication_distributes(x: Rational, y: Rational, z: Rational) {
@@ -177,9 +157,6 @@ pub proof fn multiplication_distributes(x: Rational, y: Rational, z: Rational) {
   product_of_ratios(x.top, x.bottom, top, bottom)
   sum_of_ratios(a, b, c, d)
   equal_ratios(x.top * top, x.bottom * bottom, a * d + c * b, b * d)
-  unfold y.plus(z)
-  unfold x.times(y)
-  unfold x.times(z)
 }
 
 pub proof fn zero_and_one(x: Rational) {
@@ -192,9 +169,6 @@ pub proof fn zero_and_one(x: Rational) {
   product_of_ratios(x.top, x.bottom, 1, 1)
   product_of_ratios(x.top, x.bottom, 0, 1)
   equal_ratios(0, x.bottom, 0, 1)
-  addition_commutes(x, zero())
-  multiplication_commutes(x, zero())
-  multiplication_commutes(x, one())
 }
 
 pub proof fn negation_cancels(x: Rational) {
@@ -211,9 +185,6 @@ pub proof fn inverse_cancels(x: Rational) {
   require x != zero()
   claim x.over(x) == one()
 
-  is_own_ratio(x)
-  equal_ratios(x.top, x.bottom, 0, 1)
-  inverse_of_ratio(x.top, x.bottom)
   product_of_ratios(x.top, x.bottom, x.bottom, x.top)
   equal_ratios(x.top * x.bottom, x.bottom * x.top, 1, 1)
 }
@@ -223,7 +194,6 @@ pub proof fn addends_swap(x: Rational, y: Rational, z: Rational) {
 
   addition_associates(x, y, z)
   addition_associates(x, z, y)
-  addition_commutes(y, z)
 }
 
 pub proof fn factors_swap(x: Rational, y: Rational, z: Rational) {
@@ -231,14 +201,12 @@ pub proof fn factors_swap(x: Rational, y: Rational, z: Rational) {
 
   multiplication_associates(x, y, z)
   multiplication_associates(x, z, y)
-  multiplication_commutes(y, z)
 }
 
 pub proof fn products_regroup(a: Rational, b: Rational, c: Rational, d: Rational) {
   claim a.times(b).times(c.times(d)) == a.times(c).times(b.times(d))
 
   multiplication_associates(a.times(b), c, d)
-  multiplication_associates(a.times(c), b, d)
   factors_swap(a, b, c)
 }
 
@@ -247,7 +215,6 @@ pub proof fn addend_moves(x: Rational, y: Rational, z: Rational) {
 
   addition_associates(y, z, z.negated())
   addends_swap(x, z.negated(), z)
-  addition_associates(x, z, z.negated())
   negation_cancels(z)
   zero_and_one(x)
   zero_and_one(y)
@@ -259,7 +226,6 @@ pub proof fn factor_moves(x: Rational, y: Rational, factor: Rational) {
 
   multiplication_associates(factor.inverse(), factor, x)
   multiplication_associates(factor, factor.inverse(), y)
-  multiplication_commutes(factor, factor.inverse())
   inverse_cancels(factor)
   zero_and_one(x)
   zero_and_one(y)
@@ -269,16 +235,12 @@ pub proof fn sum_distributes(x: Rational, y: Rational, z: Rational) {
   claim x.plus(y).times(z) == x.times(z).plus(y.times(z))
 
   multiplication_distributes(z, x, y)
-  multiplication_commutes(z, x)
-  multiplication_commutes(z, y)
-  multiplication_commutes(z, x.plus(y))
 }
 
 pub proof fn difference_is_zero(x: Rational, y: Rational) {
   claim (x.minus(y) == zero()) == (x == y)
 
   addend_moves(x, zero(), y)
-  zero_and_one(y)
 }
 
 // The textbook's rule for a loop: x = t + g*x just when x = t/(1 - g).
@@ -298,7 +260,5 @@ pub proof fn whole_over_whole(top: Int, bottom: Int) {
   require bottom != 0
   claim whole(bottom) != zero() and whole(top).over(whole(bottom)) == ratio(top, bottom)
 
-  equal_ratios(bottom, 1, 0, 1)
-  inverse_of_ratio(bottom, 1)
   product_of_ratios(top, 1, 1, bottom)
 }

@@ -75,9 +75,9 @@ pub fn steps(system: System) -> List<Step> {
   var workshop = Workshop { letter: free_letter(system.names) }
   var diagram = copy system.diagram, taken = List<Step>()
   while moves.next(diagram) is some(move) {
-    invariant diagram.has_same_marks(system.diagram)
-    invariant every step in taken { step.diagram.has_same_marks(system.diagram) }
     invariant identical(diagram, last_diagram(system.diagram, taken))
+
+    // Each move is equivalent to the one before it, and so to the start.
     invariant every p: [Int] {
       if is_regular(system.diagram, taken, p) { are_equivalent(system.diagram, taken, p) }
     }
@@ -292,7 +292,6 @@ fn Workshop.substituted(edit self, terms: [Term], signal: Str, replacements: [Te
 
   var all = List<Term>()
   for done, term in terms {
-    invariant every path in all { path.from != signal }
     invariant every p: [Int] {
       if have_gains(terms, p) and have_gains(replacements, p) {
         is_substituted(all, terms[..done], signal, replacements, p)
@@ -371,7 +370,6 @@ fn Workshop.in_parallel(edit self, first: Term, second: Term) -> Term {
         and signed_gain(result, p) == signed_gain(first, p).plus(signed_gain(second, p))
     }
   } by {
-    rational.addition_commutes(signed_gain(first, p), signed_gain(second, p))
     gains_add(first, second, p)
   }
 

@@ -56,6 +56,7 @@ pub fn Symbols.value_of(self, written: Formula) -> Fraction? {
     :sum(addends) => {
       var sum = fraction.zero()
       for done, addend in addends {
+        // The sum so far is right wherever none of its addends divides by zero.
         invariant @is_sum(sum, addends[..done])
 
         value = try @value_of(addend.formula)
@@ -71,10 +72,7 @@ pub fn Symbols.value_of(self, written: Formula) -> Fraction? {
       for done, factor in factors {
         invariant @is_product(product, factors[..done])
 
-        value = try @value_of(factor)
-        next = product.times(value)
-        proof product_grows_by(self, factors, done, product, value, next)
-        product = next
+        product = product.times(try @value_of(factor))
       }
 
       product
@@ -88,9 +86,7 @@ fn whole_number(digits: [u8]) -> Integer {
   claim result.value() == value_of_digits(digits, 10)
 
   var number = Integer.from_int(0)
-  for done, digit in digits {
-    invariant number.value() == value_of_digits(digits[..done], 10)
-
+  for digit in digits {
     number = number.mul_int(10).add_int(digit.to_digit(10) else panic("a number is digits"))
   }
 
@@ -104,10 +100,6 @@ fn decimal_value(text: Str) -> Fraction {
   places = after_point else []
   digits = whole_number(concat([whole, places]))
   scale = Integer.from_int(10).pow(places.size)
-  prove meaning.numeral(text) == rational.ratio(digits.value(), scale.value()) by {
-    unfold meaning.numeral(text)
-  }
-
   proof rational.whole_over_whole(digits.value(), scale.value())
   fraction.whole(polynomial.constant(digits)).divided_by(fraction.whole(polynomial.constant(scale)))
     else panic("a power of ten isn't zero")

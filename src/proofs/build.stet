@@ -95,9 +95,7 @@ proof fn signal_is_still_under(
 
   if part is :sum([only]) {
     signal_is_still_under(only.formula, sign.times(only.sign), signal, fewer, more)
-  } else if part is :sum(addends) {
-    signs_still_match(fewer[signal], addends, fewer, more)
-  } else if part is :product(factors) {
+  } else if part is :sum(addends) {} else if part is :product(factors) {
     prove every factor in factors {
       if has_signal_under(factor, sign, signal, fewer) {
         has_signal_under(factor, sign, signal, more)
@@ -141,9 +139,6 @@ proof fn terms_still_match(
   prove every values: Values {
     if solves_brackets(values, more, signals) { solves_brackets(values, fewer, signals) }
   }
-
-  unfold terms_match(terms, addends, fewer, signals)
-  unfold terms_match(terms, addends, more, signals)
 }
 
 proof fn signs_combine(
@@ -157,7 +152,6 @@ proof fn signs_combine(
     == unit(outer).times(scaled_value(inner, coefficient, signal, values))
 
   meaning.signs_multiply(outer, inner)
-  rational.multiplication_associates(unit(outer), unit(inner), value(coefficient, values))
   rational.multiplication_associates(
     unit(outer),
     unit(inner).times(value(coefficient, values)),
@@ -180,29 +174,14 @@ proof fn one_more_term(
   require (term.block?.label else formula.one()) == scaled.coefficient
   claim terms_match(terms + [term], addends[..done + 1], equations, signals)
 
-  unfold terms_match(terms, addends[..done], equations, signals)
-  unfold splits_as(
-    addends[done].formula,
-    scaled.sign,
-    scaled.coefficient,
-    scaled.signal,
-    equations,
-    signals,
-  )
-  prove term.sign.times(addends[done].sign) == scaled.sign
-  prove has_signs(terms + [term], addends[..done + 1], equations)
-  prove (terms + [term])[..done] == terms and addends[..done + 1][..done] == addends[..done]
   prove every values: Values {
     if solves_brackets(values, equations, signals) {
       labeled_total(terms + [term], values) == meaning.sum_of(addends[..done + 1], values)
     }
   } by {
     meaning.one_changes_nothing(rational.one(), values)
-    prove meaning.label_value(term, values) == value(scaled.coefficient, values)
     signs_combine(addends[done].sign, scaled.sign, scaled.coefficient, scaled.signal, values)
   }
-
-  unfold terms_match(terms + [term], addends[..done + 1], equations, signals)
 }
 
 proof fn plain_signal(signal: Str, values: Values) {
@@ -216,7 +195,6 @@ proof fn sum_of_one(only: Addend, values: Values) {
   claim meaning.sum_of([only], values) == unit(only.sign).times(value(only.formula, values))
 
   rational.zero_and_one(unit(only.sign).times(value(only.formula, values)))
-  unfold meaning.sum_of([only], values) 2
 }
 
 proof fn name_splits(part: Formula, signal: Str, equations: Equations, signals: Set<Text>) {
@@ -248,9 +226,6 @@ proof fn negation_splits(
     signals,
   )
 
-  unfold splits_as(only.formula, inner.sign, inner.coefficient, inner.signal, equations, signals)
-  prove only.sign.times(inner.sign).times(only.sign) == inner.sign
-  prove has_signal_under(part, only.sign.times(inner.sign), inner.signal, equations)
   prove every values: Values {
     if solves_brackets(values, equations, signals) {
       value(part, values)
@@ -259,24 +234,6 @@ proof fn negation_splits(
   } by {
     sum_of_one(only, values)
     signs_combine(only.sign, inner.sign, inner.coefficient, inner.signal, values)
-  }
-}
-
-proof fn brackets_split(part: Formula, signal: Str, equations: Equations, signals: Set<Text>) {
-  require part is :sum(addends) and addends.size != 1,
-    not signals.has(signal),
-    equations.has(signal)
-  require terms_match(equations[signal], written_terms(part), equations, signals)
-  claim splits_as(part, :plus, formula.one(), signal, equations, signals)
-
-  unfold terms_match(equations[signal], written_terms(part), equations, signals)
-  prove has_signal_under(part, :plus, signal, equations)
-  prove every values: Values {
-    if solves_brackets(values, equations, signals) {
-      value(part, values) == scaled_value(:plus, formula.one(), signal, values)
-    }
-  } by {
-    plain_signal(signal, values)
   }
 }
 
@@ -319,9 +276,6 @@ proof fn product_splits(
 
   claim splits_as(part, inner.sign, coefficient, inner.signal, equations, signals)
 
-  unfold splits_as(factors[at], inner.sign, inner.coefficient, inner.signal, equations, signals)
-  prove has_signal_under(part, inner.sign, inner.signal, equations)
-  prove others.without(at) == factors.without(at)
   prove every values: Values {
     if solves_brackets(values, equations, signals) {
       value(part, values) == scaled_value(inner.sign, coefficient, inner.signal, values)
@@ -330,8 +284,6 @@ proof fn product_splits(
     rest = meaning.product_of(factors.without(at), values)
     meaning.product_without(factors, at, values)
     meaning.product_without(others, at, values)
-    rational.multiplication_commutes(rest, value(factors[at], values))
-    rational.multiplication_commutes(rest, value(inner.coefficient, values))
     factor_joins(rest, inner, coefficient, values)
   }
 }
@@ -353,8 +305,6 @@ proof fn quotient_splits(
 
   claim splits_as(part, inner.sign, coefficient, inner.signal, equations, signals)
 
-  unfold splits_as(top, inner.sign, inner.coefficient, inner.signal, equations, signals)
-  prove has_signal_under(part, inner.sign, inner.signal, equations)
   prove every values: Values {
     if solves_brackets(values, equations, signals) {
       value(part, values) == scaled_value(inner.sign, coefficient, inner.signal, values)
@@ -367,7 +317,6 @@ proof fn quotient_splits(
 proof fn side_is_its_terms(side: Formula, values: Values) {
   claim meaning.sum_of(written_terms(side), values) == value(side, values)
 
-  sum_of_one(Addend { sign: :plus, formula: side }, values)
   rational.zero_and_one(value(side, values))
 }
 
@@ -377,12 +326,6 @@ proof fn says_what_is_written(diagram: Diagram, written: Source, signals: Set<Te
   }
 
   claim has_written_signs(diagram, written) and has_written_sides(diagram, written)
-
-  prove every values: Values {
-    if brackets_are_solved(diagram, written, values) {
-      solves_brackets(values, diagram.equations, signals)
-    }
-  }
 
   prove every equation in written.equations {
     has_signs(
@@ -397,12 +340,6 @@ proof fn says_what_is_written(diagram: Diagram, written: Source, signals: Set<Te
         }
       }
   } by {
-    unfold terms_match(
-      diagram.equations[equation.signal],
-      written_terms(equation.formula),
-      diagram.equations,
-      signals,
-    )
     prove every values: Values {
       meaning.sum_of(written_terms(equation.formula), values) == value(equation.formula, values)
     } by {

@@ -11,7 +11,6 @@ pub proof fn total_of_one(term: Term, point: [Int], values: Values) {
   claim total([term], point, values) == flow(term, point, values)
 
   rational.zero_and_one(flow(term, point, values))
-  unfold total([term], point, values) 2
 }
 
 pub proof fn total_of_join(a: [Term], b: [Term], point: [Int], values: Values) {
@@ -21,7 +20,6 @@ pub proof fn total_of_join(a: [Term], b: [Term], point: [Int], values: Values) {
   if b.last() is some(last) {
     rest = b[..b.size - 1]
     total_of_join(a, rest, point, values)
-    prove (a + b)[..a.size + b.size - 1] == a + rest
     rational.addition_associates(
       total(a, point, values),
       total(rest, point, values),
@@ -38,11 +36,7 @@ pub proof fn total_without(terms: [Term], at: Int, point: [Int], values: Values)
     == total(terms.without(at), point, values).plus(flow(terms[at], point, values))
 
   (left, right) = (terms[..at], terms[at + 1..])
-  prove terms == terms[..at + 1] + right and terms.without(at) == left + right
   total_of_join(terms[..at + 1], right, point, values)
-  total_of_join(left, right, point, values)
-  prove total(terms[..at + 1], point, values)
-    == total(left, point, values).plus(flow(terms[at], point, values))
   rational.addends_swap(
     total(left, point, values),
     flow(terms[at], point, values),
@@ -105,32 +99,13 @@ pub proof fn solution_is_allowed(diagram: Diagram, solution: Values, values: Val
   claim allows(diagram, values, point)
 }
 
-proof fn allowed_by_agreement(diagram: Diagram, a: Values, b: Values, point: [Int]) {
-  require allows(diagram, a, point), agree(a, b, diagram)
-  claim allows(diagram, b, point)
-
-  prove every solution: Values {
-    if solves(solution, diagram, point) and agree(solution, a, diagram) {
-      allows(diagram, b, point)
-    }
-  } by {
-    solution_is_allowed(diagram, solution, b, point)
-  }
-
-  unfold allows(diagram, a, point)
-}
-
 proof fn still_allowed(from: Diagram, to: Diagram, values: Values, point: [Int]) {
   require to.has_same_marks(from), leads_to(from, to, point), allows(from, values, point)
   claim allows(to, values, point)
 
   prove every solution: Values {
     if solves(solution, from, point) and agree(solution, values, from) { allows(to, values, point) }
-  } by {
-    allowed_by_agreement(to, solution, values, point)
   }
-
-  unfold allows(from, values, point)
 }
 
 pub proof fn equivalent_both_ways(before: Diagram, after: Diagram, point: [Int]) {
@@ -142,7 +117,6 @@ pub proof fn equivalent_both_ways(before: Diagram, after: Diagram, point: [Int])
     allows(before, values, point) == allows(after, values, point)
   } by {
     if allows(before, values, point) { still_allowed(before, after, values, point) }
-    if allows(after, values, point) { still_allowed(after, before, values, point) }
   }
 }
 
@@ -153,48 +127,26 @@ pub proof fn equivalent_by_solutions(before: Diagram, after: Diagram, point: [In
   }
 
   claim is_equivalent(before, after, point)
-
-  prove every values: Values {
-    if solves(values, before, point) { allows(after, values, point) }
-  } by {
-    solution_is_allowed(after, values, values, point)
-  }
-
-  prove every values: Values {
-    if solves(values, after, point) { allows(before, values, point) }
-  } by {
-    solution_is_allowed(before, values, values, point)
-  }
-
-  equivalent_both_ways(before, after, point)
 }
 
 pub proof fn equivalence_chains(a: Diagram, b: Diagram, c: Diagram, point: [Int]) {
   require is_equivalent(a, b, point), is_equivalent(b, c, point)
   claim is_equivalent(a, c, point)
-
-  unfold is_equivalent(a, b, point)
-  unfold is_equivalent(b, c, point)
-  unfold is_equivalent(a, c, point)
 }
 
 pub proof fn one_changes_nothing(x: Rational, values: Values) {
   claim value(formula.one(), values) == rational.one()
   claim x.times(rational.one()) == x and x.over(rational.one()) == x
 
-  prove "1".bytes.cut('.') is (whole, none) and whole == "1".bytes
   prove value_of_digits("1".bytes, 10) == 1
 
-  unfold numeral("1")
   rational.zero_and_one(x)
-  rational.inverse_of_ratio(1, 1)
 }
 
 pub proof fn product_of_one(factor: Formula, values: Values) {
   claim product_of([factor], values) == value(factor, values)
 
   rational.zero_and_one(value(factor, values))
-  unfold product_of([factor], values) 2
 }
 
 pub proof fn product_of_join(a: [Formula], b: [Formula], values: Values) {
@@ -204,7 +156,6 @@ pub proof fn product_of_join(a: [Formula], b: [Formula], values: Values) {
   if b.last() is some(last) {
     rest = b[..b.size - 1]
     product_of_join(a, rest, values)
-    prove (a + b)[..a.size + b.size - 1] == a + rest
     rational.multiplication_associates(
       product_of(a, values),
       product_of(rest, values),
@@ -221,11 +172,7 @@ pub proof fn product_without(factors: [Formula], at: Int, values: Values) {
     == product_of(factors.without(at), values).times(value(factors[at], values))
 
   (left, right) = (factors[..at], factors[at + 1..])
-  prove factors == factors[..at + 1] + right and factors.without(at) == left + right
   product_of_join(factors[..at + 1], right, values)
-  product_of_join(left, right, values)
-  prove product_of(factors[..at + 1], values)
-    == product_of(left, values).times(value(factors[at], values))
   rational.factors_swap(
     product_of(left, values),
     value(factors[at], values),

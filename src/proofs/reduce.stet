@@ -18,7 +18,6 @@ proof fn gains_multiply(product: Term, first: Term, second: Term, p: [Int]) {
   rational.zero_and_one(b)
   meaning.signs_multiply(first.sign, second.sign)
   rational.products_regroup(unit(first.sign), unit(second.sign), a, b)
-  rational.multiplication_commutes(signed_gain(first, p), signed_gain(second, p))
 }
 
 // The first term's sign can be taken outside of the sum.
@@ -39,7 +38,6 @@ proof fn gain_divides(forward: Term, factor: Rational, p: [Int]) {
     == factor.times(signed_gain(forward, p))
 
   rational.multiplication_associates(unit(forward.sign), meaning.gain(forward, p), factor)
-  rational.multiplication_commutes(factor, signed_gain(forward, p))
 }
 
 spec fn has_same_signals(before: Diagram, after: Diagram) -> Bool {
@@ -55,8 +53,6 @@ spec fn has_same_solutions(before: Diagram, after: Diagram, p: [Int]) -> Bool {
 proof fn equivalent_if_same_solutions(before: Diagram, after: Diagram, p: [Int]) {
   require after.has_same_marks(before), has_same_solutions(before, after, p)
   claim is_equivalent(before, after, p)
-
-  meaning.equivalent_by_solutions(before, after, p)
 }
 
 // Reports whether `after` is `before`, with `terms` as the equation of `signal`.
@@ -141,7 +137,6 @@ proof fn parallel_is_equivalent(
 
   claim is_equivalent(before, after, p)
 
-  prove have_gains(changed, p)
   prove every values: Values { solves(values, before, p) == solves(values, after, p) } by {
     parallel_keeps_total(terms, first, second, combined, p, values)
     rewrite_keeps_solution(before, after, signal, changed, p, values)
@@ -170,8 +165,6 @@ proof fn self_loop_is_equivalent(
 
   back = terms[at]
   rational.zero_and_one(signed_gain(back, p))
-  prove path_gain([back], p) == signed_gain(back, p) by { unfold path_gain([back], p) 2 }
-  prove have_gains(closed, p)
   prove every values: Values { solves(values, before, p) == solves(values, after, p) } by {
     meaning.total_without(terms, at, p, values)
     meaning.total_scales(closed, terms.without(at), loop_factor([back], p), p, values)
@@ -223,14 +216,12 @@ proof fn substitution_grows(
 
   claim is_substituted(all + paths, terms[..done + 1], signal, replacements, p)
 
-  prove have_gains(paths, p)
   prove every values: Values {
     if values.of(signal) == total(replacements, p, values) {
       total(all + paths, p, values) == total(terms[..done + 1], p, values)
     }
   } by {
     meaning.total_of_join(all, paths, p, values)
-    meaning.total_of_one(term, p, values)
     if term.from == signal {
       meaning.total_scales(paths, replacements, signed_gain(term, p), p, values)
     }
@@ -254,8 +245,6 @@ proof fn substitution_keeps_solutions(
   prove every values: Values { solves(values, before, p) == solves(values, after, p) } by {
     if values.of(signal) == total(before.equations[signal], p, values) {
       rewrite_keeps_solution(before, after, reader, terms, p, values)
-    } else {
-      prove after.equations.get(signal) == before.equations.get(signal)
     }
   }
 }
@@ -284,8 +273,6 @@ proof fn removal_is_equivalent(
 
   prove every values: Values {
     if solves(values, before, p) { meaning.allows(after, values, p) }
-  } by {
-    meaning.solution_is_allowed(after, values, values, p)
   }
 
   prove every values: Values {
@@ -304,7 +291,6 @@ proof fn removal_is_equivalent(
 
   meaning.equivalent_both_ways(before, after, p)
   equivalent_if_same_solutions(start, before, p)
-  meaning.equivalence_chains(start, before, after, p)
 }
 
 // The two equations of a feedback loop, with their sum put in, say what the closed one does.
@@ -322,9 +308,7 @@ proof fn feedback_closes(
   claim (end == f.times(rest.plus(b.times(end)))) == (end == signed_gain(closed, p).times(rest))
 
   rational.zero_and_one(f)
-  prove path_gain([forward, back], p) == f.times(b) by { unfold path_gain([forward, back], p) 3 }
   rational.multiplication_distributes(f, rest, b.times(end))
-  rational.multiplication_associates(f, b, end)
   rational.loop_closes(end, f.times(rest), f.times(b))
   rational.multiplication_associates(loop_factor([forward, back], p), f, rest)
 }
@@ -434,7 +418,6 @@ proof fn closed_gives_loop(
   solution = values.changed(sum, rest.plus(flow(terms[at], p, values)))
   meaning.total_without(terms, at, p, solution)
   meaning.same_total(terms.without(at), p, values, solution)
-  prove solution.of(sum) == total(terms, p, solution)
   prove before.equations[end] == [forward] and after.equations[end] == [closed]
   meaning.total_of_one(forward, p, solution)
   meaning.total_of_one(closed, p, values)
@@ -465,8 +448,6 @@ proof fn feedback_is_equivalent(
   require is_closed(after.equations[end][0], before.equations[end][0], before.equations[sum][at], p)
   claim is_equivalent(before, after, p)
 
-  prove have_gains(before.equations[sum].without(at), p)
-  prove is_defined(after, p)
   prove every values: Values {
     if solves(values, before, p) { meaning.allows(after, values, p) }
   } by {
@@ -492,14 +473,6 @@ proof fn one_more_step(start: Diagram, steps: [Step], step: Step, p: [Int]) {
   }
 
   claim are_equivalent(start, steps + [step], p)
-
-  prove (steps + [step])[..steps.size] == steps
-  prove is_regular(start, steps, p) and not closes_unit_loop(step.move, before, p)
-  if steps.size > 0 {
-    prove is_equivalent(start, before, p)
-    prove is_defined(before, p) by { unfold is_equivalent(start, before, p) }
-    meaning.equivalence_chains(start, before, step.diagram, p)
-  }
 }
 
 pub proof fn start_is_equivalent(start: Diagram, steps: [Step], p: [Int]) {

@@ -36,9 +36,7 @@ proof fn sum_grows(
 
   claim symbols.is_sum(next, addends[..done + 1])
 
-  prove every p: [Int] { rational.one().times(value.at(p)) == value.at(p) } by {
-    rational.zero_and_one(value.at(p))
-  }
+  prove every p: [Int] { rational.one().times(value.at(p)) == value.at(p) }
 }
 
 spec fn Symbols.is_product(self, exact: Fraction, factors: [Formula]) -> Bool {
@@ -49,23 +47,4 @@ spec fn Symbols.is_product(self, exact: Fraction, factors: [Formula]) -> Bool {
       }
     }
   }
-}
-
-proof fn product_grows_by(
-  symbols: Symbols,
-  factors: [Formula],
-  done: Int,
-  product: Fraction,
-  value: Fraction,
-  next: Fraction,
-) {
-  require 0 <= done < factors.size
-  require symbols.is_product(product, factors[..done]), symbols.is_value(value, factors[done])
-  require every p: [Int] {
-    if product.is_defined(p) and value.is_defined(p) {
-      next.equals_at(p, product.at(p).times(value.at(p)))
-    }
-  }
-
-  claim symbols.is_product(next, factors[..done + 1])
 }
