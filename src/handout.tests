@@ -179,6 +179,13 @@ fn expect_no_clutter(drawn: Picture) {
 
   for at, ornament in ornaments { expect not ornaments[..at].any(it => it.overlaps(ornament)) }
 
+  // A dashed outline has to cross its block's two wires, but it's clear of everything else.
+  for halo in drawn.halos {
+    expect drawn.blocks.count(it => halo.holds(it.area)) == 1
+    expect solids.count(it => it.overlaps(halo)) == 1
+      and segments.count(it => it.overlaps(halo)) == 2
+  }
+
   for at, segment in segments {
     is_level = segment.height() == 0.0
     expect is_level != (segment.width() == 0.0)

@@ -18,6 +18,7 @@ pub data Picture {
   signs: List<SignMark> = [],
   dots: List<Point> = [],
   labels: List<Label> = [],
+  halos: List<Area> = [],  // the dashed outlines of the blocks that the next step uses
 }
 
 // Panics at a shape that means nothing, or that lacks its partner.
@@ -33,7 +34,7 @@ pub fn of(shapes: [Shape]) -> Picture {
       (:circle, :tint, :solid) if shape.area.width() > 16.0 => picture.circles.push(shape.area)
       (:rectangle(false), :tint, :solid) => frames.push(shape)
       (:rectangle(true), :tint, :solid) => pills.push(shape)
-      (:rectangle(true), :nothing, :dashed) => {}  // It marks a block for the next step.
+      (:rectangle(true), :nothing, :dashed) => picture.halos.push(shape.area)
       (:text(sign, _, _, _), _, _) if sign is "+" | "−" =>
         picture.signs.push(sign_mark(sign, shape.area))
       else => panic("{shape} means nothing")
