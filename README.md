@@ -47,23 +47,47 @@ takes under a second.
 
 ## How sure it is
 
+The proofs start from the equations as the parser read them, and end at each stage's diagram: its
+signals, signs and blocks. Reading the file, and turning a diagram into a picture or text, are only
+tested. `src/meaning.stet` defines the claims' terms, and `lesson.of` has the main claims.
+
 **Proved**
-- No step eliminates the output or a signal on a `keep:` line. Reading that line and drawing the
-  signal's label are only tested.
-- Adding, subtracting, multiplying and dividing coefficients is exact, for any polynomials. That
-  rests on two checks on every call: a canceled factor multiplies back, and no denominator is zero.
-  That a fraction is in lowest terms, and how it's read and printed, are only tested.
+- In the first diagram, each term has the sign from its equation, times any minus signs on its
+  signal, as in `G*-x`. That includes the terms of a sum in brackets.
+- Each signal's terms in that diagram add up to its right side as it's written, given the equations
+  of Σ1, Σ2 and so on. Each block's gain is the exact value of its formula.
+- Every stage allows exactly the same values of the input, the output and the kept signals as the
+  first. That's for any 64-bit whole numbers as the symbols, apart from those that make a block of
+  the first diagram divide by zero, or give a loop that's closed a gain of exactly 1.
+- Every stage has the output and each signal on a `keep:` line.
+- Adding, subtracting, multiplying and dividing coefficients is exact, for any polynomials.
+- No file is written unless the equations were accepted, and the stages that go to be drawn or
+  printed are the ones that these claims are about.
 
-**Checked on every run**
+The proofs don't say that any equations are accepted, that a step makes progress or that the program
+never stops at one of the checks below.
+
+**Checked on every run.** If one of these failed, the program would stop without writing a handout.
 - The final answer is put back, symbolically, into every equation of every stage, including the
-  first. If one didn't hold, the program would stop without writing a handout.
+  first.
+- The proofs rest on these: a canceled factor multiplies back, no denominator is zero, and a primed
+  name is new. In the first diagram, the output and the kept signals have equations, and the input
+  has none.
 
-**Only tested**, on examples and on generated systems that a separate numeric solver also solves
-- The equations are read as they're written, and every printed formula is true.
-- The picture says what the equations say. The tests trace its wires, blocks and signs by their
-  positions, and solve what they find.
-- Each summing input has its equation's sign, nothing overlaps, and a loop on the forward path lies
-  beneath it.
-- The reduction ends, and equations that can't be reduced are refused with nothing written.
+**Only tested**, on examples, on generated formulas, and on generated systems that a separate numeric
+solver also solves. Those have six signals and up to two sums in brackets, and use every spelling.
+- The equations are read as they're written, and the right input is found if none is named.
+- Every printed formula is true, including each new block's rule and the result. The tests read the
+  plain text, and read the SVG's letters, bars and brackets by their positions.
+- Each picture has its stage's signs, blocks, wires and kept signals. The tests trace the shapes that
+  can be seen in the SVG, and solve what they find.
+- The forward path is straight, and a loop on it lies beneath it. Wires hop where they cross.
+- Nothing overlaps or runs off the page, except that a dashed outline crosses its block's wires. The
+  tests use the program's own table of letter widths, so they can't see a font that's wider.
+- Fractions are in lowest terms.
+- The reduction ends, at one block if nothing is kept. Well-formed equations are refused only if
+  some group of them has no single solution.
+
+The wording of the captions, and which blocks are colored or outlined, have only a few examples.
 
 NOTES.md has the open questions and the smaller rules.
