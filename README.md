@@ -55,7 +55,7 @@ tested. `src/meaning.stet` defines the claims' terms, and `lesson.of` has the ma
 - In the first diagram, each term has the sign from its equation, times any minus signs on its
   signal, as in `G*-x`. That includes the terms of a sum in brackets.
 - Each signal's terms in that diagram add up to its right side as it's written, given the equations
-  of Σ1, Σ2 and so on. Each block's gain is the exact value of its formula.
+  of Σ1, Σ2 and so on. Each of its blocks has the exact value of its formula.
 - Every stage allows exactly the same values of the input, the output and the kept signals as the
   first. That's for any 64-bit whole numbers as the symbols, apart from those that make a block of
   the first diagram divide by zero, or give a loop that's closed a gain of exactly 1.

@@ -65,6 +65,8 @@ pub fn Term.signed_gain(self) -> Fraction {
 
 // Returns the right side of a signal's equation.
 pub fn Diagram.formula_for(self, signal: Str) -> Formula {
+  require @equations.has(signal)
+
   formula.sum(@equations[signal].map(term => {
     Addend { sign: term.sign, formula: formula.product([term.label(), :name(term.from)]) }
   }))
