@@ -27,3 +27,9 @@ expect_text err 'no such file or folder'
 
 expect_exit 0 "$PROGRAM" --help
 expect_text out usage
+
+# Equations that come through standard input aren't overwritten either.
+cp in original
+expect_exit 2 "$PROGRAM" -o in < in
+expect_text err 'the handout would overwrite the equations'
+cmp in original
