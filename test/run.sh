@@ -28,8 +28,25 @@ expect_text err 'no such file or folder'
 expect_exit 0 "$PROGRAM" --help
 expect_text out usage
 
-# Equations that come through standard input aren't overwritten either.
+# However the equations arrive, and whatever the output calls their file, they aren't overwritten.
+# A copy of them is another file, so it can be.
+as_operand() { "$PROGRAM" "$1" -o "$2"; }
+as_stdin() { "$PROGRAM" -o "$2" < "$1"; }
+as_device() { "$PROGRAM" /dev/stdin -o "$2" < "$1"; }
+
 cp in original
-expect_exit 2 "$PROGRAM" -o in < in
-expect_text err 'the handout would overwrite the equations'
-cmp in original
+ln in hard
+ln -s in soft
+for way in as_operand as_device as_stdin; do
+  for source in in hard soft; do
+    for target in in ./in "$PWD/in" hard soft; do
+      expect_exit 2 $way $source "$target"
+      expect_text err 'the handout would overwrite the equations'
+      cmp in original
+    done
+
+    cp in copy
+    expect_exit 0 $way $source copy
+    expect_text copy 'output/target = K/(s + K)'
+  done
+done
