@@ -37,4 +37,5 @@
 - A signal that the input doesn't reach is refused, and so is a term that isn't linear in the signals.
 - A power can't be above 1,000, with nested powers multiplied, and brackets can't nest about 200 deep.
 - A formula, a title or a name that has nowhere to break widens the page.
-- The handout is never saved over the file of equations that's named on the command line.
+- The handout is never saved over the file of equations, whether that's named or comes by `<`. Through
+  a pipe, the program can't tell which file they came from.

@@ -25,8 +25,12 @@ claim never uses files except [files.read, io.save_or_print]
 
 // Returns none if the handout would be saved over the equations.
 fn read_equations(options: Options) -> List<u8>? {
-  if options.file is some(file) and options.out is some(out) {
-    if io.is_same_file(file.path(), out.path()) { return none }
+  if options.out is some(out) and io.stat(out.path()) is some(replaced) {
+    if options.file is some(file) {
+      if io.stat(file.path()) is some(named) and named.is_same_file(replaced) { return none }
+    } else if io.open_stdin() is some(redirected) {
+      return if redirected.stat().is_same_file(replaced) { none } else { redirected.read_all() }
+    }
   }
 
   io.reader_or_stdin(options.file?.path()).read_all()
