@@ -50,3 +50,8 @@ for way in as_operand as_device as_stdin; do
     expect_text copy 'output/target = K/(s + K)'
   done
 done
+
+# An output that can't be written is reported as that, and not as equations that can't be read.
+ln -s circle circle
+expect_exit 3 as_operand in circle
+expect_text err "the handout wasn't written"
