@@ -53,5 +53,10 @@ done
 
 # An output that can't be written is reported as that, and not as equations that can't be read.
 ln -s circle circle
-expect_exit 3 as_operand in circle
-expect_text err "the handout wasn't written"
+mkdir folder
+for way in as_operand as_stdin; do
+  for target in folder missing/out in/out circle circle/out "$(printf '%0300d' 0)"; do
+    expect_exit 3 $way in "$target"
+    expect_text err "the handout wasn't written"
+  done
+done
