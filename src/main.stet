@@ -23,17 +23,21 @@ type Failure = refused(Text) | read_failed(Text) | write_failed(Text)
 claim before io.save_or_print(_, _) { lesson.of returned _ }
 claim never uses files except [files.read, io.save_or_print]
 
-// Returns none if the handout would be saved over the equations.
-fn read_equations(options: Options) -> List<u8>? {
-  if options.out is some(out) and io.stat(out.path()) is some(replaced) {
-    if options.file is some(file) {
+fn not_written(cause: io.Error) -> Failure {
+  :write_failed("the handout wasn't written: {cause.text()}")
+}
+
+// Returns none if the equations are in `old_output`, the file that the handout would replace.
+fn read_equations(operand: cli.File?, old_output: io.Stat?) -> List<u8>? {
+  if old_output is some(replaced) {
+    if operand is some(file) {
       if io.stat(file.path()) is some(named) and named.is_same_file(replaced) { return none }
     } else if io.open_stdin() is some(redirected) {
       return if redirected.stat().is_same_file(replaced) { none } else { redirected.read_all() }
     }
   }
 
-  io.reader_or_stdin(options.file?.path()).read_all()
+  io.reader_or_stdin(operand?.path()).read_all()
 }
 
 fn run(options: Options) {
@@ -46,14 +50,16 @@ fn run(options: Options) {
     any lesson.of(_) returned made { identical(made, told) }
   }
 
-  contents = read_equations(options) catch e { fail Failure.read_failed("{e}") }
+  old_output = (if options.out is some(out) { io.stat(out.path()) } else { none }) catch e {
+    fail not_written(e)
+  }
+
+  contents = read_equations(options.file, old_output) catch e { fail Failure.read_failed("{e}") }
   bytes = contents else fail Failure.read_failed("the handout would overwrite the equations")
   equations = bytes.utf8() else fail Failure.refused("the equations aren't UTF-8")
   taught = lesson.of(equations) catch e { fail Failure.refused(e.text()) }
   output = if options.text { taught.plain() } else { handout.svg(taught) }
-  io.save_or_print(options.out?.path(), add => add(output)) catch e {
-    fail Failure.write_failed("the handout wasn't written: {e.text()}")
-  }
+  io.save_or_print(options.out?.path(), add => add(output)) catch e { fail not_written(e) }
 }
 
 // Prints the message on standard error, with any control characters escaped, and returns the code.
