@@ -41,6 +41,11 @@ test "parallel paths nest above it" {
   expect forward_line("y = A*r + B*r + C*r") == "| r .-2 .-1 [] O-1 O-2 y |"
 }
 
+test "feedback from a parallel path is beneath it, along with that path" {
+  expect forward_line("e = r - H*a\nv = G*e\nw = P*v\na = F*e\ny = w + a")
+    == "| r O2 e .1 [] v [] w O1 y |"
+}
+
 test "a lone minus sign gets a block" { expect forward_line("y = -r") == "| r [] y |" }
 
 test "a loop on the forward path is always beneath it" (generated: Generated) {
