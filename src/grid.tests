@@ -60,3 +60,16 @@ test "a loop on the forward path is always beneath it" (generated: Generated) {
     expect (lane.row > 0) == (to <= from) and lane.runs_left == (to <= from)
   }
 }
+
+test "whatever a side path reads and feeds, nothing above the forward path leads back" {
+  signals: List<Text> = ["r", "a", "b", "c", "y", "p"]
+  var sides: List<Text> = ["r", "G*a", "G*b", "G*c", signals[each(0..5)]]
+  sides[4].add(" + F*{signals[each(0..6)]}")
+  sides[each(0..4)].add(" + p")
+  sides[each(0..5)].add(" - H*p")
+  grid = grid_of(List.filled_by(5, at => "{signals[at + 1]} = {sides[at]}").join("\n"))
+  for item in grid.items {
+    lanes = item.tracks().map(it => grid.lanes[it])
+    if lanes.any(it => it.runs_left) { expect lanes.all(it => it.row >= 0) }
+  }
+}

@@ -243,6 +243,11 @@ fn expect_textbook_layout(drawn: Picture, output: Str) {
   expect forward.all(it => it.points.all(point => point.y == level) and it.start().x < it.tip().x)
   expect forward.last() == wire_of(output, drawn)
 
+  // Every loop has a wire that leads back to the left, and all such wires are beneath the path.
+  for wire in drawn.wires.filter(it => it.tip().x < it.start().x) {
+    expect wire.points.all(it => it.y >= level)
+  }
+
   // A branch that comes back to the forward path is beneath it just when it leads backward.
   for branch in drawn.wires.filter(it => it.start().y == level and not forward.has(it)) {
     end = (line_from(branch, drawn).pop() else panic("a line has a wire")).tip()
