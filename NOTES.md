@@ -28,8 +28,8 @@
 - A name that only labels a wire is left out along with a neighboring step, whose caption says so.
 - A signal that nothing reads is drawn, and then dropped unless it's kept.
 - The forward path is the route with the most signals, avoiding terms that are subtracted from
-  others. Feedforward paths go above it. A path that starts or ends on another branch stays on that
-  branch's side, even if it's feedback. Where wires have to cross, the level one hops.
+  others. Feedforward paths go above it, unless branches connect them to feedback or to a dead end
+  beneath it. No wire crosses the forward path. Where other wires have to cross, the level one hops.
 - Symbols commute, so blocks can't be matrices. `s` is only special in how a formula is arranged.
 - `G_1` and `G1` are the same name. `equals`, `plus`, `minus`, `times` and `over` can't be names.
 - A loop with a gain of exactly 1 is refused, unless an outer loop changes its gain. So equations

@@ -1,5 +1,6 @@
 // Arranges the tracks without measuring anything: it gives each a row, and puts all that lies on
 // them in one order from left to right.
+import graph
 import ./diagram { Diagram, Use }
 import ./tracks { Track }
 
@@ -168,6 +169,31 @@ data Span { low: Int, high: Int }
 
 fn Span.overlaps(self, other: Span) -> Bool { @low <= other.high and other.low <= @high }
 
+// Returns the earlier tracks that a branch starts or ends on, apart from the forward path.
+fn Plan.parents(self, branch: Size) -> List<Size> {
+  track = @tracks[branch]
+  [@owners[track.source], track.join.map(it => @owners[it.reader]) else 0].filter(it => it != 0)
+}
+
+// Feedback goes beneath the forward path, and so does a dead end that leaves it. Each takes along
+// the branches that it's connected to, so that no wire has to cross the forward path.
+fn Plan.beneath(self) -> Set<Size> {
+  var neighbors = List.filled(@tracks.size, List<Size>()), starts = List<Size>()
+  for index in 1..@tracks.size {
+    parents = @parents(index)
+    for parent in parents {
+      neighbors[index].push(parent)
+      neighbors[parent].push(index)
+    }
+
+    if @runs_left[index] or (@tracks[index].join is none and parents.is_empty()) {
+      starts.push(index)
+    }
+  }
+
+  graph.reachable(starts, it => neighbors[it])
+}
+
 // Gives short tracks the rows nearest to the forward path, so that loops nest.
 fn Plan.rows(self, items: [Item]) -> List<Int> {
   var spans = List.filled(@tracks.size, Span { low: items.size, high: 0 })
@@ -177,36 +203,33 @@ fn Plan.rows(self, items: [Item]) -> List<Int> {
     }
   }
 
-  var sides: List<Int> = [0], ranks: List<Int> = [0]
+  var ranks: List<Int> = [0]
   for index in 1..@tracks.size {
-    track = @tracks[index]
-    parents = (track.join.map(it => @owners[it.reader]) else 0, @owners[track.source])
-    var side = if track.join is none or @runs_left[index] { 1 } else { -1 }
     var rank = spans[index].high - spans[index].low
-    for parent in [parents.1, parents.0] {
-      if parent == 0 { continue }
-      side = sides[parent]
-
-      // A track that reaches past the end of its parent has to go around it.
-      if spans[index].low < spans[parent].low or spans[index].high > spans[parent].high {
+    for parent in @parents(index) {
+      // A track goes around its parent if it reaches past an end of it, or is a loop on it.
+      if spans[index].low < spans[parent].low
+          or spans[index].high > spans[parent].high
+          or (@runs_left[index] and not @runs_left[parent]) {
         rank = max(rank, ranks[parent] + 1)
       }
     }
 
-    sides.push(side)
     ranks.push(rank)
   }
 
+  beneath = @beneath()
   var rows = List.filled(@tracks.size, 0)
   for index in List.filled_by(@tracks.size - 1, at => at + 1).sorted_by(it => ranks[it]) {
+    side = if beneath.has(index) { 1 } else { -1 }
     var depth = 1
     for other, row in rows {
-      if row.sign() == sides[index] and spans[other].overlaps(spans[index]) {
+      if row.sign() == side and spans[other].overlaps(spans[index]) {
         depth = max(depth, row.abs() + 1)
       }
     }
 
-    rows[index] = sides[index] * depth
+    rows[index] = side * depth
   }
 
   rows

@@ -46,18 +46,37 @@ test "feedback from a parallel path is beneath it, along with that path" {
     == "| r O2 e .1 [] v [] w O1 y |"
 }
 
+test "a loop on a parallel path is beneath that path" {
+  rows = grid_of("a = r - H*b\nb = G*a\nc = r - F*d\nd = P*c\ny = b + d").lanes.map(it => it.row)
+  expect rows == [0, 1, 2, 3]
+}
+
 test "a lone minus sign gets a block" { expect forward_line("y = -r") == "| r [] y |" }
 
 test "a loop on the forward path is always beneath it" (generated: Generated) {
   diagram = build.system(source.parse(generated.file())).diagram
-  lanes = of(diagram).lanes
+  grid = of(diagram)
+  lanes = grid.lanes
   forward = [diagram.input] + lanes[0].track.links.map(it => it.reader)
   expect lanes[0].row == 0 and forward.last() == diagram.output
-  for lane in lanes[1..] {
+  for index, lane in lanes {
+    if index == 0 { continue }
     expect lane.row != 0
     from = forward.find(lane.track.source) else continue
     to = forward.find((lane.track.join else continue).reader) else continue
-    expect (lane.row > 0) == (to <= from) and lane.runs_left == (to <= from)
+    expect lane.runs_left == (to <= from)
+
+    // A feedforward path is only beneath it to stay beside another branch.
+    is_alone = grid.items.all(it => it.track != index or it.tracks().size == 1)
+    if to <= from or is_alone { expect (lane.row > 0) == (to <= from) }
+  }
+
+  for item in grid.items {
+    expect item.tracks().all(it => lanes[it].row * lanes[item.track].row >= 0)
+  }
+
+  if lanes.all(it => not it.runs_left) and lanes[1..].all(it => it.track.join is not none) {
+    expect lanes.all(it => it.row <= 0)
   }
 }
 

@@ -248,9 +248,14 @@ fn expect_textbook_layout(drawn: Picture, output: Str) {
     expect wire.points.all(it => it.y >= level)
   }
 
-  // A branch that comes back to the forward path is beneath it just when it leads backward.
+  // A branch that comes back to the forward path is beneath it if it leads backward. Otherwise it's
+  // above, unless another branch starts or ends on it.
   for branch in drawn.wires.filter(it => it.start().y == level and not forward.has(it)) {
-    end = (line_from(branch, drawn).pop() else panic("a line has a wire")).tip()
+    line = line_from(branch, drawn)
+    end = line[line.size - 1].tip()
+    has_junction = drawn.dots.any(dot => dot.y != level and line.any(it => it.passes(dot)))
+      or line[1..].any(wire => drawn.circles.any(it => it.touches(wire.start())))
+    if has_junction and end.x > branch.start().x { continue }
     if drawn.circles.any(it => it.touches(end) and it.center().y == level) {
       expect (branch.points[1].y > level) == (end.x < branch.start().x)
     }
