@@ -22,6 +22,7 @@ test "the forward path doesn't take a short cut, whatever the order of the equat
 
 test "the forward path doesn't go through the sensor" {
   expect routes("e = r - m\ny = G*e\nm = H*y + N*r") == ["r e y", "y m > e", "r > m"]
+  expect routes("e = -m + r\ny = G*e\nm = H*y + N*r") == ["r e y", "y m > e", "r > m"]
   expect routes("e = -r - f\ny = G*e\nm = H*y + N*r\nf = F*m")[0] == "r e y"
 }
 
