@@ -26,6 +26,19 @@ test "the forward path doesn't go through the sensor" {
   expect routes("e = -r - f\ny = G*e\nm = H*y + N*r\nf = F*m")[0] == "r e y"
 }
 
+// Takes each order in turn.
+fn shuffled(take items: List<Text>) -> List<Text> {
+  for at in 1..items.size { items.swap(at, each(0..=at)) }
+  items
+}
+
+test "the forward path is the same in whatever order the terms are written" {
+  error = shuffled(["+ r", "- m", "- F*y"]).join(" ")
+  drive = shuffled(["+ K*e", "- L*m"]).join(" ")
+  sensor = shuffled(["+ H*y", "+ N*r"]).join(" ")
+  expect routes("e = {error}\nu = {drive}\ny = G*u\nm = {sensor}")[0] == "r e u y"
+}
+
 test "the longest loop gets a shared sensor, and a meter just ends" {
   expect routes("e = r - m\nu = K*e - m\ny = G*u\nm = H*y\nmeter = M*m")
     == ["r e u y", "y m > e", "m > u", "m meter"]
