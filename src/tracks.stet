@@ -1,7 +1,7 @@
 // Splits a diagram into tracks, which are the chains of terms that are each drawn on one straight
 // line. The first is the forward path, and each later one branches from an earlier one.
 import graph
-import ./diagram { Diagram, Use }
+import ./diagram { Diagram, Term, Use }
 
 pub data Track {
   source: Text,
@@ -51,10 +51,11 @@ fn forward_path(diagram: Diagram, all_uses: Uses) -> List<Use> {
   best[diagram.input] = (0, none)
   for signal in order[1..] {
     var choice: (Int, Use?)? = none
-    for at, term in diagram.equations[signal] {
+    terms = diagram.equations[signal]
+    for at, term in terms {
       if term.from == diagram.output { continue }
       (before, _) = best.get(term.from) else continue
-      score = before + if at > 0 and term.sign is :minus { -3 } else { 1 }
+      score = before + if is_subtracted(terms, at) { -3 } else { 1 }
       if choice is not some((highest, _)) or score > highest {
         choice = (score, Use { reader: signal, at })
       }
@@ -70,6 +71,11 @@ fn forward_path(diagram: Diagram, all_uses: Uses) -> List<Use> {
   }
 
   path.reversed()
+}
+
+// If every term has a minus sign, the others count as subtracted from the first.
+fn is_subtracted(terms: [Term], at: Size) -> Bool {
+  terms[at].sign is :minus and (at > 0 or terms.any(it => it.sign is :plus))
 }
 
 // Orders the signals so that only feedback leads backward. The search takes the long way to the
