@@ -24,6 +24,13 @@ test "each stage has its picture and its formulas" {
   expect pictures[2].contains("aria-label='y/r = G*K/(1 + G*H*K)'")
 }
 
+test "of a block's two copies, only the one that the next step uses is outlined" {
+  pictures = page("m = H*y\ne = r - m\nu = K*e - m\ny = G*u").split_text("class='diagram'").list()
+  expect pictures[2].contains("aria-label='u = K*r - K*m - m'")
+  expect pictures[3].contains("aria-label='u = K*r - T1*m'")
+  expect pictures[2].count("class='next'") == 1
+}
+
 test "the signs are drawn as they're written" {
   expect contents(page("e = r - y\ny = G*e"), "sign") == ["+", "−"]
   expect contents(page("e = -r + y\ny = G*e"), "sign") == ["−", "+"]
