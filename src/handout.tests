@@ -172,6 +172,54 @@ test "each picture has its equations' signs, blocks and wires, and their solutio
   }
 }
 
+// A block in its place, which is the same in two pictures if a step leaves it alone.
+data Place { from: Names, to: Names, content: Text, tag: Text? }
+data Placed { place: Place, gain: Int, is_outlined: Bool }
+
+fn placed_blocks(drawn: Picture, known: Map<Text, Int>) -> List<Placed> {
+  var found = List<Placed>()
+  for to, inputs in drawn.equations() {
+    for input in inputs {
+      block = input.drawn else continue
+      tag = block.tag.map(it => it.formula.plain())
+      found.push(Placed {
+        place: Place { from: input.from, to, content: block.content.plain(), tag },
+        gain: value_of(block.content, known),
+        is_outlined: drawn.halos.any(it => it.holds(block.area)),
+      })
+    }
+  }
+
+  found
+}
+
+test "a block is outlined if the next step uses it, and not if it's left alone" (
+  generated: Generated,
+) {
+  taught = lesson.of(generated.file()) catch _ { return }
+  known = generated.known_values(taught.stages.flat_map(it => it.identities))
+  stages = pictures_in(viewer.shapes(svg(taught))).map(it => placed_blocks(it, known))
+  expect not stages[stages.size - 1].any(it => it.is_outlined)
+  for at in 1..stages.size {
+    (before, after, next) = (stages[at - 1], stages[at], taught.stages[at])
+    for block in before {
+      if block.is_outlined {
+        // Moving a branch point copies the blocks into a signal, and they stay too.
+        stays = block.place.to.any(it => next.caption.contains("`{it}` cannot be eliminated"))
+        expect stays
+          or after.count(it => it.place == block.place)
+            <= before.count(it => it.place == block.place and not it.is_outlined)
+      } else if block.place.content != "-1" {
+        // Its signals may have been renamed, and a minus sign may have moved in or out of it.
+        expect after.any(it => {
+          known[it.place.from[0]] == known[block.place.from[0]]
+            and (it.gain == block.gain or it.gain == systems.reduced(-block.gain))
+        })
+      }
+    }
+  }
+}
+
 fn expect_no_clutter(drawn: Picture) {
   bodies = drawn.blocks.map(it => it.area) + drawn.circles
   var solids = bodies + drawn.labels.map(it => it.area) + drawn.signs.map(it => it.area)

@@ -162,7 +162,12 @@ fn Picture.sign_beside(self, tip: Point) -> Sign {
 pub type Names = List<Text>
 
 // One input of a signal: what it reads, what its block says, and the sign at its circle.
-pub data Input { from: Names, block: Formula = formula.one(), sign: Sign = :plus }
+pub data Input {
+  from: Names,
+  block: Formula = formula.one(),
+  sign: Sign = :plus,
+  drawn: Block? = none,
+}
 
 // Returns the inputs of every signal. Only the system's own input has none.
 pub fn Picture.equations(self) -> Map<Names, List<Input>> {
@@ -185,7 +190,7 @@ fn Picture.inputs(self, trunk: Wire, named: [(Wire, Text)]) -> List<Input> {
     [wire] = @wires_into(block.area) else panic("a block needs one input")
     from = names_on(@trunk(wire), named)
     if from.is_empty() { panic("a block's input has no name") }
-    return [Input { from, block: block.content }]
+    return [Input { from, block: block.content, drawn: block }]
   }
 
   circle = @circles.first_where(it => it.touches(trunk.start())) else return []
