@@ -26,6 +26,7 @@
   formula is too wide shows just that name.
 - When a loop is closed, what's left of its sum gets a prime, as in e′, since it's a new signal.
 - A name that only labels a wire is left out along with a neighboring step, whose caption says so.
+- A block has a dashed outline if the next step combines, moves or drops it.
 - A signal that nothing reads is drawn, and then dropped unless it's kept.
 - The forward path is the route with the most signals, avoiding terms that are subtracted from
   others. Feedforward paths go above it, unless branches connect them to feedback or to a dead end

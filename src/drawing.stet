@@ -55,8 +55,9 @@ pub fn diagram(drawn: Scene, stage: Stage) -> Html {
 
   for sum in drawn.circles { parts.push(circle(sum)) }
   for block in drawn.boxes {
-    role: Role = if block.id is some(id) and stage.made.has(id) { :made } else { :plain }
-    parts.push(box(block, role, is_next: block.id is some(id) and stage.used_next.has(id)))
+    is_new = stage.diagram.term(block.use).block is some(it) and stage.made.has(it.id)
+    role: Role = if is_new { :made } else { :plain }
+    parts.push(box(block, role, is_next: stage.used_next.has(block.use)))
   }
 
   for label in drawn.labels {

@@ -1,6 +1,6 @@
 // Decides what the handout says: its stages, each with a diagram, a caption and formulas.
 import ./build { System }
-import ./diagram { Diagram }
+import ./diagram { Diagram, Use }
 import ./formula { Formula }
 import ./meaning
 import ./reduce { Step }
@@ -17,7 +17,7 @@ pub data Stage {
   diagram: Diagram,
   identities: List<Identity>,
   made: List<Int> = [],       // the ids of the blocks that are new in this stage
-  used_next: List<Int> = [],  // and of those that the next stage combines
+  used_next: List<Use> = [],  // the terms whose blocks the next stage works on
 }
 
 pub data Lesson {
@@ -107,7 +107,7 @@ fn stages_of(system: System, steps: [Step]) -> List<Stage> {
   for group in grouped(steps) {
     number = stages.size
     stage = stage_for(number, stages[number - 1].diagram, group, system)
-    stages[number - 1].used_next = group.flat_map(step => step.definitions.flat_map(it => it.parts))
+    stages[number - 1].used_next = used_by(group, stages[number - 1].diagram)
     stages.push(stage)
   }
 
@@ -151,6 +151,22 @@ fn grouped(steps: [Step]) -> List<List<Step>> {
 }
 
 fn is_rename(step: Step) -> Bool { step.move is :rename(_) }
+
+// Returns the terms of `before` whose blocks a group of steps works on.
+fn used_by(group: [Step], before: Diagram) -> List<Use> {
+  at = group.find_where(it => not is_rename(it)) else return []
+  if at == 0 {
+    return group[0].move.terms(before).filter(it => before.term(it).block is not none)
+  }
+
+  // Only the first group can start with renames. No block has been copied by then, so each id is
+  // in one place.
+  renamed = group[at - 1].diagram
+  ids = group[at].move.terms(renamed).filter_map(it => renamed.term(it).block?.id)
+  before.all_uses().values().flat_map(listed => {
+    listed.filter(it => before.term(it).block is some(block) and ids.has(block.id))
+  })
+}
 
 fn stage_for(number: Int, before: Diagram, group: [Step], system: System) -> Stage {
   claim group.last() is some(step) and identical(result.diagram, step.diagram)

@@ -44,6 +44,24 @@ pub spec fn Move.fits(self, diagram: Diagram) -> Bool {
   }
 }
 
+// Returns the terms that the move combines, moves or drops.
+pub fn Move.terms(self, diagram: Diagram) -> List<Use> {
+  match self {
+    :rename(_) => []
+    :drop(signal) | :series(signal) | :eliminate(signal) =>
+      terms_into(diagram, signal) + diagram.all_uses()[signal]
+    :bypass(signal, readers) =>
+      terms_into(diagram, signal) + diagram.all_uses()[signal].filter(it => readers.has(it.reader))
+    :parallel(reader, first, second) => [Use { reader, at: first }, Use { reader, at: second }]
+    :feedback(sum, after, at) => [Use { reader: after, at: 0 }, Use { reader: sum, at }]
+    :self_loop(signal, _) => terms_into(diagram, signal)
+  }
+}
+
+fn terms_into(diagram: Diagram, reader: Str) -> List<Use> {
+  List.filled_by(diagram.equations[reader].size, at => Use { reader, at })
+}
+
 // Returns none if nothing more can be done.
 pub fn next(diagram: Diagram) -> Move? {
   claim if result is some(move) { move.is_allowed(diagram) }

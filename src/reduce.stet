@@ -13,8 +13,8 @@ import ./symbols
 
 part proofs/reduce
 
-// A new block, with the rule that gives it and the ids of the blocks that went into it.
-pub data Definition { block: Frozen<Block>, rule: Formula, parts: List<Int> }
+// A new block, with the rule that gives it.
+pub data Definition { block: Frozen<Block>, rule: Formula }
 
 pub data Step { move: Move, definitions: List<Definition>, diagram: Diagram }
 
@@ -355,7 +355,7 @@ fn Workshop.in_series(edit self, first: Term, second: Term) -> Term {
     first.block else second.block
   } else {
     rule = formula.product([first.label(), second.label()])
-    @define(rule, first.gain().times(second.gain()), [first, second])
+    @define(rule, first.gain().times(second.gain()))
   }
 
   Term { sign: first.sign.times(second.sign), block, from: first.from }
@@ -387,7 +387,7 @@ fn Workshop.in_parallel(edit self, first: Term, second: Term) -> Term {
     first.gain().minus(second.gain())
   }
 
-  Term { ..first, block: @define(rule, gain, [first, second]) }
+  Term { ..first, block: @define(rule, gain) }
 }
 
 spec fn loop_factor(around: [Term], point: [Int]) -> Rational {
@@ -424,19 +424,16 @@ fn Workshop.around_loop(edit self, forward: Term, around: [Term]) -> Term {
   ])
   gain = forward.gain().divided_by(fraction.one().minus(loop_gain))
     else panic("a loop with a gain of 1 isn't chosen")
-  Term {
-    ..forward,
-    block: @define(formula.quotient(forward.label(), below), gain, [forward] + around),
-  }
+  Term { ..forward, block: @define(formula.quotient(forward.label(), below), gain) }
 }
 
-fn Workshop.define(edit self, rule: Formula, gain: Fraction, parts: [Term]) -> Frozen<Block> {
+fn Workshop.define(edit self, rule: Formula, gain: Fraction) -> Frozen<Block> {
   claim result.gain == gain
 
   @made += 1
 
   // The instructor's blocks have positive ids.
   block = Frozen.of(Block { id: -@made, label: :name("{@letter}{@made}"), gain, is_derived: true })
-  @definitions.push(Definition { block, rule, parts: parts.filter_map(it => it.block?.id) })
+  @definitions.push(Definition { block, rule })
   block
 }

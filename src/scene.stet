@@ -11,7 +11,7 @@ pub data Point { x: F64, y: F64 }
 pub data Writing { formula: Formula, setting: Setting, origin: Point }
 
 pub data Box {
-  id: Int?,  // none for the block that only changes a sign
+  use: Use,  // its term, which has no block if the box only changes a sign
   center: Point,
   width: F64,
   height: F64,
@@ -203,7 +203,7 @@ fn Scene.add_track(edit self, layout: Layout, diagram: Diagram, track: Size) {
         @labels.push(Label { signal, writing: content.placed(x, y - measured.above) })
       }
       :block(use) => {
-        box = placed_box(diagram.term(use).block?.id, center, measured)
+        box = placed_box(use, center, measured)
         @wires.push(Wire { points: points + [Point { x: x - direction * box.width / 2.0, y }] })
         points = [Point { x: x + direction * box.width / 2.0, y }]
         @boxes.push(box)
@@ -238,11 +238,11 @@ fn Scene.add_track(edit self, layout: Layout, diagram: Diagram, track: Size) {
   }
 }
 
-fn placed_box(id: Int?, center: Point, measured: Measured) -> Box {
+fn placed_box(use: Use, center: Point, measured: Measured) -> Box {
   content = measured.content else panic("a block is measured with its formula")
   (width, height) = box_size(content)
   Box {
-    id,
+    use,
     center,
     width,
     height,
