@@ -55,6 +55,8 @@ test "the lines that aren't equations" {
 test "a mistake is refused, with its place" {
   expect refusal("\ny = G(s)*e")
     == "line 2: column 6: expected the end of the line (a product needs a *)"
+  expect refusal("output = G(s)*e")
+    == "line 1: column 11: expected the end of the line (a product needs a *)"
   expect refusal("y G") == "line 1: column 3: expected ="
   expect refusal("y = (a + b") == "line 1: column 11: expected an operator or )"
   expect refusal("y = a +") == "line 1: column 8: expected a name, a number or ("
