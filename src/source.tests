@@ -69,6 +69,13 @@ test "a mistake is refused, with its place" {
   expect refusal("y = {"(".repeat(500)}") == "line 1: the brackets are nested too deeply"
 }
 
+test "a signal that's named like a heading is read like any other" {
+  name = each("title", "input", "output", "keep")
+  side = each("G*e", "G(s)*e", "2 e", "(a + b", "a, b", "")
+  other = "y".repeat(name.size)
+  expect refusal("{name} = {side}") == refusal("{other} = {side}")
+}
+
 test "powers are bounded, even when they're nested" {
   expect refusal("y = s^1000*(s^10 + 1)^100") == "accepted"
   for power in ["s^1001", "(s^10 + 1)^101", "s^99999999999999999999"] {
