@@ -52,7 +52,8 @@ pub fn parse(text: Str) -> Source {
 fn Source.add_line(edit self, text: Str, line: Int) {
   var input = scan.new(text, scan.Comments { line: "#" })
   first = parse_name(edit input)
-  if not input.eat_token(":") {
+  is_equation = not input.eat_token(":")
+  if is_equation {
     if not eat_operator(edit input, ["="], "equals") { fail input.error("expected =") }
     @equations.push(Equation { signal: first, formula: parse_sum(edit input), line })
   } else if first == "title" {
@@ -73,7 +74,7 @@ fn Source.add_line(edit self, text: Str, line: Int) {
 
   if input.skip_to_token() is not none {
     // Reading G(s) or 1/2s as a product would silently give a wrong answer.
-    hint = if first is "input" | "output" | "keep" { "" } else { " (a product needs a *)" }
+    hint = if is_equation { " (a product needs a *)" } else { "" }
     fail input.error("expected the end of the line{hint}")
   }
 }
