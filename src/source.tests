@@ -83,4 +83,9 @@ test "powers are bounded, even when they're nested" {
   }
 }
 
+test "divisions are bounded, since each one nests the formula" {
+  expect refusal("y = r{"/a".repeat(200)}") == "accepted"
+  expect refusal("y = r{"/a".repeat(201)}").ends_with("divisions can't nest more than 200 deep")
+}
+
 test "any text is read or refused" (text: Text) { _ = refusal("y = {text}") + refusal(text) }
