@@ -88,4 +88,29 @@ test "divisions are bounded, since each one nests the formula" {
   expect refusal("y = r{"/a".repeat(201)}").ends_with("divisions can't nest more than 200 deep")
 }
 
+fn depth(written: Formula) -> Int {
+  parts: List<Formula> = match written {
+    :number(_) | :name(_) => []
+    :sum(addends) => addends.map(it => it.formula)
+    :product(factors) => factors
+    :quotient(top, bottom) => [top, bottom]
+    :power(base, _) => [base]
+  }
+
+  1 + (parts.map(depth).max() else 0)
+}
+
+test "whatever is repeated, in brackets or not, a formula is refused or stays shallow" {
+  piece = each("+a", "-a", "*a", "*-a", "/a", "*a/a", "/(a/a)", "/-a^1")
+  (brackets, repeats) = each((1, 1500), (30, 50), (150, 10), (1500, 1))
+  text = "{"(".repeat(brackets)}r{"{piece.repeat(repeats)})".repeat(brackets)}"
+  parsed = parse("y = {text}") catch e {
+    expect brackets >= 200 or piece.has('/')
+    expect e.message.contains("nest")
+    return
+  }
+
+  expect depth(parsed.equations[0].formula) <= 1000
+}
+
 test "any text is read or refused" (text: Text) { _ = refusal("y = {text}") + refusal(text) }
