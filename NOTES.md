@@ -36,7 +36,8 @@
 - A loop with a gain of exactly 1 is refused, unless an outer loop changes its gain. So equations
   that could only be solved by rearranging them, and not by substitution, are refused too.
 - A signal that the input doesn't reach is refused, and so is a term that isn't linear in the signals.
-- A power can't be above 1,000, with nested powers multiplied, and brackets can't nest about 200 deep.
+- A power can't be above 1,000, with nested powers multiplied. Brackets can't nest about 200 deep,
+  and nor can divisions, as in `a/b/c`.
 - A formula, a title or a name that has nowhere to break widens the page.
 - The handout is never saved over the file of equations, whether that's named or comes by `<`. Through
   a pipe, the program can't tell which file they came from.

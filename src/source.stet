@@ -27,6 +27,10 @@ pub Mistake is Shown {
 // (s + 1)^20000000 would fill the memory.
 const max_power = 1000
 
+// Each division puts the formula so far inside a fraction, and deep formulas are slow to work on.
+// This is as deep as brackets can go.
+const max_divisions = 200
+
 const digits = ascii_set("0123456789")
 const operator_words: List<Text> = ["equals", "plus", "minus", "times", "over"]
 
@@ -136,9 +140,23 @@ fn parse_product(edit input: Scanner) -> Formula {
       factors.push(parse_factor(edit input))
     } else if eat_operator(edit input, ["/"], "over") {
       factors = [formula.quotient(formula.product(factors), parse_factor(edit input))]
+      if nested_divisions(factors[0]) > max_divisions {
+        fail input.error("divisions can't nest more than {max_divisions} deep")
+      }
     } else {
       return formula.product(factors)
     }
+  }
+}
+
+// Returns the most fractions that any part is inside.
+fn nested_divisions(outer: Formula) -> Int {
+  match outer {
+    :number(_) | :name(_) => 0
+    :sum(addends) => addends.map(it => nested_divisions(it.formula)).max() else 0
+    :product(factors) => factors.map(nested_divisions).max() else 0
+    :quotient(top, bottom) => 1 + max(nested_divisions(top), nested_divisions(bottom))
+    :power(base, _) => nested_divisions(base)
   }
 }
 
