@@ -51,3 +51,8 @@ test "a long formula breaks into rows, and loses nothing" {
     expect narrow.marks.size == wide.marks.size
   }
 }
+
+// These are the widths in Liberation Serif, which has those of Times New Roman.
+test "a wide letter gets its room" {
+  expect setting_of("ШИМ").width >= 18.0 * (1.043 + 0.722 + 0.833)
+}
