@@ -30,6 +30,7 @@ const small_widths = [
   500, 500, 500, 500, 389, 389, 278, 500, 444, 667, 444, 444, 389,
 ]
 
+// Other letters get one of a few widths, which test/letters.py checks are enough.
 fn char_width(c: Char) -> Int {
   match c {
     'A'..='Z' => capital_widths[Int(c) - Int('A')]
@@ -38,7 +39,11 @@ fn char_width(c: Char) -> Int {
     ' ' | '.' | ',' | '·' | '′' => 250
     '(' | ')' | ':' | '-' => 333
     '+' | '−' | '=' => 564
-    else => if unicode.char_width(c) == 2 { 1000 } else { 660 }
+    'Ш' | 'Щ' | 'Ю' => 1050
+    'Æ' | 'Œ' | 'Љ' | 'Њ' | 'Ж' | 'ж' | 'Ы' => 950
+    'Ĳ' | 'Ŵ' | 'Ή' | 'Μ' | 'Φ' | 'Ђ' | 'Ћ' | 'М' | 'Ф' | 'ш' | 'щ' => 840
+    'æ' | 'œ' | 'ŵ' | 'ω' | 'ώ' | 'т' | 'ф' | 'ы' | 'ю' | 'љ' | 'њ' => 730
+    else => if unicode.char_width(c) == 2 { 1000 } else if unicode.is_upper(c) { 730 } else { 660 }
   }
 }
 
