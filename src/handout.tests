@@ -204,8 +204,12 @@ test "a block is outlined if the next step uses it, and not if it's left alone" 
     (before, after, next) = (stages[at - 1], stages[at], taught.stages[at])
     for block in before {
       if block.is_outlined {
-        // Moving a branch point copies the blocks into a signal, and they stay too.
-        stays = block.place.to.any(it => next.caption.contains("`{it}` cannot be eliminated"))
+        // Moving a branch point copies the blocks into a signal, and they stay too. If that signal
+        // is just a second name for a wire, the blocks that read it only move along that wire.
+        (from, to) = (block.place.from, block.place.to)
+        stays = (if from.size > 1 { to + from } else { to }).any(
+          it => next.caption.contains("`{it}` cannot be eliminated")
+        )
         expect stays
           or after.count(it => it.place == block.place)
             <= before.count(it => it.place == block.place and not it.is_outlined)
