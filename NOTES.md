@@ -7,6 +7,11 @@
 - **Can there be a second input, such as a disturbance?** The spec speaks of one input and one
   output, so a second is refused. That includes the spec's two sample equations on their own, where
   `measurement` has no equation.
+- **Should equations be rearranged when every remaining loop has a gain of exactly 1?** `a = a + b - r`
+  with `b = b + a - 2*r` has one solution, but no step of a block diagram reaches it, so it's refused.
+  The alternative is a new kind of step that solves an equation for another of its signals.
+- **Should a formula that's too large be refused?** The spec gives no limit, so there's none, and the
+  program works on until it's stopped. A limit on terms would also refuse some answers that it can give.
 
 ## Rules that must always hold
 1. Every stage has the same relationship between input and output as the equations that I wrote.

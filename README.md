@@ -43,7 +43,8 @@ those fits, it eliminates an inner signal.
 Formulas are multiplied out, so many interlocked loops with many symbols get slow. A ladder of 12
 such stages takes under a second, and one of 16, whose answer has 1,597 terms, takes most of a
 minute. Ten tangled signals with second-order blocks can take half a minute. A chain of 400 blocks
-takes under a second.
+takes under a second. Nothing limits a formula's size, so `(a + b + c + d)^1000` is accepted, though
+it's far too large to multiply out.
 
 ## How sure it is
 
@@ -81,13 +82,16 @@ solver also solves. Those have six signals and up to two sums in brackets, and u
   plain text, and read the SVG's letters, bars and brackets by their positions.
 - Each picture has its stage's signs, blocks, wires and kept signals. The tests trace the shapes that
   can be seen in the SVG, and solve what they find.
-- The forward path is straight, and a loop on it lies beneath it. Wires hop where they cross.
+- The forward path is straight, and every loop leads back beneath it. Wires hop where they cross.
+- A block is outlined if the next step uses it, and not if it's left alone.
 - Nothing overlaps or runs off the page, except that a dashed outline crosses its block's wires. The
-  tests use the program's own table of letter widths, so they can't see a font that's wider.
+  tests use the program's own table of letter widths. For Latin, Greek and Cyrillic names, that's
+  checked against Liberation Serif. Other scripts, other fonts and the bold title aren't measured.
 - Fractions are in lowest terms.
 - The reduction ends, at one block if nothing is kept. Well-formed equations are refused only if
   some group of them has no single solution.
 
-The wording of the captions, and which blocks are colored or outlined, have only a few examples.
+The wording of the captions, which blocks are colored and which route is the forward path have only
+a few examples. A script tests that the equations' own file is never overwritten.
 
 NOTES.md has the open questions and the smaller rules.
