@@ -31,6 +31,13 @@ test "of a block's two copies, only the one that the next step uses is outlined"
   expect pictures[2].count("class='next'") == 1
 }
 
+test "a block is colored only in the stage that makes it" {
+  pictures =
+    page("a = A*r\nb = B*a\ny = b + C*r + D*r\nkeep: b").split_text("class='diagram'").list()
+  expect pictures[1..].map(it => it.count("class='block'")) == [4, 3, 2]
+  expect pictures[1..].map(it => it.count(drawing.Role.made.fill)) == [0, 1, 1]
+}
+
 test "the signs are drawn as they're written" {
   expect contents(page("e = r - y\ny = G*e"), "sign") == ["+", "−"]
   expect contents(page("e = -r + y\ny = G*e"), "sign") == ["−", "+"]

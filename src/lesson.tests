@@ -11,6 +11,20 @@ test "a rename shares a stage with its neighbor" {
   expect headings("y = A*r") == []
 }
 
+fn first_caption(text: Str) -> Text { of("input: r\noutput: y\n{text}").stages[1].caption }
+
+test "each kind of caption names the right signals" {
+  expect first_caption("y = A*r\nm = M*y").starts_with("Nothing reads `m`,")
+  expect first_caption("a = A*r\ny = B*a") == "The blocks on each side of `a` multiply."
+  expect first_caption("a = -r\ny = B*a").starts_with("Only a sign comes between `a` and")
+  expect first_caption("y = A*r + B*r").starts_with("The two paths from `r` to `y` add")
+  expect first_caption("e = K*r - y\ny = G*e").ends_with("What is left of `e` is called `e′`.")
+  expect first_caption("y = r - H*y").starts_with("A loop leads from `y` back to itself")
+  expect first_caption("e = r - y\ny = G*e + F*r").contains("the equation for `e` takes its place")
+  expect first_caption("keep: e\ne = r - y\ny = G*e")
+    .ends_with("`y` cannot be eliminated. It stays, but its equation takes its place in `e`.")
+}
+
 test "each kept signal has its own result" {
   results = of("keep: e\ne = r - output\noutput = K/s*e").results.map(it => plain(it))
   expect results == ["output/r = K/(s + K)", "e/r = s/(s + K)"]
