@@ -356,8 +356,14 @@ fn Builder.split(edit self, part: Formula) -> Scaled {
   claim if succeeds { is_split(part, result, @equations, @signals) }
 
   if not @has_signal(part) {
+    hint = if bare_name(part) is some(name) {
+      ". Give {name} an equation, or list it after `input:`"
+    } else {
+      ""
+    }
+
     fail @mistake(
-      "`{part.plain()}` has no signal in it: only the input and the names with equations are signals"
+      "`{part.plain()}` has no signal in it: only the input and the names with equations are signals{hint}"
     )
   }
 
@@ -395,6 +401,15 @@ fn Builder.split(edit self, part: Formula) -> Scaled {
     else => fail @mistake(
       "`{part.plain()}` isn't linear: a signal can only be multiplied by a coefficient"
     )
+  }
+}
+
+// Returns the name, if there's nothing else but minus signs.
+fn bare_name(part: Formula) -> Text? {
+  match part {
+    :name(name) => name
+    :sum([only]) => bare_name(only.formula)
+    else => none
   }
 }
 

@@ -68,3 +68,15 @@ test "equations that aren't a diagram are refused" {
     expect refusal("output = r + {part}").starts_with("line 1: `{part}` isn't linear")
   }
 }
+
+test "a lone name that's no signal is refused with the two ways to make it one" {
+  reason = "has no signal in it: only the input and the names with equations are signals"
+  hint = "Give d an equation, or list it after `input:`"
+  for side in ["r + d", "r - d", "P*(r + d)", "d"] {
+    expect refusal("input: r\noutput = {side}") == "line 2: `d` {reason}. {hint}"
+  }
+
+  expect refusal("output = r + -d") == "line 1: `-d` {reason}. {hint}"
+  expect refusal("output = r + G*d") == "line 1: `G*d` {reason}"
+  expect refusal("output = r + 1") == "line 1: `1` {reason}"
+}
