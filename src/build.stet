@@ -29,15 +29,18 @@ type Builder {
 // A signal times a coefficient.
 data Scaled { sign: Sign, coefficient: Formula, signal: Text }
 
-// Reports whether a diagram has the input and the output that the file names, and an equation for
-// every signal on a `keep:` line. The input needs no keeping, since it has no equation.
-pub spec fn has_marks_of(diagram: Diagram, source: Source) -> Bool {
-  (if source.input is some(input) { diagram.input == input.text } else { true })
-    and diagram.output == (source.output?.text else "output")
-    and every mention in source.kept {
-      mention.text == diagram.input
-        or (diagram.kept.has(mention.text) and diagram.equations.has(mention.text))
-    }
+// Reports whether a diagram has the inputs that the file lists, if it lists any.
+pub spec fn has_inputs_of(diagram: Diagram, source: Source) -> Bool {
+  source.inputs.is_empty() or diagram.inputs == source.inputs.map(it => it.text)
+}
+
+// Reports whether a diagram has the output that the file names, and an equation for every signal on
+// a `keep:` line. The system's `inputs` need no keeping, since they have no equations.
+pub spec fn has_marks_of(diagram: Diagram, source: Source, inputs: [Text]) -> Bool {
+  diagram.output == (source.output?.text else "output") and every mention in source.kept {
+    inputs.has(mention.text)
+      or (diagram.kept.has(mention.text) and diagram.equations.has(mention.text))
+  }
 }
 
 // Returns the terms of a right side, as they're written.
@@ -134,23 +137,25 @@ spec fn have_finite_labels(terms: [Term], values: Values) -> Bool {
 }
 
 pub fn system(source: Source) -> System {
-  claim if succeeds { has_marks_of(result.diagram, source) }
+  claim if succeeds { has_inputs_of(result.diagram, source) }
+  claim if succeeds { has_marks_of(result.diagram, source, result.diagram.inputs) }
   claim if succeeds { has_written_signs(result.diagram, source) }
   claim if succeeds { has_written_sides(result.diagram, source) }
   claim if succeeds { has_labeled_gains(result.diagram.equations, result.symbols) }
 
   defined = defined_signals(source)
-  input = find_input(source, defined)
+  inputs = find_inputs(source, defined)
   output = find_output(source, defined)
-  kept = find_kept(source, defined, input)
-  signals = defined.union(Set.of([input]))
+  kept = find_kept(source, defined, inputs)
+  signals = defined.union(Set.of(inputs))
   mentioned = source.equations.flat_map(it => it.formula.names())
   symbols = Symbols.new(mentioned.filter(name => not signals.has(name)))
   var builder = Builder { signals, symbols, names: signals.union(Set.of(mentioned)) }
   builder.add_equations(source.equations)
   spec all_signals = builder.signals
-  diagram = Diagram.new(input, output, kept, builder.equations)
+  diagram = Diagram.new(inputs, output, kept, builder.equations)
   proof says_what_is_written(diagram, source, all_signals)
+  if diagram.inputs.size > 1 { check_inputs_reach_output(diagram, source) }
   check_connected(diagram, source)
   System { diagram, symbols, names: builder.names }
 }
@@ -178,19 +183,30 @@ fn defined_signals(source: Source) -> Set<Text> {
   defined
 }
 
-fn find_input(source: Source, defined: Set<Text>) -> Text {
-  claim if succeeds and source.input is some(input) { result == input.text }
+fn find_inputs(source: Source, defined: Set<Text>) -> List<Text> {
+  claim if succeeds and not source.inputs.is_empty() { result == source.inputs.map(it => it.text) }
 
-  if source.input is some(input) {
-    if not defined.has(input.text) { return input.text }
-    fail Mistake {
-      line: input.line,
-      message: "{input.text} can't be the input, since it has an equation",
+  var seen = Set<Text>()
+  for input in source.inputs {
+    if defined.has(input.text) {
+      role = if source.inputs.size == 1 { "the input" } else { "an input" }
+      fail Mistake {
+        line: input.line,
+        message: "{input.text} can't be {role}, since it has an equation",
+      }
     }
+
+    if seen.has(input.text) {
+      fail Mistake { line: input.line, message: "{input.text} is listed twice as an input" }
+    }
+
+    seen.add(input.text)
   }
 
+  if not source.inputs.is_empty() { return source.inputs.map(it => it.text) }
+
   for equation in source.equations {
-    if lone_name(equation.formula, defined) is some(name) { return name }
+    if lone_name(equation.formula, defined) is some(name) { return [name] }
   }
 
   fail Mistake { line: none, message: "name the input, with a line such as `input: r`" }
@@ -225,14 +241,14 @@ fn find_output(source: Source, defined: Set<Text>) -> Text {
   fail Mistake { line: none, message: "name the output, with a line such as `output: y`" }
 }
 
-fn find_kept(source: Source, defined: Set<Text>, input: Str) -> List<Text> {
+fn find_kept(source: Source, defined: Set<Text>, inputs: [Text]) -> List<Text> {
   claim if succeeds {
-    every mention in source.kept { mention.text == input or result.has(mention.text) }
+    every mention in source.kept { inputs.has(mention.text) or result.has(mention.text) }
   }
 
   var kept = List<Text>()
   for mention in source.kept {
-    if mention.text == input { continue }
+    if inputs.has(mention.text) { continue }
     if not defined.has(mention.text) {
       fail Mistake {
         line: mention.line,
@@ -246,12 +262,21 @@ fn find_kept(source: Source, defined: Set<Text>, input: Str) -> List<Text> {
   kept
 }
 
+// A lone input needs no such check, since it has to reach every signal.
+fn check_inputs_reach_output(diagram: Diagram, source: Source) {
+  upstream = graph.reachable([diagram.output], it => diagram.sources(it))
+  if source.inputs.first_where(it => not upstream.has(it.text)) is some(input) {
+    message = "no path leads from the input {input.text} to the output, {diagram.output}"
+    fail Mistake { line: input.line, message }
+  }
+}
+
 fn check_connected(diagram: Diagram, source: Source) {
   all_uses = diagram.all_uses()
-  reached = graph.reachable([diagram.input], signal => all_uses[signal].map(it => it.reader))
+  reached = graph.reachable(diagram.inputs, signal => all_uses[signal].map(it => it.reader))
   if source.equations.first_where(it => not reached.has(it.signal)) is some(equation) {
-    message = "no path leads from the input, {diagram.input}, to {equation.signal}"
-    fail Mistake { line: equation.line, message }
+    start = if diagram.inputs is [only] { "the input, {only}," } else { "any input" }
+    fail Mistake { line: equation.line, message: "no path leads from {start} to {equation.signal}" }
   }
 }
 

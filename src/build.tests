@@ -46,8 +46,38 @@ test "signals in brackets get their own summing circle" {
 
 test "the input and the output can be named or found" {
   named = system(source.parse("input: r\noutput: y\nkeep: r, y, y\ny = G*r")).diagram
-  expect named.input == "r" and named.output == "y" and named.kept == ["y"]
-  expect system(source.parse("output = (a + b)*e\ne = target - output")).diagram.input == "target"
+  expect named.inputs == ["r"] and named.output == "y" and named.kept == ["y"]
+  expect system(source.parse("output = (a + b)*e\ne = target - output")).diagram.inputs
+    == ["target"]
+}
+
+test "several inputs keep their order, and need no keeping" {
+  built = system(source.parse("input: d, r\nkeep: r, d\noutput = P*(r + w)\nw = W*d")).diagram
+  expect built.inputs == ["d", "r"] and built.kept.is_empty()
+  expect equations_of(
+    "input: target, measurement\nerror = target - measurement\noutput = motor*error"
+  ) == ["error = target - measurement", "output = motor*error"]
+}
+
+test "an input that's listed twice, has an equation or misses the output is refused by name" {
+  expect refusal("input: r, load, load\noutput = G*r + load")
+    == "line 1: load is listed twice as an input"
+  expect refusal("input: d1, d_1\noutput = d1") == "line 1: d1 is listed twice as an input"
+  expect refusal("input: r, d\noutput = r + d\nd = r")
+    == "line 1: d can't be an input, since it has an equation"
+  for inputs in ["r, noise", "noise, r"] {
+    for more in ["", "m = y + noise", "x = G*x"] {
+      expect refusal("input: {inputs}\noutput: y\ny = G*r\n{more}")
+        == "line 1: no path leads from the input noise to the output, y"
+    }
+  }
+
+  expect refusal("input: r, d\noutput = r + d - d") == "accepted"
+}
+
+test "each signal has to be reached by some input" {
+  expect refusal("input: r, d\noutput = r + d + x\nx = G*x")
+    == "line 3: no path leads from any input to x"
 }
 
 test "equations that aren't a diagram are refused" {

@@ -16,7 +16,7 @@ pub data Block {
 pub data Term { sign: Sign, block: Frozen<Block>?, from: Text }
 
 pub type Diagram {
-  pub readonly input: Text,
+  pub readonly inputs: List<Text>,
   pub readonly output: Text,
   pub readonly kept: List<Text>,
   pub readonly equations: Map<Text, List<Term>>,
@@ -25,19 +25,20 @@ pub type Diagram {
   claim @equations.has(@output)
   claim every signal in @kept { @equations.has(signal) }
 
-  // Nothing determines the input.
-  claim not @equations.has(@input)
+  // There's an input, and nothing determines one.
+  claim not @inputs.is_empty()
+  claim every input in @inputs { not @equations.has(input) }
 
 pub fn Diagram.new(
-  input: Str,
+  take inputs: List<Text>,
   output: Str,
   take kept: List<Text>,
   take equations: Map<Text, List<Term>>,
 ) -> Diagram {
   require equations.has(output), kept.all(signal => equations.has(signal))
-  require not equations.has(input)
+  require not inputs.is_empty(), inputs.all(input => not equations.has(input))
 
-  Diagram { input, output, kept, equations }
+  Diagram { inputs, output, kept, equations }
 }
 
 pub fn Term.label(self) -> Formula {
@@ -75,7 +76,7 @@ pub fn Diagram.formula_for(self, signal: Str) -> Formula {
 // Where a signal is read: by the term at `at` in the equation of `reader`.
 pub data Use { reader: Text, at: Size }
 
-// Returns the uses of every signal, including the input.
+// Returns the uses of every signal, including the inputs.
 pub fn Diagram.all_uses(self) -> Map<Text, List<Use>> {
   claim @has_uses(result)
   claim every reader, terms in @equations {
@@ -83,7 +84,7 @@ pub fn Diagram.all_uses(self) -> Map<Text, List<Use>> {
   }
 
   var found = Map<Text, List<Use>>()
-  found[@input] = []
+  for input in @inputs { found[input] = [] }
   for signal, _ in @equations { found[signal] = [] }
   for reader, terms in @equations {
     invariant @has_uses(found)
@@ -132,7 +133,7 @@ pub fn Diagram.is_negation(self, use: Use) -> Bool {
 
 // Returns the signals that `signal` reads.
 pub fn Diagram.sources(self, signal: Str) -> List<Text> {
-  if signal == @input { [] } else { @equations[signal].map(it => it.from) }
+  if @inputs.has(signal) { [] } else { @equations[signal].map(it => it.from) }
 }
 
 pub fn Diagram.mentions(self, signal: Str) -> Bool {
@@ -140,20 +141,20 @@ pub fn Diagram.mentions(self, signal: Str) -> Bool {
     every term in terms { term.from != signal }
   }
 
-  signal == @input
+  @inputs.has(signal)
     or @equations.has(signal)
     or @equations.any((_, terms) => terms.any(it => it.from == signal))
 }
 
 pub fn Diagram.is_protected(self, signal: Str) -> Bool { signal == @output or @kept.has(signal) }
 
-// Reports whether two diagrams have the same input, output and kept signals.
+// Reports whether two diagrams have the same inputs, output and kept signals.
 pub spec fn Diagram.has_same_marks(self, other: Diagram) -> Bool {
-  @input == other.input and @output == other.output and @kept == other.kept
+  @inputs == other.inputs and @output == other.output and @kept == other.kept
 }
 
 pub fn Diagram.set(edit self, signal: Str, take terms: List<Term>) {
-  proved require signal != @input
+  proved require not @inputs.has(signal)
 
   @equations[signal] = terms
 }

@@ -33,8 +33,8 @@ type Plan {
 
 pub fn of(diagram: Diagram) -> Grid {
   var plan = Plan { diagram, tracks: tracks.of(diagram) }
-  plan.owners[diagram.input] = 0
-  plan.slots = [:exit(diagram.input)]
+  plan.owners[diagram.inputs[0]] = 0
+  plan.slots = [:exit(diagram.inputs[0])]
   for index in 0..plan.tracks.size { plan.insert_track(index) }
 
   items = [Item { part: :start, track: 0 }] + plan.slots.flat_map(it => plan.items_in(it))

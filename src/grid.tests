@@ -57,7 +57,7 @@ test "a loop on the forward path is always beneath it" (generated: Generated) {
   diagram = build.system(source.parse(generated.file())).diagram
   grid = of(diagram)
   lanes = grid.lanes
-  forward = [diagram.input] + lanes[0].track.links.map(it => it.reader)
+  forward = [diagram.inputs[0]] + lanes[0].track.links.map(it => it.reader)
   expect lanes[0].row == 0 and forward.last() == diagram.output
   for index, lane in lanes {
     if index == 0 { continue }

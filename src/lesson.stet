@@ -37,7 +37,10 @@ spec fn are_equivalent(stages: [Stage], point: [Int]) -> Bool {
 pub fn of(text: Str) -> Lesson {
   // Every stage has the output, and each signal on a `keep:` line.
   claim if succeeds and source.parse(text) returns written {
-    every stage in result.stages { build.has_marks_of(stage.diagram, written) }
+    every stage in result.stages {
+      build.has_inputs_of(stage.diagram, written)
+        and build.has_marks_of(stage.diagram, written, stage.diagram.inputs)
+    }
   }
 
   // The first stage says what the file says.
@@ -63,6 +66,10 @@ pub fn of(text: Str) -> Lesson {
 
   parsed = source.parse(text)
   system = build.system(parsed)
+  if system.diagram.inputs.size > 1 {
+    fail source.Mistake { line: none, message: "several inputs can't be reduced yet" }
+  }
+
   steps = reduce.steps(system)
   start = system.diagram
   answer = solution.verified([start] + steps.map(it => it.diagram))
@@ -78,7 +85,7 @@ pub fn of(text: Str) -> Lesson {
   others = start.kept.filter(it => it != start.output)
   results = ([start.output] + others).map(signal => {
     identity: Identity = [
-      :quotient(:name(signal), :name(start.input)),
+      :quotient(:name(signal), :name(start.inputs[0])),
       system.symbols.formula_of(answer[signal]),
     ]
     identity
@@ -120,7 +127,7 @@ fn first_stage(start: Diagram) -> Stage {
   keeping = if start.kept.is_empty() { "" } else { " Every step keeps {listed(start.kept)}." }
   Stage {
     heading: "The equations",
-    caption: "The input is `{start.input}`, and the output is `{start.output}`.{keeping}",
+    caption: "The input is `{start.inputs[0]}`, and the output is `{start.output}`.{keeping}",
     diagram: start,
     identities: start.equations.map((signal, _) => equation_of(start, signal)),
   }

@@ -137,15 +137,15 @@ pub spec fn solves(values: Values, diagram: Diagram, point: [Int]) -> Bool {
   every signal, terms in diagram.equations { values.of(signal) == total(terms, point, values) }
 }
 
-// Reports whether the input, the output and the kept signals have the same values in both.
+// Reports whether the inputs, the output and the kept signals have the same values in both.
 pub spec fn agree(a: Values, b: Values, diagram: Diagram) -> Bool {
-  a.of(diagram.input) == b.of(diagram.input)
+  (every input in diagram.inputs { a.of(input) == b.of(input) })
     and a.of(diagram.output) == b.of(diagram.output)
     and every signal in diagram.kept { a.of(signal) == b.of(signal) }
 }
 
-// Reports whether `diagram` has a solution with these values for its input, its output and its kept
-// signals.
+// Reports whether `diagram` has a solution with these values for its inputs, its output and its
+// kept signals.
 pub spec fn allows(diagram: Diagram, values: Values, point: [Int]) -> Bool {
   opaque
   any solution: Values {
@@ -153,7 +153,7 @@ pub spec fn allows(diagram: Diagram, values: Values, point: [Int]) -> Bool {
   }
 }
 
-// Reports whether both have the same relationship between input, output and kept signals.
+// Reports whether both have the same relationship between inputs, output and kept signals.
 pub spec fn is_equivalent(before: Diagram, after: Diagram, point: [Int]) -> Bool {
   opaque
   after.has_same_marks(before) and is_defined(after, point) and every values: Values {

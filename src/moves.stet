@@ -179,8 +179,8 @@ fn elimination_cost(diagram: Diagram, signal: Str, signal_uses: [Use]) -> (Int, 
 fn find_bypass(diagram: Diagram, all_uses: Map<Text, List<Use>>) -> Move? {
   claim if result is some(move) { move.is_allowed(diagram) and move.fits(diagram) }
 
-  nearest_first = graph.reachable([diagram.input], it => all_uses[it].map(use => use.reader)).keys()
-  for signal in reverse nearest_first[1..] {
+  nearest_first = graph.reachable(diagram.inputs, it => all_uses[it].map(use => use.reader)).keys()
+  for signal in reverse nearest_first[diagram.inputs.size..] {
     if reads(diagram, signal, signal) { continue }
     upstream = graph.reachable([copy signal], it => diagram.sources(it))
     readers = all_uses[signal].map(it => it.reader).filter(it => upstream.has(it))

@@ -11,7 +11,7 @@ pub type Solution = Map<Text, Fraction>
 pub fn verified(stages: [Diagram]) -> Solution? {
   var solution = Solution()
   for at, stage in reverse stages {
-    solution[stage.input] = fraction.one()
+    solution[stage.inputs[0]] = fraction.one()
     for signal in try unsolved_in_order(stage, solution) {
       solution[signal] = total(stage.equations[signal], solution)
     }

@@ -8,7 +8,7 @@ pub data Mention { text: Text, line: Int }
 
 pub data Source {
   title: Mention? = none,
-  input: Mention? = none,
+  inputs: List<Mention> = [],
   output: Mention? = none,
   kept: List<Mention> = [],
   equations: List<Equation> = [],
@@ -64,14 +64,13 @@ fn Source.add_line(edit self, text: Str, line: Int) {
     if @title is not none { fail input.error_at(0, "there's already a title") }
     @title = Mention { text: input.eat_chars_while(_ => true).trim(), line }
   } else if first == "input" {
-    if @input is not none { fail input.error_at(0, "there's already an input") }
-    @input = Mention { text: parse_name(edit input), line }
+    if not @inputs.is_empty() { fail input.error_at(0, "there's already an input") }
+    @inputs = parse_names(edit input, line)
   } else if first == "output" {
     if @output is not none { fail input.error_at(0, "there's already an output") }
     @output = Mention { text: parse_name(edit input), line }
   } else if first == "keep" {
-    @kept.push(Mention { text: parse_name(edit input), line })
-    while input.eat_token(",") { @kept.push(Mention { text: parse_name(edit input), line }) }
+    @kept.append(parse_names(edit input, line))
   } else {
     fail input.error_at(0, "only title, input, output or keep can come before a colon")
   }
@@ -81,6 +80,12 @@ fn Source.add_line(edit self, text: Str, line: Int) {
     hint = if is_equation { " (a product needs a *)" } else { "" }
     fail input.error("expected the end of the line{hint}")
   }
+}
+
+fn parse_names(edit input: Scanner, line: Int) -> List<Mention> {
+  var names: List<Mention> = [Mention { text: parse_name(edit input), line }]
+  while input.eat_token(",") { names.push(Mention { text: parse_name(edit input), line }) }
+  names
 }
 
 fn is_name_char(c: Char) -> Bool { unicode.is_letter(c) or c.is_digit() or c == '_' }

@@ -48,8 +48,9 @@ test "a numbered name is the same with or without its underscore" {
 
 test "the lines that aren't equations" {
   source = parse("\u{feff}# note\r\ntitle: Lab #2\n\ninput: r\noutput: y # c\nkeep: a, b\nkeep: c")
-  expect source.title?.text == "Lab #2" and source.input == Mention { text: "r", line: 4 }
+  expect source.title?.text == "Lab #2" and source.inputs == [Mention { text: "r", line: 4 }]
   expect source.output?.text == "y" and source.kept.map(it => it.text) == ["a", "b", "c"]
+  expect parse("input: r, d_1,n").inputs.map(it => it.text) == ["r", "d1", "n"]
 }
 
 test "a mistake is refused, with its place" {
@@ -64,7 +65,9 @@ test "a mistake is refused, with its place" {
   expect refusal("y = times") == "line 1: column 5: expected a name"
   expect refusal("y = s^-1") == "line 1: column 7: expected a whole number as the power"
   expect refusal("input: a\ninput: b") == "line 2: column 1: there's already an input"
-  expect refusal("input: a, b") == "line 1: column 9: expected the end of the line"
+  expect refusal("input: a b") == "line 1: column 10: expected the end of the line"
+  expect refusal("input: a,") == "line 1: column 10: expected a name"
+  expect refusal("output: a, b") == "line 1: column 10: expected the end of the line"
   expect refusal("kept: a").ends_with("only title, input, output or keep can come before a colon")
   expect refusal("y = {"(".repeat(500)}") == "line 1: the brackets are nested too deeply"
 }

@@ -14,11 +14,11 @@ type Uses = Map<Text, List<Use>>
 // Every term of the diagram is on exactly one of the tracks.
 pub fn of(diagram: Diagram) -> List<Track> {
   all_uses = diagram.all_uses()
-  forward = Track { source: diagram.input, links: forward_path(diagram, all_uses), join: none }
+  forward = Track { source: diagram.inputs[0], links: forward_path(diagram, all_uses), join: none }
 
   // The signals that are on a track, with how far each is along the forward path.
   var placed = Map<Text, Int>()
-  placed[diagram.input] = 0
+  placed[diagram.inputs[0]] = 0
   for at, link in forward.links { placed[link.reader] = at + 1 }
 
   var drawn = Set.of(forward.links), tracks: List<Track> = [forward]
@@ -48,7 +48,7 @@ pub fn of(diagram: Diagram) -> List<Track> {
 fn forward_path(diagram: Diagram, all_uses: Uses) -> List<Use> {
   order = flow_order(diagram, all_uses)
   var best = Map<Text, (Int, Use?)>()
-  best[diagram.input] = (0, none)
+  best[diagram.inputs[0]] = (0, none)
   for signal in order[1..] {
     var choice: (Int, Use?)? = none
     terms = diagram.equations[signal]
@@ -85,8 +85,8 @@ fn flow_order(diagram: Diagram, all_uses: Uses) -> List<Text> {
   var distance = Map<Text, Int>()
   for at, signal in nearest_output_first { distance[signal] = at }
 
-  var seen = Set<Text>(), finished = List<Text>(), stack: List<Text> = [diagram.input]
-  seen.add(diagram.input)
+  var seen = Set<Text>(), finished = List<Text>(), stack: List<Text> = [diagram.inputs[0]]
+  seen.add(diagram.inputs[0])
   while stack.last() is some(signal) {
     readers =
       all_uses[signal].map(it => it.reader).filter(it => distance.has(it) and not seen.has(it))

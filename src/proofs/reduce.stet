@@ -327,7 +327,7 @@ spec fn is_rewired(
     and before.equations.get(end) is some([forward])
     and sum != end
     and forward.from == sum
-    and rest != before.input
+    and not before.inputs.has(rest)
     and not before.equations.has(rest)
     and (every name, others in before.equations {
       every term in others { term.from != rest and (name == end or term.from != sum) }
