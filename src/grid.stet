@@ -33,11 +33,12 @@ type Plan {
 
 pub fn of(diagram: Diagram) -> Grid {
   var plan = Plan { diagram, tracks: tracks.of(diagram) }
-  plan.owners[diagram.inputs[0]] = 0
-  plan.slots = [:exit(diagram.inputs[0])]
-  for index in 0..plan.tracks.size { plan.insert_track(index) }
+  for index in 0..plan.tracks.size {
+    if plan.tracks[index].is_input { plan.insert_input(index) }
+    plan.insert_track(index)
+  }
 
-  items = [Item { part: :start, track: 0 }] + plan.slots.flat_map(it => plan.items_in(it))
+  items = plan.slots.flat_map(it => plan.items_in(it))
   rows = plan.rows(items)
   lanes = List.filled_by(rows.size, at => Lane {
     track: plan.tracks[at],
@@ -52,15 +53,38 @@ fn Plan.position(self, slot: Slot) -> Size {
   @slots.find(slot) else panic("a track only touches earlier ones")
 }
 
-// Puts a track's slots between its two ends. From its first summing circle on they go near its
-// target, which leaves room for the paths that join it.
+fn Plan.track_of(self, slot: Slot) -> Size {
+  match slot {
+    :entry(signal) | :exit(signal) => @owners[signal]
+    :last(index) => index
+  }
+}
+
+// Starts an input's arrow to the left of all that it and its branches join, so that none of them
+// looks like feedback. It goes around any earlier input that comes in at the same place.
+fn Plan.insert_input(edit self, index: Size) {
+  later = @tracks[index + 1..]
+  family = @tracks[index..=index + (later.find_where(it => it.is_input) else later.size)]
+  targets = Set.of(family.filter_map(it => it.join?.reader))
+  var at = @slots.find_where(it => it is :entry(signal) and targets.has(signal)) else 0
+  while at > 0 and @is_side_input(@track_of(@slots[at - 1])) { at -= 1 }
+
+  input = @tracks[index].source
+  @owners[input] = index
+  @slots.insert(at, :exit(input))
+}
+
+fn Plan.is_side_input(self, track: Size) -> Bool { track > 0 and @tracks[track].is_input }
+
+// Puts a track's slots between its two ends. From a branch's first summing circle on they go near
+// its target, which leaves room for the paths that join it.
 fn Plan.insert_track(edit self, index: Size) {
   track = @tracks[index]
   var near_source = List<Slot>(), near_target = List<Slot>()
   for link in track.links {
     @owners[link.reader] = index
     is_late = not near_target.is_empty() or @diagram.equations[link.reader].size > 1
-    edit group = if is_late { near_target } else { near_source }
+    edit group = if is_late and not track.is_input { near_target } else { near_source }
     group.extend([:entry(link.reader), :exit(link.reader)])
   }
 
@@ -101,11 +125,7 @@ fn mirrored_if<T: Copy + Owned>(runs_left: Bool, flow: [T]) -> List<T> {
 
 // Returns a slot's items from left to right.
 fn Plan.items_in(self, slot: Slot) -> List<Item> {
-  track = match slot {
-    :entry(signal) | :exit(signal) => @owners[signal]
-    :last(index) => index
-  }
-
+  track = @track_of(slot)
   runs_left = @runs_left[track]
   var flow = List<Part>()
   match slot {
@@ -117,8 +137,9 @@ fn Plan.items_in(self, slot: Slot) -> List<Item> {
       for branch in mirrored_if(runs_left, joining) { flow.push(:circle(branch, copy signal)) }
     }
     :exit(signal) => {
+      if @diagram.inputs.has(signal) { flow.push(:start) }
       if not @ends_at(track, signal) { flow.push(:label(signal)) }
-      leaving = @nested(it => it.source == signal, it => @far_end(it), slot)
+      leaving = @nested(it => it.source == signal and not it.is_input, it => @far_end(it), slot)
       for branch in mirrored_if(runs_left, leaving) { flow.push(:tap(branch)) }
     }
     :last(_) => if @tracks[track].join is some(join) {
@@ -172,7 +193,8 @@ fn Span.overlaps(self, other: Span) -> Bool { @low <= other.high and other.low <
 // Returns the earlier tracks that a branch starts or ends on, apart from the forward path.
 fn Plan.parents(self, branch: Size) -> List<Size> {
   track = @tracks[branch]
-  [@owners[track.source], track.join.map(it => @owners[it.reader]) else 0].filter(it => it != 0)
+  ends = [@owners[track.source], track.join.map(it => @owners[it.reader]) else 0]
+  ends.filter(it => it != 0 and it != branch)
 }
 
 // Feedback goes beneath the forward path, and so does a dead end that leaves it. Each takes along
@@ -207,8 +229,10 @@ fn Plan.rows(self, items: [Item]) -> List<Int> {
   for index in 1..@tracks.size {
     var rank = spans[index].high - spans[index].low
     for parent in @parents(index) {
-      // A track goes around its parent if it reaches past an end of it, or is a loop on it.
-      if spans[index].low < spans[parent].low
+      // A track goes around its parent if it comes from outside, reaches past an end of it, or is a
+      // loop on it.
+      if @tracks[index].is_input
+          or spans[index].low < spans[parent].low
           or spans[index].high > spans[parent].high
           or (@runs_left[index] and not @runs_left[parent]) {
         rank = max(rank, ranks[parent] + 1)

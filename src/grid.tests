@@ -2,13 +2,13 @@ import ./build
 import ./source
 import ./systems { Generated }
 
-fn grid_of(text: Str) -> Grid {
-  of(build.system(source.parse("input: r\noutput: y\n{text}")).diagram)
+fn grid_of(text: Str, inputs: Str = "r") -> Grid {
+  of(build.system(source.parse("input: {inputs}\noutput: y\n{text}")).diagram)
 }
 
 // Spells out the forward path, with each circle and tap followed by the row that it leads to.
-fn forward_line(text: Str) -> Text {
-  grid = grid_of(text)
+fn forward_line(text: Str, inputs: Str = "r") -> Text {
+  grid = grid_of(text, inputs)
   grid.items
     .filter(it => it.track == 0)
     .map(item => {
@@ -49,6 +49,23 @@ test "feedback from a parallel path is beneath it, along with that path" {
 test "a loop on a parallel path is beneath that path" {
   rows = grid_of("a = r - H*b\nb = G*a\nc = r - F*d\nd = P*c\ny = b + d").lanes.map(it => it.row)
   expect rows == [0, 1, 2, 3]
+}
+
+test "further inputs come in from above, in the order that they're listed" {
+  expect forward_line("e = r - y\ny = G*e + D*d", "r, d") == "| r O1 e [] O-1 .1 y |"
+  expect forward_line("e = r - y\ny = G*e + D*d", "d, r") == "| d [] O1 .1 y |"
+  expect grid_of("y = A*r + B*d + C*n", "r, d, n").lanes.map(it => it.row) == [0, -1, -2]
+  expect forward_line("y = A*r + B*d + C*n", "r, d, n") == "| r [] O-1 O-2 y |"
+}
+
+test "noise on the feedback path comes in from beneath it" {
+  expect grid_of("e = r - m\ny = G*e\nm = y + n", "r, n").lanes.map(it => it.row) == [0, 1, 2]
+}
+
+test "an input that's read in two places isn't drawn as feedback" {
+  lines: List<Text> = ["u = C*r + w", "y = P*u + D*w", "w = {each("d + n", "W*d - n")}"]
+  lanes = grid_of(each(lines, lines.reversed()).join("\n"), "r, d, n").lanes
+  expect lanes.all(it => it.row <= 0 and not it.runs_left)
 }
 
 test "a lone minus sign gets a block" { expect forward_line("y = -r") == "| r [] y |" }

@@ -1,9 +1,11 @@
+import ./build
 import ./diagram { Diagram }
 import ./marks
 import ./picture { Names, Picture, Wire }
 import ./reading
+import ./source
 import ./svg as viewer
-import ./systems { Flow, Generated, value_of }
+import ./systems { Disturbed, Edge, Flow, Generated, value_of }
 
 fn page(text: Str) -> Text { svg(lesson.of("input: r\noutput: y\n{text}")) }
 
@@ -97,7 +99,7 @@ data SignedFlow { flow: Flow, is_negative: Bool, has_block: Bool }
 // Returns what the picture of these terms has to show.
 fn to_show(terms: [SignedFlow]) -> Equations {
   var roots = Map<Text, Text>()
-  for signal in terms.map(it => it.flow.to) + ["x0"] {
+  for signal in terms.map(it => it.flow.to) + terms.map(it => it.flow.from) {
     var root = copy signal
     while terms.filter(it => it.flow.to == root)
         is [SignedFlow { flow, is_negative: false, has_block: false }] {
@@ -123,8 +125,8 @@ fn to_show(terms: [SignedFlow]) -> Equations {
   })
 }
 
-fn written_terms(generated: Generated) -> List<SignedFlow> {
-  (edges, flows) = (generated.edges(), generated.flows())
+fn written_terms(edges: [Edge]) -> List<SignedFlow> {
+  flows = systems.flows_along(edges)
   List.filled_by(edges.size, at => SignedFlow {
     flow: flows[at],
     is_negative: edges[at].is_negative,
@@ -158,7 +160,7 @@ test "each picture has its equations' signs, blocks and wires, and their solutio
   known = generated.known_values(taught.stages.flat_map(it => it.identities))
   pictures = pictures_in(viewer.shapes(svg(taught)))
   expect pictures.size == taught.stages.size
-  expect traced(pictures[0], known) == to_show(written_terms(generated))
+  expect traced(pictures[0], known) == to_show(written_terms(generated.edges()))
   for at, drawn in pictures {
     equations = traced(drawn, known)
     expect equations == to_show(terms_of(taught.stages[at].diagram, known))
@@ -303,11 +305,14 @@ fn wire_of(signal: Str, drawn: Picture) -> Wire {
   )
 }
 
-fn expect_textbook_layout(drawn: Picture, output: Str) {
-  forward = line_from(wire_of("x0", drawn), drawn)
+fn expect_textbook_layout(drawn: Picture, input: Str, output: Str) {
+  forward = line_from(wire_of(input, drawn), drawn)
   level = forward[0].start().y
   expect forward.all(it => it.points.all(point => point.y == level) and it.start().x < it.tip().x)
   expect forward.last() == wire_of(output, drawn)
+
+  // No wire crosses it.
+  expect forward.all(it => it.hops.is_empty())
 
   // Every loop has a wire that leads back to the left, and all such wires are beneath the path.
   for wire in drawn.wires.filter(it => it.tip().x < it.start().x) {
@@ -335,7 +340,7 @@ test "each picture is clear, with a straight forward path and its loops beneath"
   pictures = pictures_in(viewer.shapes(svg(taught)))
   for drawn in pictures {
     expect_no_clutter(drawn)
-    expect_textbook_layout(drawn, generated.output_signal())
+    expect_textbook_layout(drawn, "x0", generated.output_signal())
   }
 
   last = pictures[pictures.size - 1]
@@ -354,6 +359,44 @@ test "nested loops don't cross" {
   expect beneath.map(it => it.content.plain()).sorted() == ["F", "H", "N"]
   expect_no_clutter(drawn)
   expect drawn.wires.all(it => it.hops.is_empty())
+}
+
+fn whole_picture(text: Str) -> Picture {
+  system = build.system(source.parse(text))
+  stage = Stage { heading: "", caption: "", diagram: system.diagram, identities: [] }
+  picture.of(viewer.shapes(drawing.diagram(scene.of(system.diagram, system.symbols), stage).xml()))
+}
+
+test "a system with several inputs is drawn whole, with one arrow for each" (disturbed: Disturbed) {
+  (inputs, edges) = (disturbed.inputs(), disturbed.edges())
+  drawn = whole_picture(disturbed.file())
+  expect traced(drawn, Map()) == to_show(written_terms(edges))
+  expect_no_clutter(drawn)
+  expect_textbook_layout(drawn, inputs[0], disturbed.system.output_signal())
+
+  forward = line_from(wire_of(inputs[0], drawn), drawn)
+  for input in inputs[1..] {
+    expect drawn.labels.count(it => it.signal == input) == 1
+    [edge] = edges.filter(it => it.from == input) else continue
+    if not forward.has(wire_of(edge.to, drawn)) { continue }
+
+    // It's read just once, on the forward path, so it comes down into its circle.
+    line = line_from(wire_of(input, drawn), drawn)
+    tip = line[line.size - 1].tip()
+    expect drawn.circles.any(it => {
+      it.center().y == forward[0].start().y and viewer.Point { ..it.center(), y: it.top } == tip
+    })
+
+    expect line.all(it => it.points.all(point => point.y <= tip.y))
+  }
+}
+
+test "an input's arrow keeps clear of a dead end in its row" {
+  looped = "a = G^3*d\nb = G^3*a\ny = G*(A*b + G^3*y) + (-1.05)*r"
+  drawn = whole_picture("input: r, d\noutput: y\n{looped}\nu = r + (-1.05)*r\nv = u\nw = v")
+  expect_no_clutter(drawn)
+  (end, start) = (wire_of("w", drawn).tip(), wire_of("d", drawn).start())
+  expect end.y == start.y and start.x - end.x > 20.0
 }
 
 // Each picture, formula and line of text has a part of the page to itself.

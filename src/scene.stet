@@ -101,6 +101,8 @@ fn measure(item: Item, diagram: Diagram, symbols: Symbols, widest: F64) -> Measu
       below: radius + 17.0,
     }
     :tap(_) => Measured { half_width: 10.0, above: 8.0, below: 8.0 }
+    // A further input's arrow mustn't seem to go on from what's before it in its row.
+    :start if item.track > 0 => Measured { half_width: 18.0, above: 8.0, below: 8.0 }
     :start | :end => Measured { half_width: 4.0, above: 8.0, below: 8.0 }
   }
 }
@@ -132,7 +134,29 @@ fn columns(arranged: Grid, measured: [Measured]) -> (List<F64>, F64) {
   order = List.filled_by(measured.size, at => at)
   (from_left, width) = packed(arranged, measured, order)
   (from_right, _) = packed(arranged, measured, order.reversed())
-  (order.map(at => ((from_left[at] + width - from_right[at]) / 2.0).round()), width)
+  var middles = order.map(at => ((from_left[at] + width - from_right[at]) / 2.0).round())
+  shorten_inputs(arranged, measured, edit middles)
+  (middles, width)
+}
+
+// Nothing holds the start of a further input's arrow, so what's on it moves right, as far as the
+// next item in its row.
+fn shorten_inputs(arranged: Grid, measured: [Measured], edit middles: List<F64>) {
+  var free_until = Map<Int, F64>()
+  for at, item in reverse arranged.items {
+    (low, high) = rows_crossed(arranged, item)
+    if item.track > 0 and arranged.lanes[item.track].track.is_input and low == high {
+      middles[at] = max(middles[at], (free_until[low] - measured[at].half_width).floor())
+    }
+
+    for row in low..=high { free_until[row] = middles[at] - measured[at].half_width }
+  }
+}
+
+// Returns the first and the last row of an item, with its upright wire if it has one.
+fn rows_crossed(arranged: Grid, item: Item) -> (Int, Int) {
+  ends = item.tracks().map(track => arranged.lanes[track].row).sorted()
+  (ends[0], ends[ends.size - 1])
 }
 
 // An item takes up room on every row that its upright wire crosses, so no wire goes through a
@@ -140,12 +164,12 @@ fn columns(arranged: Grid, measured: [Measured]) -> (List<F64>, F64) {
 fn packed(arranged: Grid, measured: [Measured], order: [Int]) -> (List<F64>, F64) {
   var middles = List.filled(measured.size, 0.0), filled = Map<Int, F64>(), width = 0.0
   for at in order {
-    ends = arranged.items[at].tracks().map(track => arranged.lanes[track].row).sorted()
+    (low, high) = rows_crossed(arranged, arranged.items[at])
     var left = 0.0
-    for row in ends[0]..=ends[ends.size - 1] { left = max(left, filled.get(row) else 0.0) }
+    for row in low..=high { left = max(left, filled.get(row) else 0.0) }
     middles[at] = left + measured[at].half_width
     right = middles[at] + measured[at].half_width
-    for row in ends[0]..=ends[ends.size - 1] { filled[row] = right }
+    for row in low..=high { filled[row] = right }
     width = max(width, right)
   }
 

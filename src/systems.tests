@@ -91,15 +91,72 @@ pub fn Generated.kept_signals(self) -> List<Text> {
   @kept.filter_map(it => it.map(at => "x{at + 1}"))
 }
 
-pub fn Generated.file(self) -> Text {
-  var text = "input: x0\noutput: {@output_signal()}\n"
+pub fn Generated.file(self) -> Text { @file_with(["x0"], @edges()) }
+
+fn Generated.file_with(self, inputs: [Text], edges: [Edge]) -> Text {
+  var text = "input: {inputs.join(", ")}\noutput: {@output_signal()}\n"
   for signal in @kept_signals() { text.add("keep: {signal}\n") }
   for at in 0..signal_count {
     signal = "x{at + 1}"
-    text.add(spelled("{signal} = {right_side(@edges(), signal)}\n", @spellings[at]))
+    text.add(spelled("{signal} = {right_side(edges, signal)}\n", @spellings[at]))
   }
 
   text
+}
+
+// A term that reads one of three inputs. If it `takes_over`, it's a term that the system already
+// has, so that x0 may no longer reach every signal.
+pub data Disturbance { link: Link, takes_over: Bool }
+
+// A system with further inputs, d1 and perhaps d2. Any of its inputs may be listed first.
+pub data Disturbed {
+  system: Generated,
+  first: Disturbance,
+  others: [Disturbance?; 4],
+  rotation: Index,
+}
+
+fn Disturbed.disturbances(self) -> List<(Text, Disturbance)> {
+  names: List<Text> = ["d1", "d2", "d2", "d1", "x0", "d2"]
+  [("d1", @first)] + @others.filter_map(it => it).map(it => (copy names[it.link.from], it))
+}
+
+pub fn Disturbed.inputs(self) -> List<Text> {
+  names = Set.of(["x0"] + @disturbances().map(it => it.0)).keys()
+  names[@rotation % names.size..] + names[..@rotation % names.size]
+}
+
+// An input that would miss the output gets a term there.
+pub fn Disturbed.edges(self) -> List<Edge> {
+  var edges = @system.edges()
+  for (input, disturbance) in @disturbances() {
+    edge = disturbance.link.edge(input, "x{disturbance.link.to + 1}")
+    if disturbance.takes_over
+        and edges.find_where(it => it.to == edge.to and it.from.starts_with("x")) is some(at) {
+      edges[at].from = input
+    } else {
+      edges.push(edge)
+    }
+  }
+
+  output = @system.output_signal()
+  for input in @inputs() {
+    if not reached(edges, input).has(output) { edges.push(@first.link.edge(input, output)) }
+  }
+
+  edges
+}
+
+pub fn Disturbed.file(self) -> Text { @system.file_with(@inputs(), @edges()) }
+
+// Returns an input and every signal that it leads to.
+pub fn reached(edges: [Edge], input: Str) -> Set<Text> {
+  var found = Set.of([Text(input)])
+  while edges.first_where(it => found.has(it.from) and not found.has(it.to)) is some(edge) {
+    found.add(edge.to)
+  }
+
+  found
 }
 
 fn right_side(edges: [Edge], signal: Str) -> Text {
@@ -190,11 +247,13 @@ pub fn value_of(written: Formula, known: Map<Text, Int>) -> Int {
 // A term of a model's equation: `to` gets `from` times `gain`.
 pub data Flow { from: Text, to: Text, gain: Int }
 
+pub fn Generated.flows(self) -> List<Flow> { flows_along(@edges()) }
+
 // Returns a flow for each edge.
-pub fn Generated.flows(self) -> List<Flow> {
+pub fn flows_along(edges: [Edge]) -> List<Flow> {
   s = symbol_value("s")
   var flows = List<Flow>()
-  for at, edge in @edges() {
+  for at, edge in edges {
     gain = match edge.gain {
       :wire => 1
       :own_symbol => symbol_value("A{at}")

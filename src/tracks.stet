@@ -1,5 +1,6 @@
 // Splits a diagram into tracks, which are the chains of terms that are each drawn on one straight
-// line. The first is the forward path, and each later one branches from an earlier one.
+// line. The first is the forward path. Each later one branches from an earlier one, or leads to one
+// from another input.
 import graph
 import ./diagram { Diagram, Term, Use }
 
@@ -7,43 +8,64 @@ pub data Track {
   source: Text,
   links: List<Use>,  // Each leads to a signal that lies on this track.
   join: Use?,  // The last term, which enters a summing circle. Without one, the track just ends.
+  is_input: Bool = false,  // whether it's its source's own arrow, and not a branch from that
 }
 
 type Uses = Map<Text, List<Use>>
 
-// Every term of the diagram is on exactly one of the tracks.
-pub fn of(diagram: Diagram) -> List<Track> {
-  all_uses = diagram.all_uses()
-  forward = Track { source: diagram.inputs[0], links: forward_path(diagram, all_uses), join: none }
-
-  // The signals that are on a track, with how far each is along the forward path.
-  var placed = Map<Text, Int>()
-  placed[diagram.inputs[0]] = 0
-  for at, link in forward.links { placed[link.reader] = at + 1 }
-
-  var drawn = Set.of(forward.links), tracks: List<Track> = [forward]
-
-  // Starting from the output lets the longest loop claim a path that several loops share.
-  var waiting = placed.keys()
-  while waiting.pop() is some(source) {
-    for use in all_uses[source] {
-      if drawn.has(use) { continue }
-      track = branch(diagram, source, use, all_uses, placed)
-      for link in track.links {
-        placed[link.reader] = placed[source]
-        waiting.insert(0, link.reader)
-      }
-
-      drawn.extend(track.links)
-      if track.join is some(join) { drawn.add(join) }
-      tracks.push(track)
-    }
-  }
-
-  tracks
+// The tracks so far.
+type Survey {
+  tracks: List<Track> = [],
+  // the signals on them, with how far each is along the forward path
+  placed: Map<Text, Int> = Map(),
+  drawn: Set<Use> = Set(),
 }
 
-// Returns a path from the input to the output that has many signals. It avoids terms that are
+// Every term of the diagram is on exactly one of the tracks. Each input's own track is followed by
+// the branches that it leads to.
+pub fn of(diagram: Diagram) -> List<Track> {
+  all_uses = diagram.all_uses()
+  var survey = Survey {}
+  for at, source in diagram.inputs {
+    survey.placed[source] = 0
+    track = if at == 0 {
+      Track { source, links: forward_path(diagram, all_uses), join: none }
+    } else {
+      branch(diagram, source, all_uses[source], all_uses, survey.placed)
+    }
+
+    survey.add(Track { ..track, is_input: true })
+
+    // Starting from the output lets the longest loop claim a path that several loops share.
+    survey.add_branches(diagram, all_uses, [copy source] + track.links.map(it => it.reader))
+  }
+
+  survey.tracks
+}
+
+fn Survey.add(edit self, take track: Track) {
+  for at, link in track.links {
+    @placed[link.reader] = if @tracks.is_empty() { at + 1 } else { @placed[track.source] }
+  }
+
+  @drawn.extend(track.links)
+  if track.join is some(join) { @drawn.add(join) }
+  @tracks.push(track)
+}
+
+// Adds all that the `waiting` signals lead to, starting from the last of them.
+fn Survey.add_branches(edit self, diagram: Diagram, all_uses: Uses, take waiting: List<Text>) {
+  while waiting.pop() is some(source) {
+    for use in all_uses[source] {
+      if @drawn.has(use) { continue }
+      track = branch(diagram, source, [use], all_uses, @placed)
+      for link in track.links { waiting.insert(0, link.reader) }
+      @add(track)
+    }
+  }
+}
+
+// Returns a path from the first input to the output that has many signals. It avoids terms that are
 // subtracted from others, since those are usually feedback.
 fn forward_path(diagram: Diagram, all_uses: Uses) -> List<Use> {
   order = flow_order(diagram, all_uses)
@@ -102,16 +124,16 @@ fn flow_order(diagram: Diagram, all_uses: Uses) -> List<Text> {
   finished.reversed()
 }
 
-// Follows `first` through signals that aren't placed yet, to the furthest one that is.
+// Follows one of `firsts` through signals that aren't placed yet, to the furthest one that is.
 fn branch(
   diagram: Diagram,
   source: Str,
-  first: Use,
+  firsts: [Use],
   all_uses: Uses,
   placed: Map<Text, Int>,
 ) -> Track {
   var reached_by = Map<Text, Use>(), joins = List<Use>(), waiting = Deque<Use>()
-  waiting.push_back(first)
+  for first in firsts { waiting.push_back(first) }
   while waiting.pop_front() is some(use) {
     if placed.has(use.reader) {
       joins.push(use)
