@@ -1,5 +1,5 @@
 // A block diagram, as one equation for each signal. A signal with several terms is a summing
-// circle, and one that several terms read is a branch point.
+// circle, and one that several terms read is a branch point. One with no terms is zero.
 import ./formula { Addend, Formula, Sign }
 import ./fraction { Fraction }
 import ./meaning

@@ -43,7 +43,7 @@ fn mark(drawn: Mark) -> Html {
 }
 
 fn writing(drawn: Writing, color: Str) -> Html {
-  formula = setting(drawn.setting, drawn.origin.x, drawn.origin.y, drawn.formula.plain())
+  formula = setting(drawn.setting, drawn.origin.x, drawn.origin.y, drawn.spoken)
   "<g fill='{color}'>{formula}</g>"
 }
 

@@ -3,6 +3,7 @@ import ./diagram { Diagram }
 import ./marks
 import ./picture { Names, Picture, Wire }
 import ./reading
+import ./responses
 import ./source
 import ./svg as viewer
 import ./systems { Disturbed, Edge, Flow, Generated, value_of }
@@ -235,7 +236,8 @@ test "a block is outlined if the next step uses it, and not if it's left alone" 
 
 fn expect_no_clutter(drawn: Picture) {
   bodies = drawn.blocks.map(it => it.area) + drawn.circles
-  var solids = bodies + drawn.labels.map(it => it.area) + drawn.signs.map(it => it.area)
+  labels = drawn.labels + drawn.zeros
+  var solids = bodies + labels.map(it => it.area) + drawn.signs.map(it => it.area)
   solids.append(drawn.blocks.filter_map(block => block.tag.map(it => it.area)))
   segments = drawn.wires.flat_map(it => it.segments())
   ornaments = drawn.wires.map(it => it.head)
@@ -361,10 +363,23 @@ test "nested loops don't cross" {
   expect drawn.wires.all(it => it.hops.is_empty())
 }
 
+fn picture_of(shown: Diagram, system: build.System) -> Picture {
+  stage = Stage { heading: "", caption: "", diagram: shown, identities: [] }
+  picture.of(viewer.shapes(drawing.diagram(scene.of(shown, system.symbols), stage).xml()))
+}
+
 fn whole_picture(text: Str) -> Picture {
   system = build.system(source.parse(text))
-  stage = Stage { heading: "", caption: "", diagram: system.diagram, identities: [] }
-  picture.of(viewer.shapes(drawing.diagram(scene.of(system.diagram, system.symbols), stage).xml()))
+  picture_of(system.diagram, system)
+}
+
+test "a kept signal that an input doesn't reach is marked as kept and zero" {
+  text = "input: r, d\nkeep: f, e, g_long1\nf = F*r\ng_long1 = f\ne = f - output\noutput = G*e + d"
+  system = build.system(source.parse(text))
+  drawn = picture_of(responses.alone(system.diagram, "d"), system)
+  expect drawn.zeros.map(it => it.signal) == ["f", "g_long1"] and drawn.zeros.all(it => it.is_kept)
+  expect drawn.labels.filter(it => it.is_kept).map(it => it.signal) == ["e"]
+  expect_no_clutter(drawn)
 }
 
 test "a system with several inputs is drawn whole, with one arrow for each" (disturbed: Disturbed) {

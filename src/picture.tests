@@ -18,7 +18,8 @@ pub data Picture {
   signs: List<SignMark> = [],
   dots: List<Point> = [],
   labels: List<Label> = [],
-  halos: List<Area> = [],  // the dashed outlines of the blocks that the next step uses
+  zeros: List<Label> = [],  // the signals that are written as equal to 0
+  halos: List<Area> = [],   // the dashed outlines of the blocks that the next step uses
 }
 
 // Panics at a shape that means nothing, or that lacks its partner.
@@ -46,8 +47,13 @@ pub fn of(shapes: [Shape]) -> Picture {
 
   var writings = List<Writing>()
   for group in shapes.filter(it => it.groups.formula != 0).chunks_by(it => it.groups.formula) {
-    [written] = marks.identity(group) else panic("a picture has an equals sign")
-    writings.push(Writing { formula: written, area: svg.bounds(group.map(it => it.area)) })
+    area = svg.bounds(group.map(it => it.area))
+    match marks.identity(group) {
+      [written] => writings.push(Writing { formula: written, area })
+      [:name(signal), :number("0")] =>
+        picture.zeros.push(Label { signal, area, is_kept: pills.any(it => it.area.holds(area)) })
+      else => panic("a picture has an equation")
+    }
   }
 
   for frame in frames {
@@ -67,7 +73,7 @@ pub fn of(shapes: [Shape]) -> Picture {
     picture.labels.push(Label { signal, area: writing.area, is_kept })
   }
 
-  if pills.size != picture.labels.count(it => it.is_kept) {
+  if pills.size != (picture.labels + picture.zeros).count(it => it.is_kept) {
     panic("a mark for keeping has no signal")
   }
 

@@ -7,8 +7,8 @@ import ./typeset { Setting }
 
 pub data Point { x: F64, y: F64 }
 
-// A formula, with the left end of its baseline.
-pub data Writing { formula: Formula, setting: Setting, origin: Point }
+// A formula, with the left end of its baseline. `spoken` is the same as plain text.
+pub data Writing { spoken: Text, setting: Setting, origin: Point }
 
 pub data Box {
   use: Use,  // its term, which has no block if the box only changes a sign
@@ -65,12 +65,13 @@ pub fn of(diagram: Diagram, symbols: Symbols) -> Scene {
   layout = Layout { grid: arranged, measured, xs, row_ys }
   var scene = Scene { width, height }
   for track in 0..layout.grid.lanes.size { scene.add_track(layout, diagram, track) }
+  scene.add_zeros(diagram)
   scene
 }
 
 fn writing(written: Formula) -> Writing {
   Writing {
-    formula: written,
+    spoken: written.plain(),
     setting: typeset.set(written, 420.0),
     origin: Point { x: 0.0, y: 0.0 },
   }
@@ -124,7 +125,7 @@ fn block_writing(diagram: Diagram, use: Use, symbols: Symbols, widest: F64) -> (
   if setting.width > widest {
     (label, none)
   } else {
-    (Writing { ..label, formula: value, setting }, label)
+    (Writing { ..label, spoken: value.plain(), setting }, label)
   }
 }
 
@@ -259,6 +260,19 @@ fn Scene.add_track(edit self, layout: Layout, diagram: Diagram, track: Size) {
         points = [Point { x: x + direction * radius, y }]
       }
     }
+  }
+}
+
+// A kept signal that's zero has no wire, so it's written in a row beneath the rest.
+fn Scene.add_zeros(edit self, diagram: Diagram) {
+  (top, margin) = (@height + row_gap, 8.0)
+  var left = 0.0
+  for signal in diagram.kept.filter(it => diagram.equations[it].is_empty()) {
+    setting = typeset.set_identity([:name(signal), :number("0")], F64.infinity())
+    origin = Point { x: left + margin, y: top + setting.above }
+    left += setting.width + 2.0 * margin
+    (@width, @height) = (max(@width, left), max(@height, top + setting.height() + 2.0))
+    @labels.push(Label { signal, writing: Writing { spoken: "{signal} = 0", setting, origin } })
   }
 }
 

@@ -1,0 +1,35 @@
+import ./build
+import ./source
+import ./systems { Disturbed }
+
+fn remaining(text: Str, input: Str) -> List<Text> {
+  left = alone(build.system(source.parse("input: r, d\noutput: y\n{text}")).diagram, input)
+  left.equations.map((signal, _) => "{signal} = {left.formula_for(signal).plain()}")
+}
+
+test "the other inputs' terms go, and the rest keep their order and signs" {
+  text = "e = r - y\ny = P*(C*e + d) - F*r - H*y"
+  expect remaining(text, "r") == ["e = r - y", "Σ1 = C*e", "y = P*Σ1 - F*r - H*y"]
+  expect remaining(text, "d") == ["e = -y", "Σ1 = C*e + d", "y = P*Σ1 - H*y"]
+}
+
+test "a signal that isn't reached goes, unless it's kept" {
+  text = "f = F*(r - f)\ng = G*f\ny = g + d"
+  expect remaining(text, "d") == ["y = d"]
+  expect remaining("keep: f\n{text}", "d") == ["f = 0", "y = d"]
+}
+
+test "what remains has just the terms that the input reaches" (disturbed: Disturbed) {
+  whole = build.system(source.parse(disturbed.file())).diagram
+  edges = disturbed.edges()
+  for input in disturbed.inputs() {
+    (left, reached) = (alone(whole, input), systems.reached(edges, input))
+    expect Set.of(left.equations.keys() + left.inputs)
+      == reached.union(Set.of(disturbed.system.kept_signals()))
+    for signal, terms in left.equations {
+      meant = edges.filter(it => it.to == signal and reached.has(it.from))
+      expect terms.map(it => it.sign is :minus) == meant.map(it => it.is_negative)
+      expect terms.map(it => it.from) == meant.map(it => it.from)
+    }
+  }
+}
