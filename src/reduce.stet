@@ -19,7 +19,7 @@ pub data Definition { block: Frozen<Block>, rule: Formula }
 pub data Step { move: Move, definitions: List<Definition>, diagram: Diagram }
 
 // Makes the blocks of one step after another, and names them T1, T2 and so on.
-type Workshop { letter: Text, made: Int = 0, definitions: List<Definition> = [] }
+type Workshop { letter: Text, made: Int, definitions: List<Definition> = [] }
 
 // Reports whether the move closes a loop whose gain happens to be exactly 1 at `point`.
 spec fn closes_unit_loop(move: Move, diagram: Diagram, point: [Int]) -> Bool {
@@ -51,8 +51,9 @@ pub spec fn is_regular(start: Diagram, steps: [Step], point: [Int]) -> Bool {
     and not closes_unit_loop(step.move, last_diagram(start, earlier), point)
 }
 
-// Ends at a diagram with no loops, and no signals but the input, the output and the kept ones.
-pub fn steps(system: System) -> List<Step> {
+// Ends at a diagram with no loops, and no signals but the input, the output and the kept ones. New
+// blocks are numbered on from the `made` that the handout already has.
+pub fn steps(system: System, made: Int = 0) -> List<Step> {
   // No step eliminates the output or a kept signal.
   claim if succeeds {
     every step in result {
@@ -72,7 +73,7 @@ pub fn steps(system: System) -> List<Step> {
     }
   }
 
-  var workshop = Workshop { letter: free_letter(system.names) }
+  var workshop = Workshop { letter: free_letter(system.names), made }
   var diagram = copy system.diagram, taken = List<Step>()
   while moves.next(diagram) is some(move) {
     invariant identical(diagram, last_diagram(system.diagram, taken))

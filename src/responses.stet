@@ -1,6 +1,46 @@
 // Takes a system one input at a time, by superposition.
 import graph
+import ./build { System }
 import ./diagram { Diagram, Term }
+import ./fraction
+import ./reduce { Step }
+import ./solution { Solution }
+
+// What one input does while the others are zero. `ratios` has every signal of the whole system.
+pub data Response { start: Diagram, steps: List<Step>, ratios: Solution }
+
+// Returns a response for each input, in order.
+pub fn of(system: System) -> List<Response> {
+  var all = List<Response>(), made = 0
+  for input in system.diagram.inputs {
+    response = response_to(input, system, made)
+    made += response.steps.sum(it => it.definitions.size)
+    all.push(response)
+  }
+
+  all
+}
+
+fn response_to(input: Str, system: System, made: Int) -> Response {
+  // No response is given without the check of its answer.
+  claim if succeeds { solution.verified returned some(_) }
+
+  whole = system.diagram
+  start = if whole.inputs.size == 1 { copy whole } else { alone(whole, input) }
+  steps = reduce.steps(System { ..system, diagram: start }, made)
+  var ratios = solution.verified([start] + steps.map(it => it.diagram))
+    else panic("a step changed what the equations mean")
+
+  if whole.inputs.size > 1 {
+    for signal in whole.inputs + whole.equations.keys() {
+      if not ratios.has(signal) { ratios[signal] = fraction.zero() }
+    }
+
+    if not solution.satisfies(ratios, whole) { panic("a part left out something that isn't zero") }
+  }
+
+  Response { start, steps, ratios }
+}
 
 // Returns what remains when every other input is zero. A signal that `input` doesn't reach is zero
 // too, so it goes, unless it's kept. Then it stays, with no terms.

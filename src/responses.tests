@@ -33,3 +33,27 @@ test "what remains has just the terms that the input reaches" (disturbed: Distur
     }
   }
 }
+
+test "each response is the plain solution with the other inputs at zero" (disturbed: Disturbed) {
+  system = build.system(source.parse(disturbed.file()))
+  found = of(system) catch _ {
+    expect systems.has_singular_part(disturbed.flows())
+    return
+  }
+
+  expect found.flat_map(it => it.start.inputs) == disturbed.inputs()
+  for response in found {
+    expected = disturbed.solution([(response.start.inputs[0], 1)])
+    for signal, value in expected {
+      expect systems.value_of(system.symbols.formula_of(response.ratios[signal]), Map()) == value
+    }
+  }
+
+  names = found.flat_map(it => it.steps).flat_map(it => it.definitions).map(it => it.block.label)
+  expect names.map(it => it.plain()) == List.filled_by(names.size, at => "T{at + 1}")
+}
+
+test "a new block's letter is free in every part" {
+  found = of(build.system(source.parse("input: r, d\noutput = A*r + B*r + T*d")))
+  expect found[0].steps[0].definitions[0].block.label.plain() == "W1"
+}

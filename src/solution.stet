@@ -25,6 +25,11 @@ pub fn verified(stages: [Diagram]) -> Solution? {
   solution
 }
 
+// Reports whether it satisfies every equation exactly.
+pub fn satisfies(solution: Solution, diagram: Diagram) -> Bool {
+  diagram.equations.all((signal, terms) => total(terms, solution) == solution[signal])
+}
+
 // Puts each signal after those that it reads. Returns none if they form a loop.
 fn unsolved_in_order(stage: Diagram, solution: Solution) -> List<Text>? {
   unsolved = stage.equations.keys().filter(it => not solution.has(it))

@@ -24,3 +24,13 @@ test "a wrong reduction is rejected" {
   // The output is right, but e has changed its meaning.
   expect verdict([servo, "e = r\ny = G/(1 + G*H)*e"]) == "rejected"
 }
+
+test "a response has to satisfy the whole system" {
+  whole = build.system(source.parse("input: r, d\nf = 2*r\noutput = f + d")).diagram
+  (zero, one) = (fraction.zero(), fraction.one())
+  expect satisfies(Map.of_pairs([("r", zero), ("d", one), ("f", zero), ("output", one)]), whole)
+  expect not satisfies(
+    Map.of_pairs([("r", one), ("d", zero), ("f", zero), ("output", zero)]),
+    whole,
+  )
+}

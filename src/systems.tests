@@ -149,6 +149,19 @@ pub fn Disturbed.edges(self) -> List<Edge> {
 
 pub fn Disturbed.file(self) -> Text { @system.file_with(@inputs(), @edges()) }
 
+pub fn Disturbed.flows(self) -> List<Flow> { flows_along(@edges()) }
+
+// Returns the value of every signal when some inputs have these values, and the others are zero.
+pub fn Disturbed.solution(self, given: [(Text, Int)]) -> Map<Text, Int> {
+  var inputs = Map.of(@inputs(), it => (copy it, 0))
+  for (input, value) in given { inputs[input] = value }
+
+  scaled = @flows().map(it => Flow { ..it, gain: reduced(it.gain * (inputs.get(it.from) else 1)) })
+  var all = solve(scaled) else panic("equations with no solution were reduced")
+  for input, value in inputs { all[input] = value }
+  all
+}
+
 // Returns an input and every signal that it leads to.
 pub fn reached(edges: [Edge], input: Str) -> Set<Text> {
   var found = Set.of([Text(input)])
