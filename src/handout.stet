@@ -101,26 +101,35 @@ fn Page.add_result(edit self, taught: Lesson) {
 }
 
 fn Page.add_heading(edit self, heading: Str, caption: Str) {
-  @y += 46.0
-  @parts.push("<text y='{px(@y)}' font-size='20' font-weight='bold'>{heading}</text>\n")
+  for at, row in @rows_of(heading, 20.0) {
+    @y += if at == 0 { 46.0 } else { 24.0 }
+    @parts.push("<text y='{px(@y)}' font-size='20' font-weight='bold'>{spans(row, 14.0)}</text>\n")
+  }
+
   @parts.push("<rect y='{px(@y + 7.0)}' width='{px(@width)}' height='1' fill='#c5ccd6'/>\n")
   @y += 7.0
   for row in @rows_of(caption, caption_size) {
     @y += 21.0
-    var spans = List<Html>()
-    for at, text in row.split('`').list() { spans.push(span(text, is_name: at % 2 == 1)) }
-    @parts.push("<text y='{px(@y)}' font-size='{px(caption_size)}' fill='{muted}'>{spans}</text>\n")
+    words = spans(row, 11.0)
+    @parts.push("<text y='{px(@y)}' font-size='{px(caption_size)}' fill='{muted}'>{words}</text>\n")
   }
 }
 
-fn span(text: Str, is_name: Bool) -> Html {
+// Typesets the names that are in backticks.
+fn spans(row: Str, script_size: F64) -> List<Html> {
+  var all = List<Html>()
+  for at, text in row.split('`').list() { all.push(span(text, is_name: at % 2 == 1, script_size)) }
+  all
+}
+
+fn span(text: Str, is_name: Bool, script_size: F64) -> Html {
   if not is_name { return "{text}" }
 
   name = typeset.Name.new(text)
   subscript: Html = if name.subscript.is_empty() {
     ""
   } else {
-    "<tspan font-size='11' baseline-shift='-3'>{name.subscript}</tspan>"
+    "<tspan font-size='{px(script_size)}' baseline-shift='-3'>{name.subscript}</tspan>"
   }
 
   "<tspan font-style='italic' fill='{drawing.ink}'>{name.base}{subscript}{name.primes}</tspan>"

@@ -60,6 +60,22 @@ test "a wire hops only where it crosses another" {
   expect interlocked.split_text("class='diagram'").list()[1].count("A5 5") == 1
 }
 
+test "a part's heading has its input's name in type" {
+  drawn = svg(lesson.of("input: r, d_load\noutput = r + d_load"))
+  subscript = "<tspan font-size='14' baseline-shift='-3'>load</tspan>"
+  expect drawn.contains(
+    ">Response to <tspan font-style='italic' fill='{drawing.ink}'>d{subscript}<"
+  )
+  expect not drawn.contains("`")
+}
+
+test "a picture that no step follows directly has no outlines" {
+  pictures = svg(lesson.of("input: r, d\ne = r - output\nu = C*e\noutput = P*(u + d)"))
+    .split_text("class='diagram'")
+    .list()
+  expect pictures[1..8].map(it => it.count("class='next'")) == [0, 2, 1, 0, 1, 2, 0]
+}
+
 test "a title can't break the file" {
   drawn = page("title: <b>R&D</b> \u{1}\ny = G*r")
   expect drawn.contains("<title>&lt;b&gt;R&amp;D&lt;/b&gt; \u{fffd}</title>")
@@ -470,4 +486,5 @@ test "a title or a name with nowhere to break isn't cut off" {
   expect_tidy_page(viewer.shapes(page("title: {"速度制御".repeat(10)}\ny = G*r")))
   name = "速度制御".repeat(15)
   expect_tidy_page(viewer.shapes(page("{name} = G*r\ny = H*{name}")))
+  expect_tidy_page(viewer.shapes(svg(lesson.of("input: r, {name}\noutput = r + {name}"))))
 }

@@ -4,6 +4,7 @@ import ./diagram { Diagram, Use }
 import ./formula { Formula }
 import ./meaning
 import ./reduce { Step }
+import ./responses { Response }
 import ./solution
 import ./source
 import ./symbols
@@ -12,12 +13,12 @@ import ./symbols
 pub type Identity = List<Formula>
 
 pub data Stage {
-  heading: Text,
-  caption: Text,  // with the names of signals in backticks
+  heading: Text,  // with the names of signals in backticks, like the caption
+  caption: Text,
   diagram: Diagram,
   identities: List<Identity>,
   made: List<Int> = [],       // the ids of the blocks that are new in this stage
-  used_next: List<Use> = [],  // the terms whose blocks the next stage works on
+  used_next: List<Use> = [],  // the terms whose blocks the next stage works on, if it's a step
 }
 
 pub data Lesson {
@@ -28,9 +29,13 @@ pub data Lesson {
   results: List<Identity>,
 }
 
-spec fn are_equivalent(stages: [Stage], point: [Int]) -> Bool {
-  every stage in stages {
-    meaning.is_equivalent(stages[0].diagram, stage.diagram, point)
+// Reports whether a diagram has the same relationship between its input, output and kept signals as
+// the one that opens a part.
+spec fn is_true_to(diagram: Diagram, response: Response) -> Bool {
+  diagram.has_same_marks(response.start) and every p: [Int] {
+    if reduce.is_regular(response.start, response.steps, p) {
+      meaning.is_equivalent(response.start, diagram, p)
+    }
   }
 }
 
@@ -38,26 +43,26 @@ pub fn of(text: Str) -> Lesson {
   // Every stage has the output, and each signal on a `keep:` line.
   claim if succeeds and source.parse(text) returns written {
     every stage in result.stages {
-      build.has_inputs_of(stage.diagram, written)
-        and build.has_marks_of(stage.diagram, written, stage.diagram.inputs)
+      build.has_marks_of(stage.diagram, written, result.stages[0].diagram.inputs)
     }
   }
 
   // The first stage says what the file says.
   claim if succeeds and source.parse(text) returns written {
     result.stages.first() is some(first)
+      and build.has_inputs_of(first.diagram, written)
       and build.has_written_signs(first.diagram, written)
       and build.has_written_sides(first.diagram, written)
       and build.has_labeled_gains(first.diagram.equations, result.symbols)
   }
 
-  // Every stage has the same relationship between its input, output and kept signals as the first.
+  // Every later stage is true to the opening of its part. With one input, that's the first stage.
   claim if succeeds
       and source.parse(text) returns written
       and build.system(written) returns built
-      and reduce.steps(built) returns taken {
-    every p: [Int] {
-      if reduce.is_regular(built.diagram, taken, p) { are_equivalent(result.stages, p) }
+      and responses.of(built) returns found {
+    identical(result.stages[0].diagram, built.diagram) and every stage in result.stages[1..] {
+      any response in found { is_true_to(stage.diagram, response) }
     }
   }
 
@@ -66,32 +71,22 @@ pub fn of(text: Str) -> Lesson {
 
   parsed = source.parse(text)
   system = build.system(parsed)
-  if system.diagram.inputs.size > 1 {
-    fail source.Mistake { line: none, message: "several inputs can't be reduced yet" }
-  }
+  whole = system.diagram
+  found = responses.of(system)
+  stages = stages_of(system, found)
 
-  steps = reduce.steps(system)
-  start = system.diagram
-  answer = solution.verified([start] + steps.map(it => it.diagram))
-    else panic("a step changed what the equations mean")
-
-  stages = stages_of(system, steps)
-  prove every p: [Int] {
-    if reduce.is_regular(start, steps, p) { are_equivalent(stages, p) }
-  } by {
-    reduce.start_is_equivalent(start, steps, p)
-  }
-
-  others = start.kept.filter(it => it != start.output)
-  results = ([start.output] + others).map(signal => {
+  others = whole.kept.filter(it => it != whole.output)
+  results = ([whole.output] + others).flat_map(signal => found.map(response => {
     identity: Identity = [
-      :quotient(:name(signal), :name(start.inputs[0])),
-      system.symbols.formula_of(answer[signal]),
+      :quotient(:name(signal), :name(response.start.inputs[0])),
+      system.symbols.formula_of(response.ratios[signal]),
     ]
     identity
-  })
+  }))
 
-  conclusion = if others.is_empty() {
+  conclusion = if whole.inputs.size > 1 {
+    "Each formula is for one input alone. When the inputs act together, their responses add."
+  } else if others.is_empty() {
     "The whole diagram is one block."
   } else {
     "No loops remain. The diagram stops short of one block, to keep {listed(others)}."
@@ -101,36 +96,62 @@ pub fn of(text: Str) -> Lesson {
   Lesson { title, symbols: system.symbols, stages, conclusion, results }
 }
 
-// Reports whether a diagram is the first one, or the one after some step.
-spec fn is_reached(diagram: Diagram, start: Diagram, steps: [Step]) -> Bool {
-  identical(diagram, start) or any step in steps { identical(diagram, step.diagram) }
+// Reports whether a diagram is the one that opens a part, or the one after some step of it.
+spec fn is_reached(diagram: Diagram, response: Response) -> Bool {
+  identical(diagram, response.start)
+    or any step in response.steps { identical(diagram, step.diagram) }
 }
 
-fn stages_of(system: System, steps: [Step]) -> List<Stage> {
+fn stages_of(system: System, found: [Response]) -> List<Stage> {
   claim result.first() is some(first) and identical(first.diagram, system.diagram)
-  claim every stage in result { is_reached(stage.diagram, system.diagram, steps) }
+  claim every stage in result[1..] {
+    any response in found { is_reached(stage.diagram, response) }
+  }
 
-  var stages: List<Stage> = [first_stage(system.diagram)]
-  for group in grouped(steps) {
-    number = stages.size
-    stage = stage_for(number, stages[number - 1].diagram, group, system)
-    stages[number - 1].used_next = used_by(group, stages[number - 1].diagram)
-    stages.push(stage)
+  var stages: List<Stage> = [first_stage(system.diagram)], number = 0
+  for response in found {
+    if system.diagram.inputs.size > 1 { stages.push(opening(system.diagram, response.start)) }
+    for group in grouped(response.steps) {
+      number += 1
+      last = stages.size - 1
+      stage = stage_for(number, stages[last].diagram, group, system)
+      stages[last].used_next = used_by(group, stages[last].diagram)
+      stages.push(stage)
+    }
   }
 
   stages
 }
 
-fn first_stage(start: Diagram) -> Stage {
-  claim identical(result.diagram, start)
+fn first_stage(whole: Diagram) -> Stage {
+  claim identical(result.diagram, whole)
 
-  keeping = if start.kept.is_empty() { "" } else { " Every step keeps {listed(start.kept)}." }
+  subject = if whole.inputs.size == 1 { "The input is" } else { "The inputs are" }
+  keeping = if whole.kept.is_empty() { "" } else { " Every step keeps {listed(whole.kept)}." }
   Stage {
     heading: "The equations",
-    caption: "The input is `{start.inputs[0]}`, and the output is `{start.output}`.{keeping}",
-    diagram: start,
-    identities: start.equations.map((signal, _) => equation_of(start, signal)),
+    caption: "{subject} {listed(whole.inputs)}, and the output is `{whole.output}`.{keeping}",
+    diagram: whole,
+    identities: equations_of(whole),
   }
+}
+
+// The first stage of one input's part.
+fn opening(whole: Diagram, start: Diagram) -> Stage {
+  claim identical(result.diagram, start)
+
+  zeros = whole.equations.keys().filter(it => start.equations.get(it) is none | some([]))
+  note = if zeros.is_empty() { "" } else { " That makes {listed(zeros)} zero." }
+  Stage {
+    heading: "Response to {listed(start.inputs)}",
+    caption: "Every other input is set to zero.{note}",
+    diagram: start,
+    identities: equations_of(start),
+  }
+}
+
+fn equations_of(diagram: Diagram) -> List<Identity> {
+  diagram.equations.map((signal, _) => equation_of(diagram, signal))
 }
 
 fn equation_of(diagram: Diagram, signal: Str) -> Identity {
@@ -166,8 +187,8 @@ fn used_by(group: [Step], before: Diagram) -> List<Use> {
     return group[0].move.terms(before).filter(it => before.term(it).block is not none)
   }
 
-  // Only the first group can start with renames. No block has been copied by then, so each id is
-  // in one place.
+  // Only a part's first group can start with renames. No block has been copied by then, so each id
+  // is in one place.
   renamed = group[at - 1].diagram
   ids = group[at].move.terms(renamed).filter_map(it => renamed.term(it).block?.id)
   before.all_uses().values().flat_map(listed => {

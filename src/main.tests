@@ -63,6 +63,250 @@ test "a refusal gives its reason, and writes nothing" with scenarios {
   })
 }
 
+fn expect_steps(equations: Str, steps: Str) {
+  with_tool(() => {
+    expect run_command("--text", input: equations) == CommandResult { stdout: steps }
+  })
+}
+
+test "a disturbance gets a part of its own" with scenarios {
+  steps = """
+    Block diagram reduction
+
+    The equations
+    The inputs are `r` and `d`, and the output is `y`.
+      e = r - y
+      u = C*e
+      Σ1 = u + d
+      y = P*Σ1
+
+    Response to `r`
+    Every other input is set to zero.
+      e = r - y
+      u = C*e
+      Σ1 = u
+      y = P*Σ1
+
+    Step 1: Combine blocks in series
+    The blocks on each side of `Σ1` multiply. The name `u` only labels a wire, so it is left out.
+      T1 = C*P
+      y = T1*e
+
+    Step 2: Close a feedback loop
+    The loop from `y` back to `e` becomes its forward gain over one minus its loop gain.
+      T2 = T1/(1 + T1) = C*P/(1 + C*P)
+      y = T2*r
+
+    Response to `d`
+    Every other input is set to zero.
+      e = -y
+      u = C*e
+      Σ1 = u + d
+      y = P*Σ1
+
+    Step 3: Remove a signal in series
+    Only a sign comes between `e` and its neighbor, so the signs multiply. The name `u` only labels a wire, so it is left out.
+      Σ1 = -C*y + d
+
+    Step 4: Close a feedback loop
+    The loop from `y` back to `Σ1` becomes its forward gain over one minus its loop gain.
+      T3 = P/(1 + P*C) = P/(1 + C*P)
+      y = T3*d
+
+    Result
+    Each formula is for one input alone. When the inputs act together, their responses add.
+      y/r = C*P/(1 + C*P)
+      y/d = P/(1 + C*P)
+
+    """
+  expect_steps("input: r, d\noutput: y\ne = r - y\nu = C*e\ny = P*(u + d)\n", steps)
+}
+
+test "so does sensor noise" with scenarios {
+  steps = """
+    Block diagram reduction
+
+    The equations
+    The inputs are `r`, `d` and `n`, and the output is `y`.
+      e = r - m
+      y = G*e + d
+      m = y + n
+
+    Response to `r`
+    Every other input is set to zero.
+      e = r - m
+      y = G*e
+      m = y
+
+    Step 1: Close a feedback loop
+    The loop from `y` back to `e` becomes its forward gain over one minus its loop gain. The name `m` only labels a wire, so it is left out.
+      T1 = G/(1 + G)
+      y = T1*r
+
+    Response to `d`
+    Every other input is set to zero.
+      e = -m
+      y = G*e + d
+      m = y
+
+    Step 2: Remove a signal in series
+    Only a sign comes between `e` and its neighbor, so the signs multiply. The name `m` only labels a wire, so it is left out.
+      y = -G*y + d
+
+    Step 3: Close a feedback loop
+    A loop leads from `y` back to itself, so each other path into `y` is divided by one minus the loop gain.
+      T2 = 1/(1 + G)
+      y = T2*d
+
+    Response to `n`
+    Every other input is set to zero.
+      e = -m
+      y = G*e
+      m = y + n
+
+    Step 4: Remove a signal in series
+    Only a sign comes between `e` and its neighbor, so the signs multiply.
+      y = -G*m
+
+    Step 5: Close a feedback loop
+    The loop from `y` back to `m` becomes its forward gain over one minus its loop gain.
+      T3 = G/(1 + G)
+      y = -T3*n
+
+    Result
+    Each formula is for one input alone. When the inputs act together, their responses add.
+      y/r = G/(1 + G)
+      y/d = 1/(1 + G)
+      y/n = -G/(1 + G)
+
+    """
+  expect_steps("input: r, d, n\noutput: y\ne = r - m\ny = G*e + d\nm = y + n\n", steps)
+}
+
+test "a kept signal that an input doesn't reach stays, as zero" with scenarios {
+  steps = """
+    Block diagram reduction
+
+    The equations
+    The inputs are `r` and `d`, and the output is `y`. Every step keeps `f` and `e`.
+      f = F*r
+      e = f - y
+      y = G*e + d
+
+    Response to `r`
+    Every other input is set to zero.
+      f = F*r
+      e = f - y
+      y = G*e
+
+    Step 1: Move a branch point
+    No pattern fits, and `y` cannot be eliminated. It stays, but its equation takes its place in `e`.
+      e = f - G*e
+
+    Step 2: Close a feedback loop
+    A loop leads from `e` back to itself, so each other path into `e` is divided by one minus the loop gain.
+      T1 = 1/(1 + G)
+      e = T1*f
+
+    Response to `d`
+    Every other input is set to zero. That makes `f` zero.
+      f = 0
+      e = -y
+      y = G*e + d
+
+    Step 3: Move a branch point
+    No pattern fits, and `e` cannot be eliminated. It stays, but its equation takes its place in `y`.
+      y = -G*y + d
+
+    Step 4: Close a feedback loop
+    A loop leads from `y` back to itself, so each other path into `y` is divided by one minus the loop gain.
+      T2 = 1/(1 + G)
+      y = T2*d
+
+    Result
+    Each formula is for one input alone. When the inputs act together, their responses add.
+      y/r = F*G/(1 + G)
+      y/d = 1/(1 + G)
+      f/r = F
+      f/d = 0
+      e/r = F/(1 + G)
+      e/d = -1/(1 + G)
+
+    """
+  expect_steps("input: r, d\noutput: y\nkeep: f, e\nf = F*r\ne = f - y\ny = G*e + d\n", steps)
+}
+
+test "paths that cancel give zero" with scenarios {
+  steps = """
+    Block diagram reduction
+
+    The equations
+    The inputs are `d` and `r`, and the output is `y`.
+      v = C*r
+      u = v - (D/P)*d
+      y = P*u + D*d
+
+    Response to `d`
+    Every other input is set to zero. That makes `v` zero.
+      u = -(D/P)*d
+      y = P*u + D*d
+
+    Step 1: Combine blocks in series
+    The blocks on each side of `u` multiply.
+      T1 = (D/P)*P = D
+      y = -T1*d + D*d
+
+    Step 2: Combine blocks in parallel
+    The two paths from `d` to `y` add, each with its sign.
+      T2 = D - T1 = 0
+      y = T2*d
+
+    Response to `r`
+    Every other input is set to zero.
+      v = C*r
+      u = v
+      y = P*u
+
+    Step 3: Combine blocks in series
+    The blocks on each side of `u` multiply. The name `v` only labels a wire, so it is left out.
+      T3 = C*P
+      y = T3*r
+
+    Result
+    Each formula is for one input alone. When the inputs act together, their responses add.
+      y/d = 0
+      y/r = C*P
+
+    """
+  expect_steps("input: d, r\noutput: y\nv = C*r\nu = v - (D/P)*d\ny = P*u + D*d\n", steps)
+}
+
+test "inputs that can't be used are refused, and nothing is written" with scenarios {
+  (equations, reason) = each(
+    (
+      "input: r, noise\noutput: y\ny = G*r\nm = y + noise\n",
+      "line 1: no path leads from the input noise to the output, y",
+    ),
+    (
+      "input: r, load, load\noutput: y\ny = G*r + load\n",
+      "line 1: load is listed twice as an input",
+    ),
+    (
+      "input: r, d\noutput: y\nw = w + d\ny = G*r + w\n",
+      "the loop through w has a gain of exactly 1, so closing it would divide by zero",
+    ),
+    (
+      "error equals target minus measurement\noutput equals motor times error\n",
+      "line 1: `measurement` has no signal in it: only the input and the names with equations are signals. Give measurement an equation, or list it after `input:`",
+    ),
+  )
+  with_tool(() => {
+    expect run_command("--text", input: equations) == refusal(1, reason)
+    expect run_command("-o old", input: equations) == refusal(1, reason)
+    expect read_file("old") == "an old handout"
+  })
+}
+
 test "whatever fails, the handout is the old one or the new one" with scenarios {
   with_tool(() => check_all_or_nothing("servo -o old"))
 }
