@@ -1,6 +1,6 @@
 // Draws formulas and scenes as SVG.
 import markup
-import ./lesson { Stage }
+import ./diagram { Diagram, Use }
 import ./scene { Box, Circle, Point, Scene, Wire, Writing }
 import ./typeset { Mark, Setting }
 
@@ -47,7 +47,8 @@ fn writing(drawn: Writing, color: Str) -> Html {
   "<g fill='{color}'>{formula}</g>"
 }
 
-pub fn diagram(drawn: Scene, stage: Stage) -> Html {
+// The blocks whose ids are in `made` are colored, and those in `used_next` are outlined.
+pub fn picture(drawn: Scene, shown: Diagram, made: [Int] = [], used_next: [Use] = []) -> Html {
   var parts = drawn.wires.map(it => wire(it, drawn))
   for dot in drawn.dots {
     parts.push("<circle class='branch' cx='{px(dot.x)}' cy='{px(dot.y)}' r='3.4'/>\n")
@@ -55,13 +56,13 @@ pub fn diagram(drawn: Scene, stage: Stage) -> Html {
 
   for sum in drawn.circles { parts.push(circle(sum)) }
   for block in drawn.boxes {
-    is_new = stage.diagram.term(block.use).block is some(it) and stage.made.has(it.id)
+    is_new = shown.term(block.use).block is some(it) and made.has(it.id)
     role: Role = if is_new { :made } else { :plain }
-    parts.push(box(block, role, is_next: stage.used_next.has(block.use)))
+    parts.push(box(block, role, is_next: used_next.has(block.use)))
   }
 
   for label in drawn.labels {
-    if stage.diagram.kept.has(label.signal) {
+    if shown.kept.has(label.signal) {
       name = label.writing
       center = Point {
         x: name.origin.x + name.setting.width / 2.0,

@@ -16,13 +16,17 @@ type Page { width: F64, right: F64 = 0.0, y: F64 = 0.0, parts: List<Html> = [] }
 
 pub fn svg(taught: Lesson) -> Text {
   scenes = taught.stages.map(it => scene.of(it.diagram, taught.symbols))
+
+  // With one input, the last stage already shows the result.
+  totals = taught.totals.filter(it => it.inputs.size > 1).map(it => scene.of(it, taught.symbols))
   var page = Page { width: least_width }
   for drawn in scenes { page.width = max(page.width, drawn.width.ceil()) }
+  for drawn in totals { page.width = max(page.width, drawn.width.ceil()) }
 
   page.add_title(taught.title)
   page.add_legend(taught)
   for at, stage in taught.stages { page.add_stage(stage, scenes[at]) }
-  page.add_result(taught)
+  page.add_result(taught, totals)
 
   (width, height) = (px(page.right + 2.0 * margin), px(page.y.ceil() + 2.0 * margin))
   document: Html = """
@@ -85,19 +89,26 @@ fn Page.add_key(edit self, x: F64, y: F64, meaning: Str) -> F64 {
 
 fn Page.add_stage(edit self, stage: Stage, drawn: Scene) {
   @add_heading(stage.heading, stage.caption)
+  @add_picture(drawn, drawing.picture(drawn, stage.diagram, stage.made, stage.used_next))
+  @add_identities(stage.identities, "#f4f6f9")
+}
+
+fn Page.add_result(edit self, taught: Lesson, totals: [Scene]) {
+  @add_heading("Result", taught.conclusion)
+  for at, drawn in totals {
+    @add_picture(drawn, drawing.picture(drawn, taught.totals[at]))
+  }
+
+  @add_identities(taught.results, "#fdf6e3")
+}
+
+fn Page.add_picture(edit self, drawn: Scene, picture: Html) {
   @y += 22.0
-  picture = drawing.diagram(drawn, stage)
   left = ((@width - drawn.width) / 2.0).round()
   @parts.push(
     "<g class='diagram' transform='translate({px(left)} {px(@y.ceil())})'>\n{picture}</g>\n"
   )
   @y = @y.ceil() + drawn.height
-  @add_identities(stage.identities, "#f4f6f9")
-}
-
-fn Page.add_result(edit self, taught: Lesson) {
-  @add_heading("Result", taught.conclusion)
-  @add_identities(taught.results, "#fdf6e3")
 }
 
 fn Page.add_heading(edit self, heading: Str, caption: Str) {

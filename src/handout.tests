@@ -73,7 +73,7 @@ test "a picture that no step follows directly has no outlines" {
   pictures = svg(lesson.of("input: r, d\ne = r - output\nu = C*e\noutput = P*(u + d)"))
     .split_text("class='diagram'")
     .list()
-  expect pictures[1..8].map(it => it.count("class='next'")) == [0, 2, 1, 0, 1, 2, 0]
+  expect pictures[1..].map(it => it.count("class='next'")) == [0, 2, 1, 0, 1, 2, 0, 0]
 }
 
 test "a title can't break the file" {
@@ -380,8 +380,7 @@ test "nested loops don't cross" {
 }
 
 fn picture_of(shown: Diagram, system: build.System) -> Picture {
-  stage = Stage { heading: "", caption: "", diagram: shown, identities: [] }
-  picture.of(viewer.shapes(drawing.diagram(scene.of(shown, system.symbols), stage).xml()))
+  picture.of(viewer.shapes(drawing.picture(scene.of(shown, system.symbols), shown).xml()))
 }
 
 fn whole_picture(text: Str) -> Picture {
@@ -428,6 +427,37 @@ test "an input's arrow keeps clear of a dead end in its row" {
   expect_no_clutter(drawn)
   (end, start) = (wire_of("w", drawn).tip(), wire_of("d", drawn).start())
   expect end.y == start.y and start.x - end.x > 20.0
+}
+
+// Returns the pictures of the totals, in a handout with inputs r and d.
+fn totals_of(text: Str) -> List<Picture> {
+  taught = lesson.of("input: r, d\noutput: y\n{text}")
+  pictures_in(viewer.shapes(svg(taught))).split_off(taught.stages.size)
+}
+
+// Lists what each block of a total reads and says.
+fn blocks_into(signal: Str, drawn: Picture) -> List<Text> {
+  drawn.equations()[[signal]].map(it => "{it.from[0]}: {it.sign.ascii} {it.block.plain()}").sorted()
+}
+
+test "the output and each kept signal get a picture of their total" {
+  [y, f] = totals_of("keep: d, y, f\nf = F*r\ny = G*f - d") else panic("there are two totals")
+  expect blocks_into("y", y) == ["d: + -1", "r: + F*G"]
+  expect blocks_into("f", f) == ["d: + 0", "r: + F"]
+  expect f.labels.filter(it => it.is_kept).map(it => it.signal) == ["f"]
+}
+
+test "a total's block shows its ratio's name if its formula is too wide" {
+  [y] = totals_of("y = G*r + (a + b + c)^5*d") else panic("there's one total")
+  expect blocks_into("y", y) == ["d: + y/d", "r: + G"]
+  expect_no_clutter(y)
+}
+
+test "a ratio of long names has room above its small block" {
+  taught = lesson.of(
+    "input: target_position, load_disturbance\noutput = target_position + load_disturbance"
+  )
+  for drawn in pictures_in(viewer.shapes(svg(taught))) { expect_no_clutter(drawn) }
 }
 
 // Each picture, formula and line of text has a part of the page to itself.

@@ -26,7 +26,8 @@ pub data Lesson {
   symbols: symbols.Symbols,
   stages: List<Stage>,
   conclusion: Text,
-  results: List<Identity>,
+  totals: List<Diagram>,    // the output, and then each kept signal, as the sum of its responses
+  results: List<Identity>,  // what each of their blocks equals
 }
 
 // Reports whether a diagram has the same relationship between its input, output and kept signals as
@@ -76,11 +77,9 @@ pub fn of(text: Str) -> Lesson {
   stages = stages_of(system, found)
 
   others = whole.kept.filter(it => it != whole.output)
-  results = ([whole.output] + others).flat_map(signal => found.map(response => {
-    identity: Identity = [
-      :quotient(:name(signal), :name(response.start.inputs[0])),
-      system.symbols.formula_of(response.ratios[signal]),
-    ]
+  totals = ([whole.output] + others).map(signal => responses.total(signal, whole, found))
+  results = totals.flat_map(total => total.equations[total.output].map(term => {
+    identity: Identity = [term.label(), system.symbols.formula_of(term.gain())]
     identity
   }))
 
@@ -93,7 +92,7 @@ pub fn of(text: Str) -> Lesson {
   }
 
   title = parsed.title?.text else "Block diagram reduction"
-  Lesson { title, symbols: system.symbols, stages, conclusion, results }
+  Lesson { title, symbols: system.symbols, stages, conclusion, totals, results }
 }
 
 // Reports whether a diagram is the one that opens a part, or the one after some step of it.

@@ -1,7 +1,8 @@
 // Takes a system one input at a time, by superposition.
 import graph
 import ./build { System }
-import ./diagram { Diagram, Term }
+import ./diagram { Block, Diagram, Term }
+import ./formula { Formula }
 import ./fraction
 import ./reduce { Step }
 import ./solution { Solution }
@@ -57,4 +58,19 @@ pub fn alone(whole: Diagram, input: Str) -> Diagram {
   }
 
   Diagram.new([input], whole.output, whole.kept, equations)
+}
+
+// Returns a diagram that adds up a signal from its responses, with one block from each input. A
+// block is named by its ratio, as in y/d.
+pub fn total(signal: Str, whole: Diagram, all: [Response]) -> Diagram {
+  terms = all.map(response => {
+    from = response.start.inputs[0]
+    label: Formula = :quotient(:name(signal), :name(from))
+    block = Block { id: 0, label, gain: response.ratios[signal], is_derived: true }
+    Term { sign: :plus, block: Frozen.of(block), from }
+  })
+
+  var equations = Map<Text, List<Term>>()
+  equations[signal] = terms
+  Diagram.new(whole.inputs, signal, whole.kept.filter(it => it == signal), equations)
 }

@@ -88,8 +88,16 @@ fn measure(item: Item, diagram: Diagram, symbols: Symbols, widest: F64) -> Measu
       (content, tag) = block_writing(diagram, use, symbols, widest)
       (width, height) = box_size(content)
       tag_height = if tag is some(name) { name.setting.height() + 7.0 } else { 0.0 }
+
+      // A ratio of long names can be much wider than its block.
+      ratio_width = if diagram.term(use).label() is :quotient(_, _) and tag is some(ratio) {
+        ratio.setting.width
+      } else {
+        0.0
+      }
+
       Measured {
-        half_width: width / 2.0 + 15.0,
+        half_width: max(width, ratio_width) / 2.0 + 15.0,
         above: height / 2.0 + tag_height,
         below: height / 2.0,
         content,
