@@ -508,6 +508,67 @@ test "every formula on the page is true, and nothing is drawn over it" (generate
   }
 }
 
+test "each part's pictures are true and clear, and show every kept signal" (disturbed: Disturbed) {
+  taught = lesson.of(disturbed.file()) catch _ { return }
+  shapes = viewer.shapes(svg(taught))
+  expect_tidy_page(shapes)
+
+  (pictures, output) = (pictures_in(shapes), disturbed.system.output_signal())
+  kept = Set.of(disturbed.system.kept_signals())
+  blocks = systems.with_definitions(Map(), taught.stages.flat_map(it => it.identities))
+  var parts_begun = 0
+  for at, stage in taught.stages {
+    drawn = pictures[at]
+    is_before_step = taught.stages.get(at + 1) is some(next) and next.heading.starts_with("Step")
+    expect is_before_step or drawn.halos.is_empty()
+    if at == 0 { continue }
+
+    if stage.heading.starts_with("Response") { parts_begun += 1 }
+    input = copy disturbed.inputs()[parts_begun - 1]
+    expect_no_clutter(drawn)
+    expect_textbook_layout(drawn, input, output)
+    equations = traced(drawn, blocks)
+    expect equations == to_show(terms_of(stage.diagram, blocks))
+
+    expected = disturbed.solution([(input, 1)])
+    solution = systems.solve(flows_in(equations)) else panic("the picture has no solution")
+    for names, inputs in equations {
+      value = if inputs.is_empty() { 1 } else { solution[names[0]] }
+      expect names.all(it => it.ends_with("′") or expected[it] == value)
+    }
+
+    expect Set.of((drawn.labels + drawn.zeros).filter(it => it.is_kept).map(it => it.signal))
+      == kept
+    expect Set.of(drawn.zeros.map(it => it.signal))
+      == kept.difference(systems.reached(disturbed.edges(), input))
+  }
+}
+
+test "each total's picture adds one true block from each input" (disturbed: Disturbed) {
+  taught = lesson.of(disturbed.file()) catch _ { return }
+  (inputs, kept) = (disturbed.inputs(), disturbed.system.kept_signals())
+  signals = Set.of([disturbed.system.output_signal()] + kept).keys()
+  totals = pictures_in(viewer.shapes(svg(taught))).split_off(taught.stages.size)
+  expect totals.size == signals.size
+  for at, signal in signals {
+    drawn = totals[at]
+    expect_no_clutter(drawn)
+    expect_textbook_layout(drawn, inputs[0], signal)
+    expect drawn.halos.is_empty() and drawn.labels.any(it => it.is_kept) == kept.has(signal)
+
+    terms = drawn.equations()[[signal]]
+    expect terms.flat_map(it => it.from).sorted() == inputs.sorted()
+    for term in terms {
+      block = term.drawn else panic("an input has no block")
+      (input, name) = (term.from[0], block.tag?.formula else block.content)
+      expect term.sign is :plus and name.plain() == "{signal}/{input}"
+      if block.tag is not none {
+        expect value_of(block.content, Map()) == disturbed.solution([(input, 1)])[signal]
+      }
+    }
+  }
+}
+
 test "the mark on a kept output doesn't cover its arrowhead" {
   expect_tidy_page(viewer.shapes(page("keep: y\ny = G*r")))
 }

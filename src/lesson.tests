@@ -1,5 +1,5 @@
 import ./reading
-import ./systems { Generated }
+import ./systems { Disturbed, Generated, value_of }
 
 fn headings(text: Str) -> List<Text> {
   of("input: r\noutput: y\n{text}").stages[1..].map(it => it.heading)
@@ -51,5 +51,92 @@ test "every formula in the plain text is true of the plain solution" (generated:
     == protected.map(it => "{it}/x0")
   for result in identities.last_items(protected.size) {
     expect not result[1].names().any(it => known.has(it))
+  }
+}
+
+// Reads the formulas in some of the plain text.
+fn identities_in(text: Str) -> List<Identity> {
+  text.lines().filter(it => it.starts_with("  ")).map(reading.plain_identity)
+}
+
+// Returns the plain text of the first stage and of each part, and then that of the result.
+fn sections(lesson: Lesson) -> (List<Text>, Text) {
+  text = lesson.plain()
+  (body, some(result)) = text.cut_text("\nResult\n") else panic("there's no result")
+  (body.split_text("\nResponse to ").map(it => Text(it)), result)
+}
+
+test "every formula in a part is true when the other inputs are zero" (disturbed: Disturbed) {
+  lesson = of(disturbed.file()) catch _ {
+    expect systems.has_singular_part(disturbed.flows())
+    return
+  }
+
+  (inputs, edges, parts) =
+    (disturbed.inputs(), disturbed.edges(), sections(lesson).0[1..].map(it => it))
+  expect parts.size == inputs.size
+  for at, input in inputs {
+    identities = identities_in(parts[at])
+    known = systems.with_definitions(disturbed.solution([(input, 7)]), identities)
+    for identity in identities {
+      expect identity.all(it => value_of(it, known) == value_of(identity[0], known))
+    }
+
+    // The heading names the input, and the caption names just the signals that it doesn't reach.
+    lines = parts[at].lines()
+    expect lines[0] == "`{input}`"
+    named = lines[1].split('`').list().chunks(2).filter_map(pair => pair.get(1).map(it => Text(it)))
+    expect Set.of(named) == Set.of(edges.map(it => it.to)).difference(systems.reached(edges, input))
+  }
+}
+
+test "the responses add up, for any values of the inputs" (disturbed: Disturbed, sizes: [i32; 3]) {
+  lesson = of(disturbed.file()) catch _ { return }
+  inputs = disturbed.inputs()
+  given = List.filled_by(inputs.size, at => (copy inputs[at], systems.reduced(sizes[at])))
+  expected = disturbed.solution(given)
+  signals = Set.of([disturbed.system.output_signal()] + disturbed.system.kept_signals()).keys()
+  results = identities_in(sections(lesson).1)
+  expect results.map(it => it[0].plain())
+    == signals.flat_map(signal => inputs.map(input => "{signal}/{input}"))
+  for at, ratios in results.chunks(inputs.size).list() {
+    shares =
+      List.filled_by(inputs.size, i => systems.reduced(given[i].1 * value_of(ratios[i][1], Map())))
+    expect systems.reduced(shares.sum()) == expected[signals[at]]
+  }
+}
+
+// Raises the numbers from 1 to `count` that follow `prefix`.
+fn renumbered(text: Str, prefix: Str, count: Int, offset: Int) -> Text {
+  var changed = Text(text)
+  for number in reverse 1..=count {
+    changed = changed.replace("{prefix}{number}", "{prefix}#{number + offset}")
+  }
+
+  changed.replace("#", "")
+}
+
+test "a part is reduced as its equations are alone, with its numbers running on" (
+  disturbed: Disturbed,
+) {
+  lesson = of(disturbed.file()) catch _ { return }
+  var step_count = 0, block_count = 0
+  for at, input in disturbed.inputs() {
+    told = copy sections(lesson).0[at + 1]
+    (opening, _) = told.cut_text("\n\n")
+    equations = opening.lines()[2..].filter(it => not it.ends_with(" = 0"))
+    var file = "input: {input}\noutput: {disturbed.system.output_signal()}\n{equations.join("\n")}"
+    for signal in disturbed.system.kept_signals() {
+      if not opening.contains(" {signal} = 0\n") and not opening.ends_with(" {signal} = 0") {
+        file.add("\nkeep: {signal}")
+      }
+    }
+
+    single = of(file)
+    (steps, blocks) = (single.stages.size - 1, single.stages.sum(it => it.made.size))
+    meant = renumbered(sections(single).0[0], "Step ", steps, step_count)
+    expect told.cut_text("\nStep ").1
+      == renumbered(meant, "T", blocks, block_count).cut_text("\nStep ").1
+    (step_count, block_count) = (step_count + steps, block_count + blocks)
   }
 }

@@ -326,11 +326,15 @@ pub fn solve(flows: [Flow]) -> Map<Text, Int>? {
   Map.of(List.filled_by(size, at => at), at => (copy signals[at], rows[at][size]))
 }
 
-// Returns the value of each signal when the input is 1. A new block or a primed signal is defined
-// by the first identity for it.
+// Returns the value of each signal when the input is 1.
 pub fn Generated.known_values(self, identities: [List<Formula>]) -> Map<Text, Int> {
   var known = solve(@flows()) else panic("equations with no solution were reduced")
   known["x0"] = 1
+  with_definitions(known, identities)
+}
+
+// Adds each new block and primed signal, which is defined by the first identity for it.
+pub fn with_definitions(take known: Map<Text, Int>, identities: [List<Formula>]) -> Map<Text, Int> {
   for identity in identities {
     if identity[0] is :name(name) and not known.has(name) {
       known[name] = value_of(identity[1], known)
