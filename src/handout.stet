@@ -96,6 +96,7 @@ fn Page.add_stage(edit self, stage: Stage, drawn: Scene) {
 fn Page.add_result(edit self, taught: Lesson, totals: [Scene]) {
   @add_heading("Result", taught.conclusion)
   for at, drawn in totals {
+    if at > 0 { @y += 24.0 }
     @add_picture(drawn, drawing.picture(drawn, taught.totals[at]))
   }
 
