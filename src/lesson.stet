@@ -75,6 +75,15 @@ pub fn of(text: Str) -> Lesson {
   whole = system.diagram
   found = responses.of(system)
   stages = stages_of(system, found)
+  prove every stage in stages[1..] {
+    any response in found { is_true_to(stage.diagram, response) }
+  } by {
+    prove every at, response in found {
+      if is_reached(stage.diagram, response) { is_true_to(stage.diagram, response) }
+    } by {
+      reached_is_true(stage.diagram, response, whole.inputs[at], whole)
+    }
+  }
 
   others = whole.kept.filter(it => it != whole.output)
   totals = ([whole.output] + others).map(signal => responses.total(signal, whole, found))
@@ -99,6 +108,19 @@ pub fn of(text: Str) -> Lesson {
 spec fn is_reached(diagram: Diagram, response: Response) -> Bool {
   identical(diagram, response.start)
     or any step in response.steps { identical(diagram, step.diagram) }
+}
+
+proof fn reached_is_true(diagram: Diagram, response: Response, input: Str, whole: Diagram) {
+  require is_reached(diagram, response), responses.is_response(response, input, whole)
+  claim is_true_to(diagram, response)
+
+  prove every p: [Int] {
+    if reduce.is_regular(response.start, response.steps, p) {
+      meaning.is_equivalent(response.start, diagram, p)
+    }
+  } by {
+    reduce.start_is_equivalent(response.start, response.steps, p)
+  }
 }
 
 fn stages_of(system: System, found: [Response]) -> List<Stage> {

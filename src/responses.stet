@@ -10,10 +10,38 @@ import ./solution { Solution }
 // What one input does while the others are zero. `ratios` has every signal of the whole system.
 pub data Response { start: Diagram, steps: List<Step>, ratios: Solution }
 
+// Reports whether `start` is the system with just this input, and each step is true to `start`.
+pub spec fn is_response(response: Response, input: Str, whole: Diagram) -> Bool {
+  start = response.start
+  start.inputs == [input]
+    and start.output == whole.output
+    and start.kept == whole.kept
+    and (whole.inputs.size > 1 or identical(start, whole))
+    and (every step in response.steps { step.diagram.has_same_marks(start) })
+    and every p: [Int] {
+      if reduce.is_regular(start, response.steps, p) {
+        reduce.are_equivalent(start, response.steps, p)
+      }
+    }
+}
+
 // Returns a response for each input, in order.
 pub fn of(system: System) -> List<Response> {
+  claim if succeeds {
+    result.size == system.diagram.inputs.size and every at, response in result {
+      is_response(response, system.diagram.inputs[at], system.diagram)
+    }
+  }
+
+  claim if succeeds { solution.verified returned some(_) }
+
   var all = List<Response>(), made = 0
-  for input in system.diagram.inputs {
+  for done, input in system.diagram.inputs {
+    invariant all.size == done
+    invariant every at, earlier in all {
+      is_response(earlier, system.diagram.inputs[at], system.diagram)
+    }
+
     response = response_to(input, system, made)
     made += response.steps.sum(it => it.definitions.size)
     all.push(response)
@@ -23,6 +51,9 @@ pub fn of(system: System) -> List<Response> {
 }
 
 fn response_to(input: Str, system: System, made: Int) -> Response {
+  proved require system.diagram.inputs.has(input)
+  claim if succeeds { is_response(result, input, system.diagram) }
+
   // No response is given without the check of its answer.
   claim if succeeds { solution.verified returned some(_) }
 
@@ -47,6 +78,7 @@ fn response_to(input: Str, system: System, made: Int) -> Response {
 // too, so it goes, unless it's kept. Then it stays, with no terms.
 pub fn alone(whole: Diagram, input: Str) -> Diagram {
   require whole.inputs.has(input)
+  claim result.inputs == [input] and result.output == whole.output and result.kept == whole.kept
 
   all_uses = whole.all_uses()
   reached = graph.reachable([Text(input)], signal => all_uses[signal].map(it => it.reader))
