@@ -58,6 +58,7 @@ pub fn of(text: Str) -> Lesson {
   }
 
   // Every later stage is true to the opening of its part. With one input, that's the first stage.
+  // With several, `responses.of` claims that it's the first stage with the other inputs at zero.
   claim if succeeds
       and source.parse(text) returns written
       and build.system(written) returns built

@@ -4,11 +4,36 @@ import ./build { System }
 import ./diagram { Block, Diagram, Term }
 import ./formula { Formula }
 import ./fraction
+import ./meaning { Values }
+import ./rational
 import ./reduce { Step }
 import ./solution { Solution }
 
+part proofs/responses
+
 // What one input does while the others are zero. `ratios` has every signal of the whole system.
 pub data Response { start: Diagram, steps: List<Step>, ratios: Solution }
+
+// Reports whether every name is zero, but for a part's input and the signals that have terms there.
+spec fn has_zeros_of(start: Diagram, values: Values) -> Bool {
+  every name: Text {
+    start.inputs.has(name)
+      or (start.equations.get(name) is some(terms) and not terms.is_empty())
+      or values.of(name) == rational.zero()
+  }
+}
+
+// Reports whether a part has the same solutions as the whole system, when all that it leaves out is
+// zero.
+pub spec fn is_part_of(start: Diagram, whole: Diagram) -> Bool {
+  every p: [Int] {
+    every values: Values {
+      if has_zeros_of(start, values) {
+        meaning.solves(values, start, p) == meaning.solves(values, whole, p)
+      }
+    }
+  }
+}
 
 // Reports whether `start` is the system with just this input, and each step is true to `start`.
 pub spec fn is_response(response: Response, input: Str, whole: Diagram) -> Bool {
@@ -16,7 +41,7 @@ pub spec fn is_response(response: Response, input: Str, whole: Diagram) -> Bool 
   start.inputs == [input]
     and start.output == whole.output
     and start.kept == whole.kept
-    and (whole.inputs.size > 1 or identical(start, whole))
+    and (if whole.inputs.size == 1 { identical(start, whole) } else { is_part_of(start, whole) })
     and (every step in response.steps { step.diagram.has_same_marks(start) })
     and every p: [Int] {
       if reduce.is_regular(start, response.steps, p) {
@@ -79,17 +104,39 @@ fn response_to(input: Str, system: System, made: Int) -> Response {
 pub fn alone(whole: Diagram, input: Str) -> Diagram {
   require whole.inputs.has(input)
   claim result.inputs == [input] and result.output == whole.output and result.kept == whole.kept
+  claim is_part_of(result, whole)
 
   all_uses = whole.all_uses()
   reached = graph.reachable([Text(input)], signal => all_uses[signal].map(it => it.reader))
+  prove is_closed(reached, whole)
+
   var equations = Map<Text, List<Term>>()
   for signal, terms in whole.equations {
+    invariant every name, _ in equations { whole.equations.has(name) and not _rest.has(name) }
+    invariant every name, done in whole.equations {
+      _rest.has(name) or is_cut(name, done, equations, reached)
+    }
+
     if reached.has(signal) or whole.is_protected(signal) {
-      equations[signal] = terms.filter(it => reached.has(it.from))
+      left = terms.filter(it => reached.has(it.from))
+      prove are_reached_terms(left, terms, reached)
+      equations[signal] = left
     }
   }
 
-  Diagram.new([input], whole.output, whole.kept, equations)
+  start = Diagram.new([input], whole.output, whole.kept, equations)
+  prove is_cut_to(start, whole, reached)
+  prove every p: [Int] {
+    every values: Values {
+      if has_zeros_of(start, values) {
+        meaning.solves(values, start, p) == meaning.solves(values, whole, p)
+      }
+    }
+  } by {
+    cut_keeps_solutions(start, whole, reached, p, values)
+  }
+
+  start
 }
 
 // Returns a diagram that adds up a signal from its responses, with one block from each input. A
