@@ -137,7 +137,10 @@ spec fn have_finite_labels(terms: [Term], values: Values) -> Bool {
 }
 
 pub fn system(source: Source) -> System {
-  claim if succeeds { has_inputs_of(result.diagram, source) }
+  claim if succeeds {
+    has_inputs_of(result.diagram, source) and meaning.are_distinct(result.diagram.inputs)
+  }
+
   claim if succeeds { has_marks_of(result.diagram, source, result.diagram.inputs) }
   claim if succeeds { has_written_signs(result.diagram, source) }
   claim if succeeds { has_written_sides(result.diagram, source) }
@@ -185,9 +188,15 @@ fn defined_signals(source: Source) -> Set<Text> {
 
 fn find_inputs(source: Source, defined: Set<Text>) -> List<Text> {
   claim if succeeds and not source.inputs.is_empty() { result == source.inputs.map(it => it.text) }
+  claim if succeeds { meaning.are_distinct(result) }
 
   var seen = Set<Text>()
-  for input in source.inputs {
+  for done, input in source.inputs {
+    invariant every earlier in source.inputs[..done] { seen.has(earlier.text) }
+    invariant every later in 0..done {
+      every earlier in 0..later { source.inputs[earlier].text != source.inputs[later].text }
+    }
+
     if defined.has(input.text) {
       role = if source.inputs.size == 1 { "the input" } else { "an input" }
       fail Mistake {

@@ -68,6 +68,16 @@ pub fn of(text: Str) -> Lesson {
     }
   }
 
+  // The output and each kept signal have a total, and with several inputs, their responses add up.
+  claim if succeeds
+      and source.parse(text) returns written
+      and build.system(written) returns built
+      and responses.of(built) returns found {
+    (every signal in [built.diagram.output] + built.diagram.kept {
+      any total in result.totals { total.output == signal }
+    }) and every total in result.totals { responses.is_total(total, built.diagram, found) }
+  }
+
   // No lesson is made without the check of its answer.
   claim if succeeds { solution.verified returned some(_) }
 

@@ -160,3 +160,24 @@ pub spec fn is_equivalent(before: Diagram, after: Diagram, point: [Int]) -> Bool
     allows(before, values, point) == allows(after, values, point)
   }
 }
+
+pub spec fn are_distinct(names: [Text]) -> Bool {
+  every later in 0..names.size {
+    every earlier in 0..later { names[earlier] != names[later] }
+  }
+}
+
+// Reports whether, for any values of all the inputs together, `whole` has a solution that `sum`
+// gives the right value for.
+pub spec fn adds_up(sum: Diagram, whole: Diagram, point: [Int]) -> Bool {
+  opaque
+  every given: Values { has_common_solution(sum, whole, point, given) }
+}
+
+pub spec fn has_common_solution(sum: Diagram, whole: Diagram, point: [Int], given: Values) -> Bool {
+  any solution: Values {
+    (every input in whole.inputs { solution.of(input) == given.of(input) })
+      and solves(solution, whole, point)
+      and solves(solution, sum, point)
+  }
+}

@@ -237,6 +237,26 @@ pub proof fn sum_distributes(x: Rational, y: Rational, z: Rational) {
   multiplication_distributes(z, x, y)
 }
 
+// One more term of a sum, whose signal has two parts: (a + b*x) + g*(c + d*x).
+pub proof fn sums_are_linear(
+  a: Rational,
+  b: Rational,
+  g: Rational,
+  c: Rational,
+  d: Rational,
+  x: Rational,
+) {
+  claim a.plus(b.times(x)).plus(g.times(c.plus(d.times(x))))
+    == a.plus(g.times(c)).plus(b.plus(g.times(d)).times(x))
+
+  multiplication_distributes(g, c, d.times(x))
+  multiplication_associates(g, d, x)
+  sum_distributes(b, g.times(d), x)
+  addition_associates(a.plus(b.times(x)), g.times(c), g.times(d).times(x))
+  addends_swap(a, b.times(x), g.times(c))
+  addition_associates(a.plus(g.times(c)), b.times(x), g.times(d).times(x))
+}
+
 pub proof fn difference_is_zero(x: Rational, y: Rational) {
   claim (x.minus(y) == zero()) == (x == y)
 

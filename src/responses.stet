@@ -5,7 +5,7 @@ import ./diagram { Block, Diagram, Term }
 import ./formula { Formula }
 import ./fraction
 import ./meaning { Values }
-import ./rational
+import ./rational { Rational }
 import ./reduce { Step }
 import ./solution { Solution }
 
@@ -25,7 +25,7 @@ spec fn has_zeros_of(start: Diagram, values: Values) -> Bool {
 
 // Reports whether a part has the same solutions as the whole system, when all that it leaves out is
 // zero.
-pub spec fn is_part_of(start: Diagram, whole: Diagram) -> Bool {
+spec fn is_part_of(start: Diagram, whole: Diagram) -> Bool {
   every p: [Int] {
     every values: Values {
       if has_zeros_of(start, values) {
@@ -35,13 +35,28 @@ pub spec fn is_part_of(start: Diagram, whole: Diagram) -> Bool {
   }
 }
 
+// Reports whether no response of any signal divides by zero.
+pub spec fn are_defined(all: [Response], point: [Int]) -> Bool {
+  every response in all { solution.is_defined(response.ratios, point) }
+}
+
+pub spec fn are_responses(all: [Response], whole: Diagram) -> Bool {
+  all.size == whole.inputs.size
+    and every at, response in all { is_response(response, whole.inputs[at], whole) }
+}
+
 // Reports whether `start` is the system with just this input, and each step is true to `start`.
+// With several inputs, its ratios also have to solve the whole system.
 pub spec fn is_response(response: Response, input: Str, whole: Diagram) -> Bool {
   start = response.start
   start.inputs == [input]
     and start.output == whole.output
     and start.kept == whole.kept
-    and (if whole.inputs.size == 1 { identical(start, whole) } else { is_part_of(start, whole) })
+    and (if whole.inputs.size == 1 {
+      identical(start, whole)
+    } else {
+      is_part_of(start, whole) and is_answer(response.ratios, input, whole)
+    })
     and (every step in response.steps { step.diagram.has_same_marks(start) })
     and every p: [Int] {
       if reduce.is_regular(start, response.steps, p) {
@@ -52,12 +67,7 @@ pub spec fn is_response(response: Response, input: Str, whole: Diagram) -> Bool 
 
 // Returns a response for each input, in order.
 pub fn of(system: System) -> List<Response> {
-  claim if succeeds {
-    result.size == system.diagram.inputs.size and every at, response in result {
-      is_response(response, system.diagram.inputs[at], system.diagram)
-    }
-  }
-
+  claim if succeeds { are_responses(result, system.diagram) }
   claim if succeeds { solution.verified returned some(_) }
 
   var all = List<Response>(), made = 0
@@ -89,14 +99,24 @@ fn response_to(input: Str, system: System, made: Int) -> Response {
     else panic("a step changed what the equations mean")
 
   if whole.inputs.size > 1 {
-    for signal in whole.inputs + whole.equations.keys() {
-      if not ratios.has(signal) { ratios[signal] = fraction.zero() }
-    }
-
+    ratios = with_zeros(ratios, input, whole)
     if not solution.satisfies(ratios, whole) { panic("a part left out something that isn't zero") }
   }
 
   Response { start, steps, ratios }
+}
+
+// Extends a part's solution to the whole system. What the part left out is zero.
+fn with_zeros(solved: Solution, input: Str, whole: Diagram) -> Solution {
+  claim has_unit_input(result, input, whole)
+
+  var ratios = Solution()
+  for signal, _ in whole.equations { ratios[signal] = solved.get(signal) else fraction.zero() }
+  for name in whole.inputs {
+    ratios[name] = if name == input { fraction.one() } else { fraction.zero() }
+  }
+
+  ratios
 }
 
 // Returns what remains when every other input is zero. A signal that `input` doesn't reach is zero
@@ -139,9 +159,24 @@ pub fn alone(whole: Diagram, input: Str) -> Diagram {
   start
 }
 
+// Reports whether it has a term from each input, and they add up to what the whole system gives.
+pub spec fn is_total(sum: Diagram, whole: Diagram, all: [Response]) -> Bool {
+  opaque
+  sum.equations[sum.output].map(it => it.from) == whole.inputs and every p: [Int] {
+    if whole.inputs.size > 1 and meaning.is_defined(whole, p) and are_defined(all, p) {
+      meaning.adds_up(sum, whole, p)
+    }
+  }
+}
+
 // Returns a diagram that adds up a signal from its responses, with one block from each input. A
 // block is named by its ratio, as in y/d.
 pub fn total(signal: Str, whole: Diagram, all: [Response]) -> Diagram {
+  proved require are_responses(all, whole),
+    meaning.are_distinct(whole.inputs),
+    whole.equations.has(signal)
+  claim result.output == signal and is_total(result, whole, all)
+
   terms = all.map(response => {
     from = response.start.inputs[0]
     label: Formula = :quotient(:name(signal), :name(from))
@@ -151,5 +186,7 @@ pub fn total(signal: Str, whole: Diagram, all: [Response]) -> Diagram {
 
   var equations = Map<Text, List<Term>>()
   equations[signal] = terms
-  Diagram.new(whole.inputs, signal, whole.kept.filter(it => it == signal), equations)
+  sum = Diagram.new(whole.inputs, signal, whole.kept.filter(it => it == signal), equations)
+  proof is_a_total(sum, whole, all)
+  sum
 }

@@ -2,6 +2,8 @@
 import graph
 import ./diagram { Diagram, Term }
 import ./fraction { Fraction }
+import ./meaning
+import ./rational { Rational }
 
 // Each signal, as a multiple of the input.
 pub type Solution = Map<Text, Fraction>
@@ -25,9 +27,47 @@ pub fn verified(stages: [Diagram]) -> Solution? {
   solution
 }
 
+// Reports whether no signal's ratio divides by zero.
+pub spec fn is_defined(solution: Solution, point: [Int]) -> Bool {
+  every _, ratio in solution { ratio.is_defined(point) }
+}
+
+pub spec fn ratio_at(solution: Solution, signal: Str, point: [Int]) -> Rational {
+  if solution.get(signal) is some(ratio) { ratio.at(point) } else { rational.zero() }
+}
+
+// What the terms add up to, as a multiple of the input.
+pub spec fn total_at(terms: [Term], solution: Solution, point: [Int]) -> Rational {
+  last = terms.last() else return rational.zero()
+  total_at(terms[..terms.size - 1], solution, point)
+    .plus(meaning.signed_gain(last, point).times(ratio_at(solution, last.from, point)))
+}
+
+pub spec fn solves(solution: Solution, diagram: Diagram) -> Bool {
+  every signal, terms in diagram.equations { solves_equation(solution, signal, terms) }
+}
+
+pub spec fn solves_equation(solution: Solution, signal: Str, terms: [Term]) -> Bool {
+  (every term in terms { solution.has(term.from) }) and every p: [Int] {
+    if meaning.have_gains(terms, p) and is_defined(solution, p) {
+      ratio_at(solution, signal, p) == total_at(terms, solution, p)
+    }
+  }
+}
+
 // Reports whether it satisfies every equation exactly.
 pub fn satisfies(solution: Solution, diagram: Diagram) -> Bool {
-  diagram.equations.all((signal, terms) => total(terms, solution) == solution[signal])
+  claim if result { solves(solution, diagram) }
+
+  for signal, terms in diagram.equations {
+    invariant every name, done in diagram.equations {
+      _rest.has(name) or solves_equation(solution, name, done)
+    }
+
+    if total(terms, solution) != solution[signal] { return false }
+  }
+
+  true
 }
 
 // Puts each signal after those that it reads. Returns none if they form a loop.
@@ -44,8 +84,22 @@ fn unsolved_in_order(stage: Diagram, solution: Solution) -> List<Text>? {
 }
 
 fn total(terms: [Term], solution: Solution) -> Fraction {
+  claim every term in terms { solution.has(term.from) }
+  claim every p: [Int] {
+    if meaning.have_gains(terms, p) and is_defined(solution, p) {
+      result.equals_at(p, total_at(terms, solution, p))
+    }
+  }
+
   var sum = fraction.zero()
-  for term in terms {
+  for done, term in terms {
+    invariant every earlier in terms[..done] { solution.has(earlier.from) }
+    invariant every p: [Int] {
+      if meaning.have_gains(terms, p) and is_defined(solution, p) {
+        sum.equals_at(p, total_at(terms[..done], solution, p))
+      }
+    }
+
     sum = sum.plus(term.signed_gain().times(solution[term.from]))
   }
 
