@@ -73,9 +73,6 @@ pub fn of(system: System) -> List<Response> {
   var all = List<Response>(), made = 0
   for done, input in system.diagram.inputs {
     invariant all.size == done
-    invariant every at, earlier in all {
-      is_response(earlier, system.diagram.inputs[at], system.diagram)
-    }
 
     response = response_to(input, system, made)
     made += response.steps.sum(it => it.definitions.size)

@@ -60,10 +60,6 @@ pub fn satisfies(solution: Solution, diagram: Diagram) -> Bool {
   claim if result { solves(solution, diagram) }
 
   for signal, terms in diagram.equations {
-    invariant every name, done in diagram.equations {
-      _rest.has(name) or solves_equation(solution, name, done)
-    }
-
     if total(terms, solution) != solution[signal] { return false }
   }
 
@@ -93,7 +89,6 @@ fn total(terms: [Term], solution: Solution) -> Fraction {
 
   var sum = fraction.zero()
   for done, term in terms {
-    invariant every earlier in terms[..done] { solution.has(earlier.from) }
     invariant every p: [Int] {
       if meaning.have_gains(terms, p) and is_defined(solution, p) {
         sum.equals_at(p, total_at(terms[..done], solution, p))

@@ -16,7 +16,6 @@ proof fn zeros_add_nothing(terms: [Term], reached: Set<Text>, p: [Int], values: 
     zeros_add_nothing(rest, reached, p, values)
     rational.zero_and_one(meaning.signed_gain(last, p))
     rational.zero_and_one(meaning.total(rest, p, values))
-    prove terms == rest + [last]
   }
 }
 
@@ -125,7 +124,6 @@ proof fn no_responses_give_zero(
   if terms.last() is some(last) {
     no_responses_give_zero(terms[..terms.size - 1], all, inputs, p, given)
     rational.zero_and_one(meaning.signed_gain(last, p))
-    rational.zero_and_one(rational.zero())
   }
 }
 
@@ -330,11 +328,9 @@ proof fn responses_add_up(sum: Diagram, whole: Diagram, all: [Response], p: [Int
 
   prove every given: Values { meaning.has_common_solution(sum, whole, p, given) } by {
     values = superposed(whole.inputs + whole.equations.keys(), all, whole.inputs, p, given)
-    prove is_superposed(values, whole, all, p, given)
     sum_has_inputs(whole, all, p, given, values)
     sum_solves(whole, all, p, given, values)
     blocks_give_sum(sum.equations[sum.output], sum.output, all, whole.inputs, p, given, values)
-    prove meaning.solves(values, sum, p)
   }
 }
 
