@@ -57,6 +57,23 @@ voltage = value("v = K_p + K_i/s", symbols) * (1 - symbols["K_s"] * speed)
 assert current * value("z = L*s + R", symbols) == voltage - symbols["K_e"] * speed
 assert speed * value("z = J*s + b", symbols) == symbols["K_t"] * current
 
+# The loop's three responses, acting together, satisfy its equations.
+page = example("disturbance.txt")
+assert all(len(of_class(picture, "kept")) == 1 for picture in of_class(page, "diagram")[:-2])
+symbols = {"C": Fraction(2), "P": Fraction(3), "H": Fraction(5)}
+r, d, n = 7, 11, 13
+ratios = [value(formula, symbols) for formula in results(page, 6)]
+y, u = (r * ratios[at] + d * ratios[at + 1] + n * ratios[at + 2] for at in (0, 3))
+assert y == 3 * (u + d) and u == 2 * (r - 5 * (y + n))
+
+# Many inputs each get a part, and a block in the total.
+size = 500
+terms = " + ".join(f"G{i}*d{i}" for i in range(size))
+page = handout(f"input: {', '.join(f'd{i}' for i in range(size))}\noutput = {terms}")
+assert len(of_class(page, "diagram")) == 1 + size + 1
+assert len(of_class(of_class(page, "diagram")[-1], "block")) == size
+assert results(page, size) == [f"output/d{i} = G{i}" for i in range(size)]
+
 # A long chain has a stage for each pair of blocks.
 size = 150
 lines = ["input: x0", f"output: x{size}"] + [f"x{i} = G{i}*x{i - 1}" for i in range(1, size + 1)]
