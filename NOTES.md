@@ -31,16 +31,16 @@
   Paths that cancel are fine, and give 0.
 - With several inputs, the first stage's forward path starts at the first one listed. Each other one
   is a single arrow, which branches if it's read more than once. If it's read just once, by a circle
-  on the forward path, it comes down into that circle from above, after its block. Otherwise it takes
-  its side of the forward path as a feedforward path does.
-- A part is drawn and reduced just as its opening equations would be with that one input. Their terms
-  keep their order and signs, and a sum in brackets keeps its Σ name, even with one term left.
+  on the forward path, it comes down into that circle from above, after its block. Otherwise it
+  takes its side of the forward path as a feedforward path does.
+- A part is drawn and reduced just as its opening equations would be with that one input. Their
+  terms keep their order and signs, and a sum in brackets keeps its Σ name, even with one term left.
 - A signal that a part's input doesn't reach is named in the caption, and goes, with the terms that
   read it. If it's kept, the opening lists `f = 0`, and so does a mark beneath each of the pictures.
 - Steps and new blocks are numbered through the whole handout.
-- The Result gives the output over each input, and then each kept signal, zeros included. With several
-  inputs, each of those signals has a picture of its total. A block there is named by its ratio, such
-  as y/d, and shows just that name if its formula is too wide.
+- The Result gives the output over each input, and then each kept signal, zeros included. With
+  several inputs, each of those signals has a picture of its total. A block there is named by its
+  ratio, such as y/d, and shows just that name if its formula is too wide.
 - A sum of more than two terms is a row of circles. Each passes its total to the next with a plus.
 - An equation with a single, negative term has no circle, so its block shows the minus sign.
 - A sum of signals in brackets gets a circle of its own, and its signal is called Σ1, Σ2 and so on.
@@ -63,5 +63,5 @@
 - A power can't be above 1,000, with nested powers multiplied. Brackets can't nest about 200 deep,
   and nor can divisions, as in `a/b/c`. Nothing else limits a formula's size.
 - A formula, a title or a name that has nowhere to break widens the page.
-- The handout is never saved over the file of equations, whether that's named or comes by `<`. Through
-  a pipe, the program can't tell which file they came from.
+- The handout is never saved over the file of equations, whether that's named or comes by `<`.
+  Through a pipe, the program can't tell which file they came from.

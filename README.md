@@ -28,7 +28,7 @@ Symbols work as well as words, and a coefficient can be any ratio of polynomials
     i = (K_p + K_i/s) * e / (L*s + R)
     ω = K_t / (J*s + b) * i
 
-- The signals are the input and each name on the left of an equation. Any other name is a symbol.
+- The signals are the inputs and each name on the left of an equation. Any other name is a symbol.
 - Each term is one signal, perhaps times a coefficient. A product needs its `*` or `times`, so write
   `G` and not `G(s)`. There are also `/` or `over`, `^` with a whole number, decimals and brackets.
 - `G1` and `K_p` are drawn with subscripts.
@@ -40,27 +40,53 @@ Symbols work as well as words, and a coefficient can be any ratio of polynomials
 Each step combines two blocks in series, combines two in parallel or closes a loop. When none of
 those fits, it eliminates an inner signal.
 
+## Disturbances and noise
+
+`input:` can list several names, as in examples/disturbance.txt:
+
+    input: r, d, n
+    output: y
+
+    e = r - m
+    u = C*e
+    y = P*(u + d)
+    m = H*(y + n)
+
+The first stage draws the whole system, with its forward path from the first input listed. Then each
+input gets a part, "Response to d", which sets the others to zero and reduces what remains. One
+Result gives the output and each kept signal over each input, with a picture of each one's total.
+Every input needs a path to the output, and every signal needs a path from some input.
+
+## Speed
+
 Formulas are multiplied out, so many interlocked loops with many symbols get slow. A ladder of 12
 such stages takes under a second, and one of 16, whose answer has 1,597 terms, takes most of a
 minute. Ten tangled signals with second-order blocks can take half a minute. A chain of 400 blocks
-takes under a second. Nothing limits a formula's size, so `(a + b + c + d)^1000` is accepted, though
-it's far too large to multiply out.
+takes under a second. Each input is reduced by itself, so the times add, and a sum of 1,000 inputs
+takes about two seconds. Nothing limits a formula's size, so `(a + b + c + d)^1000` is accepted,
+though it's far too large to multiply out.
 
 ## How sure it is
 
 The proofs start from the equations as the parser read them, and end at each stage's diagram: its
 signals, signs and blocks. Reading the file, and turning a diagram into a picture or text, are only
-tested. `src/meaning.stet` defines the claims' terms, and `lesson.of` has the main claims.
+tested. `src/meaning.stet` defines the claims' terms, and `lesson.of` and `responses.of` have the
+main claims.
 
 **Proved**
 - In the first diagram, each term has the sign from its equation, times any minus signs on its
   signal, as in `G*-x`. That includes the terms of a sum in brackets.
 - Each signal's terms in that diagram add up to its right side as it's written, given the equations
   of Σ1, Σ2 and so on. Each of its blocks has the exact value of its formula.
-- Every stage allows exactly the same values of the input, the output and the kept signals as the
-  first. That's for any 64-bit whole numbers as the symbols, apart from those that make a block of
-  the first diagram divide by zero, or give a loop that's closed a gain of exactly 1.
-- Every stage has the output and each signal on a `keep:` line.
+- With one input, every stage allows exactly the same values of the input, the output and the kept
+  signals as the first. With several, every step allows the same as the opening of its part. That's
+  for any 64-bit whole numbers as the symbols, apart from those that make a block of that first
+  diagram divide by zero, or give a loop that's closed a gain of exactly 1.
+- The diagram that opens an input's part has the same solutions as the whole system, when the other
+  inputs are zero, and so are the signals that it leaves out or lists as zero. That the equations
+  force those signals to be zero is only tested, and so is putting each stage under the right
+  heading.
+- Every stage has the output, and each signal on a `keep:` line that isn't an input.
 - Adding, subtracting, multiplying and dividing coefficients is exact, for any polynomials.
 - No file is written unless the equations were accepted, and the stages that go to be drawn or
   printed are the ones that these claims are about.
@@ -71,27 +97,38 @@ never stops at one of the checks below.
 **Checked on every run.** If one of these failed, the program would stop without writing a handout.
 - The final answer is put back, symbolically, into every equation of every stage, including the
   first.
+- With several inputs, each response is also put back into every equation of the whole system. From
+  that check, it's proved that the responses add up: for any values of the inputs together, the
+  system has a solution in which the output, or a kept signal, is the sum of each input times its
+  block in that signal's total. That leaves out symbols' values at which a block or any signal's
+  response divides by zero. That there's no other solution is only tested.
 - The proofs rest on these: a canceled factor multiplies back, no denominator is zero, and a primed
-  name is new. In the first diagram, the output and the kept signals have equations, and the input
-  has none.
+  name is new. In the first diagram, the output and the kept signals have equations, and the inputs
+  have none.
 
-**Only tested**, on examples, on generated formulas, and on generated systems that a separate numeric
-solver also solves. Those have six signals and up to two sums in brackets, and use every spelling.
+**Only tested**, on examples, on generated formulas, and on generated systems that a separate
+numeric solver also solves. Those have six signals, up to three inputs and up to two sums in
+brackets, and use every spelling.
 - The equations are read as they're written, and the right input is found if none is named.
 - Every printed formula is true, including each new block's rule and the result. The tests read the
   plain text, and read the SVG's letters, bars and brackets by their positions.
-- Each picture has its stage's signs, blocks, wires and kept signals. The tests trace the shapes that
-  can be seen in the SVG, and solve what they find.
+- A part names just the signals that its input doesn't reach, shows the kept ones as zero, and is
+  reduced as its equations would be alone. The numbers of steps and blocks run on.
+- Each picture has its stage's signs, blocks, wires and kept signals. The tests trace the shapes
+  that can be seen in the SVG, and solve what they find.
 - The forward path is straight, and every loop leads back beneath it. Wires hop where they cross.
+  A further input that's read once, on the forward path, comes down into its circle.
 - A block is outlined if the next step uses it, and not if it's left alone.
 - Nothing overlaps or runs off the page, except that a dashed outline crosses its block's wires. The
   tests use the program's own table of letter widths. For Latin, Greek and Cyrillic names, that's
-  checked against Liberation Serif. Other scripts, other fonts and the bold title aren't measured.
+  checked against Liberation Serif. Other scripts, other fonts and the bold title and headings
+  aren't measured.
 - Fractions are in lowest terms.
 - The reduction ends, at one block if nothing is kept. Well-formed equations are refused only if
   some group of them has no single solution.
 
-The wording of the captions, which blocks are colored and which route is the forward path have only
-a few examples. A script tests that the equations' own file is never overwritten.
+The wording of the captions, the refusals of inputs, which blocks are colored and which route is the
+forward path have only a few examples. A script tests that the equations' own file is never
+overwritten.
 
 NOTES.md has the open questions and the smaller rules.
