@@ -1,9 +1,12 @@
 # Notes
 
 ## Open questions
-- **Should an input on a `keep:` line be drawn in the other inputs' parts?** The ticket says that
-  their terms go, and that keeping an input adds no formula. So keeping an input changes nothing, as
-  with one input. The alternative is to mark it as kept and zero in those parts' pictures.
+- **What if my values make a formula of the Result divide by zero,** as `G = -1` does to
+  `G/(1 + G)`? The ticket doesn't say. There's no formula to give, so the file is refused, naming the
+  ratio and its values. The alternative is a handout that calls that one formula undefined.
+- **What if they only make a block or a step divide by zero?** With `J = 0`, the block `K/J` has no
+  value, but its loop's Result, `K/(J + K)`, is 1. The ticket puts the values into the Result alone,
+  so the handout gives 1. The alternative is to refuse the file.
 
 ## Rules that must always hold
 1. Every stage has the same relationship between input and output as the equations that I wrote.
@@ -20,10 +23,14 @@
    That includes a file in which just one part can't be reduced.
 8. The responses add up. For any values of all the inputs together, each input times its formula in
    the Result, summed, is exactly what my equations give for that signal.
+9. Each formula under "With the values" is exactly its formula in the Result, with my values in
+   place of their names.
+10. A file with no `values:` line has no such section, and spends no time on one.
 
 ## Other rules
 - Keeping wins over "one block". The reduction then ends at a diagram with no loops, whose only
   signals are the input, the output and the kept ones.
+- Keeping an input changes nothing. It isn't shown as zero in the other inputs' parts.
 - The spec's two sample equations need `input: target, measurement`, or a third equation.
 - The refusal of a term that's a lone name, with or without a minus, says to give it an equation or
   list it after `input:`.
@@ -41,11 +48,20 @@
 - The Result gives the output over each input, and then each kept signal, zeros included. With
   several inputs, each of those signals has a picture of its total. A block there is named by its
   ratio, such as y/d, and shows just that name if its formula is too wide.
+- "With the values" follows the Result, and has no picture. It lists my values in the file's order,
+  and then the Result's formulas in theirs, in lowest terms. Everything before it uses my names.
+- A value is listed unsimplified, with its decimals, but spelled as the equations are. So
+  `G_1 equals 1*K over (s+1)` is listed as `G1 = K/(s + 1)`.
+- A name is refused if it's given a value twice, or is given one but is a signal or is in no
+  equation. So is a name inside a value that's a signal or has a value itself, and one whose value
+  divides by zero. A value for a symbol that the Result lacks is fine, and so is one for `s`.
+- The values all go in at once, so a formula that becomes 0/0 is refused like any division by zero.
 - A sum of more than two terms is a row of circles. Each passes its total to the next with a plus.
 - An equation with a single, negative term has no circle, so its block shows the minus sign.
-- A sum of signals in brackets gets a circle of its own, and its signal is called Σ1, Σ2 and so on.
-- New blocks are called T1, T2 and so on, or by another letter if the equations use T. A block whose
-  formula is too wide shows just that name.
+- A sum of signals in brackets gets a circle of its own, and its signal is called Σ1, Σ2 and so on,
+  skipping any name in the equations or the values.
+- New blocks are called T1, T2 and so on, or by another letter if the equations or the values use T.
+  A block whose formula is too wide shows just that name.
 - When a loop is closed, what's left of its sum gets a prime, as in e′, since it's a new signal.
 - A name that only labels a wire is left out along with a neighboring step, whose caption says so.
 - A block has a dashed outline if the next step combines, moves or drops it. A picture that no step
@@ -61,7 +77,8 @@
   `a = a + b - r` with `b = b + a - 2*r` is.
 - A signal that no input reaches is refused, and so is a term that isn't linear in the signals.
 - A power can't be above 1,000, with nested powers multiplied. Brackets can't nest about 200 deep,
-  and nor can divisions, as in `a/b/c`. Nothing else limits a formula's size.
+  and nor can divisions, as in `a/b/c`. Nothing else limits a formula's size. Each value is a formula
+  of its own, so its powers aren't multiplied by those of its name.
 - A formula, a title or a name that has nowhere to break widens the page.
 - The handout is never saved over the file of equations, whether that's named or comes by `<`.
   Through a pipe, the program can't tell which file they came from.
