@@ -6,12 +6,16 @@ import ./formula { Addend, Formula, Sign }
 pub data Equation { signal: Text, formula: Formula, line: Int }
 pub data Mention { text: Text, line: Int }
 
+// A value from a `values:` line.
+pub data Given { name: Text, formula: Formula, line: Int }
+
 pub data Source {
   title: Mention? = none,
   inputs: List<Mention> = [],
   output: Mention? = none,
   kept: List<Mention> = [],
   equations: List<Equation> = [],
+  given: List<Given> = [],
 }
 
 // Why the equations were refused. `line` is none if no one line is at fault.
@@ -58,8 +62,7 @@ fn Source.add_line(edit self, text: Str, line: Int) {
   first = parse_name(edit input)
   is_equation = not input.eat_token(":")
   if is_equation {
-    if not eat_operator(edit input, ["="], "equals") { fail input.error("expected =") }
-    @equations.push(Equation { signal: first, formula: parse_sum(edit input), line })
+    @equations.push(Equation { signal: first, formula: parse_right_side(edit input), line })
   } else if first == "title" {
     if @title is not none { fail input.error_at(0, "there's already a title") }
     @title = Mention { text: input.eat_chars_while(_ => true).trim(), line }
@@ -71,15 +74,28 @@ fn Source.add_line(edit self, text: Str, line: Int) {
     @output = Mention { text: parse_name(edit input), line }
   } else if first == "keep" {
     @kept.append(parse_names(edit input, line))
+  } else if first == "values" {
+    @given.push(parse_given(edit input, line))
+    while input.eat_token(",") { @given.push(parse_given(edit input, line)) }
   } else {
-    fail input.error_at(0, "only title, input, output or keep can come before a colon")
+    fail input.error_at(0, "only title, input, output, keep or values can come before a colon")
   }
 
   if input.skip_to_token() is not none {
     // Reading G(s) or 1/2s as a product would silently give a wrong answer.
-    hint = if is_equation { " (a product needs a *)" } else { "" }
+    hint = if is_equation or first == "values" { " (a product needs a *)" } else { "" }
     fail input.error("expected the end of the line{hint}")
   }
+}
+
+fn parse_right_side(edit input: Scanner) -> Formula {
+  if not eat_operator(edit input, ["="], "equals") { fail input.error("expected =") }
+  parse_sum(edit input)
+}
+
+fn parse_given(edit input: Scanner, line: Int) -> Given {
+  name = parse_name(edit input)
+  Given { name, formula: parse_right_side(edit input), line }
 }
 
 fn parse_names(edit input: Scanner, line: Int) -> List<Mention> {

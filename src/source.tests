@@ -53,6 +53,22 @@ test "the lines that aren't equations" {
   expect parse("input: r, d_1,n").inputs.map(it => it.text) == ["r", "d1", "n"]
 }
 
+test "values can be on several lines, and are written like any coefficient" {
+  text = "values: G_1 = 10/(s+1), H = -0.50 # c\ny = r\nvalues: C equals K plus 3 over s"
+  expect parse(text).given.map(it => "{it.line}: {it.name} = {it.formula.plain()}")
+    == ["1: G1 = 10/(s + 1)", "1: H = -0.50", "3: C = K + 3/s"]
+}
+
+test "a mistake in a value is refused, with its place" {
+  expect refusal("values:") == "line 1: column 8: expected a name"
+  expect refusal("values: G") == "line 1: column 10: expected ="
+  expect refusal("values: G =") == "line 1: column 12: expected a name, a number or ("
+  expect refusal("values: G = 0,5") == "line 1: column 15: expected a name"
+  expect refusal("values: G = 1/2s")
+    == "line 1: column 16: expected the end of the line (a product needs a *)"
+  expect refusal("values: G = s^1001").ends_with("a power can't be above 1000")
+}
+
 test "a mistake is refused, with its place" {
   expect refusal("\ny = G(s)*e")
     == "line 2: column 6: expected the end of the line (a product needs a *)"
@@ -68,12 +84,13 @@ test "a mistake is refused, with its place" {
   expect refusal("input: a b") == "line 1: column 10: expected the end of the line"
   expect refusal("input: a,") == "line 1: column 10: expected a name"
   expect refusal("output: a, b") == "line 1: column 10: expected the end of the line"
-  expect refusal("kept: a").ends_with("only title, input, output or keep can come before a colon")
+  expect refusal("kept: a")
+    .ends_with("only title, input, output, keep or values can come before a colon")
   expect refusal("y = {"(".repeat(500)}") == "line 1: the brackets are nested too deeply"
 }
 
 test "a signal that's named like a heading is read like any other" {
-  name = each("title", "input", "output", "keep")
+  name = each("title", "input", "output", "keep", "values")
   side = each("G*e", "G(s)*e", "2 e", "(a + b", "a, b", "")
   other = "y".repeat(name.size)
   expect refusal("{name} = {side}") == refusal("{other} = {side}")
@@ -116,4 +133,6 @@ test "whatever is repeated, in brackets or not, a formula is refused or stays sh
   expect depth(parsed.equations[0].formula) <= 1000
 }
 
-test "any text is read or refused" (text: Text) { _ = refusal("y = {text}") + refusal(text) }
+test "any text is read or refused" (text: Text) {
+  _ = refusal("y = {text}") + refusal("values: {text}") + refusal(text)
+}
