@@ -30,6 +30,11 @@ test "each kept signal has its own result" {
   expect results == ["output/r = K/(s + K)", "e/r = s/(s + K)"]
 }
 
+test "a new block avoids the names in the values" {
+  steps = of("values: G = K/(T1*s + W)\ne = r - output\noutput = G*e").stages[1..]
+  expect steps[0].identities.map(it => plain(it)) == ["M1 = G/(1 + G)", "output = M1*r"]
+}
+
 test "every formula in the plain text is true of the plain solution" (generated: Generated) {
   lesson = of(generated.file()) catch _ {
     expect systems.has_singular_part(generated.flows())
