@@ -6,7 +6,8 @@ import ./meaning
 import ./reduce { Step }
 import ./responses { Response }
 import ./solution
-import ./source
+import ./source { Given, Mistake }
+import ./substitution
 import ./symbols
 
 // Formulas that are all equal, as in T1 = G1*G2 = K/s.
@@ -28,7 +29,11 @@ pub data Lesson {
   conclusion: Text,
   totals: List<Diagram>,    // the output, and then each kept signal, as the sum of its responses
   results: List<Identity>,  // what each of their blocks equals
+  valued: List<Identity>,   // any values, and then each result with them put in
 }
+
+pub const values_heading = "With the values"
+pub const values_caption = "The Result, with these values put in."
 
 // Reports whether a diagram has the same relationship between its input, output and kept signals as
 // the one that opens a part.
@@ -112,7 +117,29 @@ pub fn of(text: Str) -> Lesson {
   }
 
   title = parsed.title?.text else "Block diagram reduction"
-  Lesson { title, symbols: system.symbols, stages, conclusion, totals, results }
+  valued = with_values(results, parsed.given)
+  Lesson { title, symbols: system.symbols, stages, conclusion, totals, results, valued }
+}
+
+fn with_values(results: [Identity], given: [Given]) -> List<Identity> {
+  if given.is_empty() { return [] }
+
+  replacements = Map.of(given, it => (copy it.name, copy it.formula))
+  var identities = List<Identity>()
+  for value in given { identities.push([:name(value.name), value.formula]) }
+  for identity in results {
+    answer =
+      substitution.worked_out(identity[1], replacements) else fail division_by_zero(identity, given)
+    identities.push([identity[0], answer])
+  }
+
+  identities
+}
+
+fn division_by_zero(identity: Identity, given: [Given]) -> Mistake {
+  inside = Set.of(identity[1].names())
+  used = given.filter(it => inside.has(it.name)).map(it => plain([:name(it.name), it.formula]))
+  Mistake { line: none, message: "{identity[0].plain()} divides by zero with {used.join(", ")}" }
 }
 
 // Reports whether a diagram is the one that opens a part, or the one after some step of it.
@@ -328,7 +355,9 @@ pub fn Lesson.plain(self) -> Text {
     text.add(section(stage.heading, stage.caption, stage.identities))
   }
 
-  text + section("Result", @conclusion, @results)
+  text.add(section("Result", @conclusion, @results))
+  if not @valued.is_empty() { text.add(section(values_heading, values_caption, @valued)) }
+  text
 }
 
 fn section(heading: Str, caption: Str, identities: [Identity]) -> Text {

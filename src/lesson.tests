@@ -35,6 +35,11 @@ test "a new block avoids the names in the values" {
   expect steps[0].identities.map(it => plain(it)) == ["M1 = G/(1 + G)", "output = M1*r"]
 }
 
+test "values go into the Result alone, so a block may divide by zero with them" {
+  valued = of("values: J = 0\ne = r - output\noutput = K/J*e").valued
+  expect valued.map(it => plain(it)) == ["J = 0", "output/r = 1"]
+}
+
 test "every formula in the plain text is true of the plain solution" (generated: Generated) {
   lesson = of(generated.file()) catch _ {
     expect systems.has_singular_part(generated.flows())

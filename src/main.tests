@@ -281,6 +281,14 @@ test "paths that cancel give zero" with scenarios {
   expect_steps("input: d, r\noutput: y\nv = C*r\nu = v - (D/P)*d\ny = P*u + D*d\n", steps)
 }
 
+fn expect_refusal(equations: Str, reason: Str) {
+  with_tool(() => {
+    expect run_command("--text", input: equations) == refusal(1, reason)
+    expect run_command("-o old", input: equations) == refusal(1, reason)
+    expect read_file("old") == "an old handout"
+  })
+}
+
 test "inputs that can't be used are refused, and nothing is written" with scenarios {
   (equations, reason) = each(
     (
@@ -300,11 +308,182 @@ test "inputs that can't be used are refused, and nothing is written" with scenar
       "line 1: `measurement` has no signal in it: only the input and the names with equations are signals. Give measurement an equation, or list it after `input:`",
     ),
   )
-  with_tool(() => {
-    expect run_command("--text", input: equations) == refusal(1, reason)
-    expect run_command("-o old", input: equations) == refusal(1, reason)
-    expect read_file("old") == "an old handout"
-  })
+  expect_refusal(equations, reason)
+}
+
+test "values go into the Result, in a section of their own" with scenarios {
+  steps = """
+    Block diagram reduction
+
+    The equations
+    The input is `r`, and the output is `y`.
+      e = r - H*y
+      y = G*e
+
+    Step 1: Close a feedback loop
+    The loop from `y` back to `e` becomes its forward gain over one minus its loop gain.
+      T1 = G/(1 + G*H)
+      y = T1*r
+
+    Result
+    The whole diagram is one block.
+      y/r = G/(1 + G*H)
+
+    With the values
+    The Result, with these values put in.
+      G = 10/(s + 1)
+      H = 0.5
+      y/r = 10/(s + 6)
+
+    """
+  expect_steps(
+    "input: r\noutput: y\nvalues: G = 10/(s + 1), H = 0.5\ne = r - H*y\ny = G*e\n",
+    steps,
+  )
+}
+
+test "values on several lines go into every formula of the Result" with scenarios {
+  steps = """
+    Block diagram reduction
+
+    The equations
+    The inputs are `r` and `d`, and the output is `y`. Every step keeps `e`.
+      e = r - y
+      y = P*C*e + P*d
+
+    Response to `r`
+    Every other input is set to zero.
+      e = r - y
+      y = P*C*e
+
+    Step 1: Move a branch point
+    No pattern fits, and `y` cannot be eliminated. It stays, but its equation takes its place in `e`.
+      e = r - P*C*e
+
+    Step 2: Close a feedback loop
+    A loop leads from `e` back to itself, so each other path into `e` is divided by one minus the loop gain.
+      T1 = 1/(1 + P*C) = 1/(1 + C*P)
+      e = T1*r
+
+    Response to `d`
+    Every other input is set to zero.
+      e = -y
+      y = P*C*e + P*d
+
+    Step 3: Move a branch point
+    No pattern fits, and `e` cannot be eliminated. It stays, but its equation takes its place in `y`.
+      y = -P*C*y + P*d
+
+    Step 4: Close a feedback loop
+    A loop leads from `y` back to itself, so each other path into `y` is divided by one minus the loop gain.
+      T2 = P/(1 + P*C) = P/(1 + C*P)
+      y = T2*d
+
+    Result
+    Each formula is for one input alone. When the inputs act together, their responses add.
+      y/r = C*P/(1 + C*P)
+      y/d = P/(1 + C*P)
+      e/r = 1/(1 + C*P)
+      e/d = -P/(1 + C*P)
+
+    With the values
+    The Result, with these values put in.
+      P = 1/(s + 2)
+      C = K + 3/s
+      y/r = (K*s + 3)/(s^2 + (2 + K)*s + 3)
+      y/d = s/(s^2 + (2 + K)*s + 3)
+      e/r = (s^2 + 2*s)/(s^2 + (2 + K)*s + 3)
+      e/d = -s/(s^2 + (2 + K)*s + 3)
+
+    """
+  expect_steps(
+    "input: r, d\noutput: y\nkeep: e\nvalues: P = 1/(s + 2)\ne = r - y\ny = P*C*e + P*d\nvalues: C = K + 3/s\n",
+    steps,
+  )
+}
+
+test "a time constant in a value isn't also a block" with scenarios {
+  steps = """
+    Block diagram reduction
+
+    The equations
+    The input is `r`, and the output is `y`.
+      e = r - y
+      y = G*e
+
+    Step 1: Close a feedback loop
+    The loop from `y` back to `e` becomes its forward gain over one minus its loop gain.
+      W1 = G/(1 + G)
+      y = W1*r
+
+    Result
+    The whole diagram is one block.
+      y/r = G/(1 + G)
+
+    With the values
+    The Result, with these values put in.
+      G = K/(T1*s + 1)
+      y/r = K/(T1*s + 1 + K)
+
+    """
+  expect_steps("input: r\noutput: y\ne = r - y\ny = G*e\nvalues: G = K/(T1*s + 1)\n", steps)
+}
+
+test "a symbol with no value stays, and decimals are exact" with scenarios {
+  steps = """
+    Block diagram reduction
+
+    The equations
+    The input is `r`, and the output is `y`.
+      e = r - y
+      y = (K/(J*s + b))*e
+
+    Step 1: Close a feedback loop
+    The loop from `y` back to `e` becomes its forward gain over one minus its loop gain.
+      T1 = (K/(J*s + b))/(1 + K/(J*s + b)) = K/(J*s + K + b)
+      y = T1*r
+
+    Result
+    The whole diagram is one block.
+      y/r = K/(J*s + K + b)
+
+    With the values
+    The Result, with these values put in.
+      J = 0.01
+      b = 0.1
+      y/r = 100*K/(s + 10 + 100*K)
+
+    """
+  expect_steps(
+    "input: r\noutput: y\nvalues: J = 0.01, b = 0.1\ne = r - y\ny = K/(J*s + b)*e\n",
+    steps,
+  )
+}
+
+test "values that can't be used are refused, and nothing is written" with scenarios {
+  (equations, reason) = each(
+    (
+      "input: r\noutput: y\nvalues: gain = 2\nvalues: gain = 2\ny = gain*r\n",
+      "line 4: gain is given a value twice",
+    ),
+    (
+      "input: r\noutput: y\nvalues: plnat = 1/s\ny = plant*r\n",
+      "line 3: plnat is given a value, but it's in no equation",
+    ),
+    (
+      "input: r\noutput: y\nvalues: G = 2*drive\ndrive = r - y\ny = G*drive\n",
+      "line 3: drive can't be in the value of G, since it's a signal",
+    ),
+    (
+      "input: r\noutput: y\nvalues: G = gain/s, gain = 4\ne = r - y\ny = gain*G*e\n",
+      "line 3: gain can't be in the value of G, since it's given a value itself",
+    ),
+    (
+      "input: r\noutput: y\nvalues: G = -2, M = 1, H = 0.5\ne = r - H*y\ny = G*e\nm = M*y\n",
+      "y/r divides by zero with G = -2, H = 0.5",
+    ),
+  )
+  expect_refusal(equations, reason)
 }
 
 test "whatever fails, the handout is the old one or the new one" with scenarios {
