@@ -9,6 +9,7 @@ import ./typeset
 const margin = 44.0
 const least_width = 760.0  // of the text, which a wider diagram stretches
 const muted = "#4a5563"
+const result_tint = "#fdf6e3"
 const caption_size = 16.0
 
 // `y` and `right` are how far the page is filled.
@@ -27,6 +28,7 @@ pub fn svg(taught: Lesson) -> Text {
   page.add_legend(taught)
   for at, stage in taught.stages { page.add_stage(stage, scenes[at]) }
   page.add_result(taught, totals)
+  if not taught.valued.is_empty() { page.add_values(taught.valued) }
 
   (width, height) = (px(page.right + 2.0 * margin), px(page.y.ceil() + 2.0 * margin))
   document: Html = """
@@ -100,7 +102,12 @@ fn Page.add_result(edit self, taught: Lesson, totals: [Scene]) {
     @add_picture(drawn, drawing.picture(drawn, taught.totals[at]))
   }
 
-  @add_identities(taught.results, "#fdf6e3")
+  @add_identities(taught.results, result_tint)
+}
+
+fn Page.add_values(edit self, identities: [Identity]) {
+  @add_heading(lesson.values_heading, lesson.values_caption)
+  @add_identities(identities, result_tint)
 }
 
 fn Page.add_picture(edit self, drawn: Scene, picture: Html) {

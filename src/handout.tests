@@ -6,7 +6,7 @@ import ./reading
 import ./responses
 import ./source
 import ./svg as viewer
-import ./systems { Disturbed, Edge, Flow, Generated, value_of }
+import ./systems { Disturbed, Edge, Flow, Generated, Valued, value_of }
 
 fn page(text: Str) -> Text { svg(lesson.of("input: r\noutput: y\n{text}")) }
 
@@ -567,6 +567,31 @@ test "each total's picture adds one true block from each input" (disturbed: Dist
       }
     }
   }
+}
+
+test "the values are typeset after the Result, with no picture" (valued: Valued) {
+  taught = lesson.of(valued.file()) catch _ { return }
+  if valued.values().is_empty() { return }
+  shapes = viewer.shapes(svg(taught))
+  expect_tidy_page(shapes)
+
+  start = viewer.shapes(svg(lesson.of(valued.disturbed.file()))).size
+  section = shapes[start..]
+  expect section.all(it => it.groups.picture == 0)
+  expect section.filter(it => it.groups.formula == 0).filter_map(it => {
+    if it.figure is :text(words, _, _, _) { copy words } else { none }
+  }) == ["With the values", "The Result, with these values put in."]
+
+  shown = section
+    .filter(it => it.groups.formula != 0)
+    .chunks_by(it => it.groups.formula)
+    .map(it => marks.identity(it))
+  expect shown.map(it => it.map(side => (side.names(), value_of(side, Map()))))
+    == taught.valued.map(it => it.map(side => (side.names(), value_of(side, Map()))))
+}
+
+test "a value with nowhere to break isn't cut off" {
+  expect_tidy_page(viewer.shapes(page("values: G = 10^200\ny = G*r")))
 }
 
 test "the mark on a kept output doesn't cover its arrowhead" {

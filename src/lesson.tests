@@ -1,5 +1,5 @@
 import ./reading
-import ./systems { Disturbed, Generated, value_of }
+import ./systems { Disturbed, Generated, Valued, value_of }
 
 fn headings(text: Str) -> List<Text> {
   of("input: r\noutput: y\n{text}").stages[1..].map(it => it.heading)
@@ -149,4 +149,68 @@ test "a part is reduced as its equations are alone, with its numbers running on"
       == renumbered(meant, "T", blocks, block_count).cut_text("\nStep ").1
     (step_count, block_count) = (step_count + steps, block_count + blocks)
   }
+}
+
+fn expect_values_go_in(equations: Str, values: Map<Text, Text>) {
+  without = of(equations) catch _ { return }
+  results = identities_in(sections(without).1)
+  known = Map.of_pairs(values.map((name, text) => {
+    (copy name, value_of(reading.plain_identity(text)[0], Map()))
+  }))
+
+  undefined = results.first_where(it => divides_by_zero(it[1], known))
+  told = of(systems.with_values(equations, values)).plain() catch e {
+    expect undefined is some(first) and e.message.starts_with("{first[0].plain()} divides by zero")
+    return
+  }
+
+  expect undefined is none
+  (before, after) = told.cut_text("\nWith the values\nThe Result, with these values put in.\n")
+  expect before == without.plain() and (after is none) == values.is_empty()
+  rest = after else return
+  expect rest.starts_with(values.map((name, text) => "  {name} = {text}\n").join(""))
+  answers = identities_in(rest).split_off(values.size)
+  expect answers.map(it => (copy it[0], value_of(it[1], Map())))
+    == results.map(it => (copy it[0], value_of(it[1], known)))
+}
+
+fn divides_by_zero(written: Formula, known: Map<Text, Int>) -> Bool {
+  match written {
+    :sum([only]) => divides_by_zero(only.formula, known)
+    :quotient(_, bottom) => value_of(bottom, known) == 0
+    else => false
+  }
+}
+
+test "each formula with the values is the Result's, and the rest is as without them" (
+  valued: Valued,
+) {
+  expect_values_go_in(valued.disturbed.file(), valued.values())
+}
+
+test "a loop's values are refused just when they make its Result divide by zero" {
+  var values = Map<Text, Text>()
+  for name in ["H", "G"] { values[name] = each(systems.Value.all).text }
+  expect_values_go_in("keep: e\ne = r - output/H\noutput = G*e", values)
+}
+
+test "the formulas are written just as if the values had been in the equations" (valued: Valued) {
+  var file = valued.disturbed.file()
+  for name, text in valued.values() { file = with_word_replaced(file, name, "({text})") }
+
+  direct = of(file) catch _ { return }
+  lesson = of(valued.file())
+  if not valued.values().is_empty() {
+    expect lesson.valued[valued.values().size..] == direct.results
+  }
+}
+
+fn with_word_replaced(text: Str, word: Str, replacement: Str) -> Text {
+  var changed = ""
+  for run in text.char_list().chunks_by(c => c is 'a'..='z' | 'A'..='Z' | '0'..='9' | '_') {
+    piece = run.map(c => "{c}").join("")
+    changed.add(if piece == word { replacement } else { piece })
+  }
+
+  changed
 }
