@@ -28,7 +28,7 @@ pub fn svg(taught: Lesson) -> Text {
   page.add_legend(taught)
   for at, stage in taught.stages { page.add_stage(stage, scenes[at]) }
   page.add_result(taught, totals)
-  if not taught.valued.is_empty() { page.add_values(taught.valued) }
+  if not taught.given.is_empty() { page.add_values(taught.valued()) }
 
   (width, height) = (px(page.right + 2.0 * margin), px(page.y.ceil() + 2.0 * margin))
   document: Html = """

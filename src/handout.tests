@@ -587,7 +587,7 @@ test "the values are typeset after the Result, with no picture" (valued: Valued)
     .chunks_by(it => it.groups.formula)
     .map(it => marks.identity(it))
   expect shown.map(it => it.map(side => (side.names(), value_of(side, Map()))))
-    == taught.valued.map(it => it.map(side => (side.names(), value_of(side, Map()))))
+    == taught.valued().map(it => it.map(side => (side.names(), value_of(side, Map()))))
 }
 
 test "a value with nowhere to break isn't cut off" {

@@ -6,8 +6,8 @@ import ./meaning
 import ./reduce { Step }
 import ./responses { Response }
 import ./solution
-import ./source { Given, Mistake }
-import ./substitution
+import ./source { Given }
+import ./substitution { Answer }
 import ./symbols
 
 // Formulas that are all equal, as in T1 = G1*G2 = K/s.
@@ -29,7 +29,8 @@ pub data Lesson {
   conclusion: Text,
   totals: List<Diagram>,    // the output, and then each kept signal, as the sum of its responses
   results: List<Identity>,  // what each of their blocks equals
-  valued: List<Identity>,   // any values, and then each result with them put in
+  given: List<Given>,
+  answers: List<Answer>,  // each result with those values put in, if there are any
 }
 
 pub const values_heading = "With the values"
@@ -83,6 +84,13 @@ pub fn of(text: Str) -> Lesson {
     }) and every total in result.totals { responses.is_total(total, built.diagram, found) }
   }
 
+  // If the file has values, each result has an answer, which is its formula with them put in.
+  claim if succeeds and source.parse(text) returns written {
+    result.given == written.given
+      and result.answers.size == (if written.given.is_empty() { 0 } else { result.results.size })
+      and every at, answer in result.answers { answer.is_for(result.results[at], written.given) }
+  }
+
   // No lesson is made without the check of its answer.
   claim if succeeds { solution.verified returned some(_) }
 
@@ -117,29 +125,17 @@ pub fn of(text: Str) -> Lesson {
   }
 
   title = parsed.title?.text else "Block diagram reduction"
-  valued = with_values(results, parsed.given)
-  Lesson { title, symbols: system.symbols, stages, conclusion, totals, results, valued }
+  given = parsed.given
+  answers: List<Answer> = if given.is_empty() { [] } else { substitution.answers(results, given) }
+  Lesson { title, symbols: system.symbols, stages, conclusion, totals, results, given, answers }
 }
 
-fn with_values(results: [Identity], given: [Given]) -> List<Identity> {
-  if given.is_empty() { return [] }
-
-  replacements = Map.of(given, it => (copy it.name, copy it.formula))
+// Returns the values, and then each result with them put in. Without values, there's nothing.
+pub fn Lesson.valued(self) -> List<Identity> {
   var identities = List<Identity>()
-  for value in given { identities.push([:name(value.name), value.formula]) }
-  for identity in results {
-    answer =
-      substitution.worked_out(identity[1], replacements) else fail division_by_zero(identity, given)
-    identities.push([identity[0], answer])
-  }
-
+  for given in @given { identities.push([:name(given.name), given.formula]) }
+  for at, answer in @answers { identities.push([@results[at][0], answer.formula()]) }
   identities
-}
-
-fn division_by_zero(identity: Identity, given: [Given]) -> Mistake {
-  inside = Set.of(identity[1].names())
-  used = given.filter(it => inside.has(it.name)).map(it => plain([:name(it.name), it.formula]))
-  Mistake { line: none, message: "{identity[0].plain()} divides by zero with {used.join(", ")}" }
 }
 
 // Reports whether a diagram is the one that opens a part, or the one after some step of it.
@@ -356,7 +352,7 @@ pub fn Lesson.plain(self) -> Text {
   }
 
   text.add(section("Result", @conclusion, @results))
-  if not @valued.is_empty() { text.add(section(values_heading, values_caption, @valued)) }
+  if not @given.is_empty() { text.add(section(values_heading, values_caption, @valued())) }
   text
 }
 

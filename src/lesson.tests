@@ -36,7 +36,7 @@ test "a new block avoids the names in the values" {
 }
 
 test "values go into the Result alone, so a block may divide by zero with them" {
-  valued = of("values: J = 0\ne = r - output\noutput = K/J*e").valued
+  valued = of("values: J = 0\ne = r - output\noutput = K/J*e").valued()
   expect valued.map(it => plain(it)) == ["J = 0", "output/r = 1"]
 }
 
@@ -201,7 +201,7 @@ test "the formulas are written just as if the values had been in the equations" 
   direct = of(file) catch _ { return }
   lesson = of(valued.file())
   if not valued.values().is_empty() {
-    expect lesson.valued[valued.values().size..] == direct.results
+    expect lesson.valued()[valued.values().size..] == direct.results
   }
 }
 

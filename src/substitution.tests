@@ -2,8 +2,11 @@ import ./source
 
 fn put_in(values: Str, text: Str) -> Text {
   parsed = source.parse("values: {values}\nx = {text}")
-  replacements = Map.of(parsed.given, it => (copy it.name, copy it.formula))
-  worked_out(parsed.equations[0].formula, replacements)?.plain() else "undefined"
+  found = answers([[:name("x"), parsed.equations[0].formula]], parsed.given) catch _ {
+    return "undefined"
+  }
+
+  found[0].formula().plain()
 }
 
 test "a value goes in whole, as if it were in brackets" {
