@@ -73,11 +73,7 @@ fn replacements_of(all: [Given]) -> Replacements {
   claim are_replacements(result, all)
 
   var replacements = Replacements()
-  for done, given in all {
-    invariant are_replacements(replacements, all[..done])
-
-    replacements[given.name] = given.formula
-  }
+  for given in all { replacements[given.name] = given.formula }
 
   replacements
 }
