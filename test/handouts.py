@@ -66,6 +66,15 @@ ratios = [value(formula, symbols) for formula in results(page, 6)]
 y, u = (r * ratios[at] + d * ratios[at + 1] + n * ratios[at + 2] for at in (0, 3))
 assert y == 3 * (u + d) and u == 2 * (r - 5 * (y + n))
 
+# The values go into all four responses, in a section that has no picture.
+page = example("values.txt")
+symbols = {"K": Fraction(2), "T1": Fraction(3), "s": Fraction(5)}
+listed, answers = results(page, 7)[:3], results(page, 4)
+assert listed == ["P = 10/(s + 1)", "H = 0.5", "C = K*(1 + 1/(T1*s))"], listed
+ratios = [value(formula, symbols) for formula in answers]
+y, e = (r * ratios[at] + d * ratios[at + 1] for at in (0, 2))
+assert e == r - y / 2 and y == Fraction(10, 6) * (Fraction(32, 15) * e + d)
+
 # Many inputs each get a part, and a block in the total.
 size = 500
 terms = " + ".join(f"G{i}*d{i}" for i in range(size))
@@ -94,3 +103,8 @@ later, signal = Fraction(0), Fraction(1)  # Work back from an output of 1.
 for i in range(size, 0, -1):
     later, signal = signal, (signal + symbols.get(f"H{i}", 0) * later) / symbols[f"G{i}"]
 assert value(results(page)[0], symbols) == 1 / signal
+
+# Each of its 23 blocks gets a value, which comes to that same number when s is 3.
+lines += [f"values: G{i} = {i + 1}*(s + {i})/(s^2 + {i} - 6)" for i in range(1, size + 1)]
+lines += [f"values: H{i} = 1/(s + {i - 1})" for i in range(1, size)]
+assert value(results(handout("\n".join(lines)))[0], {"s": Fraction(3)}) == 1 / signal
