@@ -57,6 +57,25 @@ input gets a part, "Response to d", which sets the others to zero and reduces wh
 Result gives the output and each kept signal over each input, with a picture of each one's total.
 Every input needs a path to the output, and every signal needs a path from some input.
 
+## Putting in values
+
+`values:` lines give values to symbols, as in examples/values.txt. There may be several, anywhere in
+the file:
+
+    output: y
+    values: G = 10/(s + 1), H = 0.5
+
+    e = r - H*y
+    y = G*e
+
+The pictures, the steps and the Result still use the names. A last section, "With the values", lists
+the values, and gives each formula of the Result with them put in, in lowest terms. Here that's
+`y/r = 10/(s + 6)`.
+
+A value is written like any coefficient, and may bring in new symbols, but it can't use a signal or
+a name that has a value itself. Only a symbol in the equations can have a value, and only one. The
+file is also refused if a value divides by zero, or makes a formula of the Result do so.
+
 ## Speed
 
 Formulas are multiplied out, so many interlocked loops with many symbols get slow. A ladder of 12
@@ -66,12 +85,16 @@ takes under a second. Each input is reduced by itself, so the times add, and a s
 takes about two seconds. Nothing limits a formula's size, so `(a + b + c + d)^1000` is accepted,
 though it's far too large to multiply out.
 
+Values add little time, unless they bring in many symbols or high powers. With a second-order value
+for each forward block, the ladder of 12 still takes under a second. With two new symbols in each,
+its answer is over 4 MB of text, and takes about 15 seconds.
+
 ## How sure it is
 
-The proofs start from the equations as the parser read them, and end at each stage's diagram: its
-signals, signs and blocks. Reading the file, and turning a diagram into a picture or text, are only
-tested. `src/meaning.stet` defines the claims' terms, and `lesson.of` and `responses.of` have the
-main claims.
+The proofs start from the equations as the parser read them, and end at each stage's diagram (its
+signals, signs and blocks) and at the exact answers with the values. Reading the file, and turning
+those into a picture or text, are only tested. `src/meaning.stet` defines the claims' terms, and
+`lesson.of` and `responses.of` have the main claims.
 
 **Proved**
 - In the first diagram, each term has the sign from its equation, times any minus signs on its
@@ -87,6 +110,10 @@ main claims.
   force those signals to be zero is only tested, and so is putting each stage under the right
   heading.
 - Every stage has the output, and each signal on a `keep:` line that isn't an input.
+- If the file has values, each formula of the Result has an answer: an exact fraction that equals
+  that formula with the values in place of their names. That's for any 64-bit whole numbers as the
+  remaining symbols, apart from those that make a value or that formula divide by zero. Writing the
+  fraction out, beside the right ratio's name, is only tested.
 - Adding, subtracting, multiplying and dividing coefficients is exact, for any polynomials.
 - No file is written unless the equations were accepted, and the stages that go to be drawn or
   printed are the ones that these claims are about.
@@ -124,11 +151,14 @@ brackets, and use every spelling.
   checked against Liberation Serif. Other scripts, other fonts and the bold title and headings
   aren't measured.
 - Fractions are in lowest terms.
+- The formulas under "With the values" are written just as the Result would be if the values were in
+  the equations, and the text before them is as it is without values. Well-formed values are refused
+  just when they make a formula of the Result divide by zero.
 - The reduction ends, at one block if nothing is kept. Well-formed equations are refused only if
   some group of them has no single solution.
 
-The wording of the captions, the refusals of inputs, which blocks are colored and which route is the
-forward path have only a few examples. A script tests that the equations' own file is never
-overwritten.
+The wording of the captions, the refusals of inputs and of names in values, the names that new
+blocks and sums avoid, which blocks are colored and which route is the forward path have only a few
+examples. A script tests that the equations' own file is never overwritten.
 
 NOTES.md has the open questions and the smaller rules.
