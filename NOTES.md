@@ -2,8 +2,8 @@
 
 ## Open questions
 - **What if my values make a formula of the Result divide by zero,** as `G = -1` does to
-  `G/(1 + G)`? The ticket doesn't say. There's no formula to give, so the file is refused, naming the
-  ratio and its values. The alternative is a handout that calls that one formula undefined.
+  `G/(1 + G)`? The ticket doesn't say. There's no formula to give, so the file is refused, naming
+  the ratio and its values. The alternative is a handout that calls that one formula undefined.
 - **What if they only make a block or a step divide by zero?** With `J = 0`, the block `K/J` has no
   value, but its loop's Result, `K/(J + K)`, is 1. The ticket puts the values into the Result alone,
   so the handout gives 1. The alternative is to refuse the file.
@@ -77,8 +77,8 @@
   `a = a + b - r` with `b = b + a - 2*r` is.
 - A signal that no input reaches is refused, and so is a term that isn't linear in the signals.
 - A power can't be above 1,000, with nested powers multiplied. Brackets can't nest about 200 deep,
-  and nor can divisions, as in `a/b/c`. Nothing else limits a formula's size. Each value is a formula
-  of its own, so its powers aren't multiplied by those of its name.
+  and nor can divisions, as in `a/b/c`. Nothing else limits a formula's size. Each value is a
+  formula of its own, so its powers aren't multiplied by those of its name.
 - A formula, a title or a name that has nowhere to break widens the page.
 - The handout is never saved over the file of equations, whether that's named or comes by `<`.
   Through a pipe, the program can't tell which file they came from.

@@ -113,7 +113,8 @@ those into a picture or text, are only tested. `src/meaning.stet` defines the cl
 - If the file has values, each formula of the Result has an answer: an exact fraction that equals
   that formula with the values in place of their names. That's for any 64-bit whole numbers as the
   remaining symbols, apart from those that make a value or that formula divide by zero. Writing the
-  fraction out, beside the right ratio's name, is only tested.
+  fraction out, beside the right ratio's name, is only tested, and so is refusing a name that has
+  two values, which the proof leaves out.
 - Adding, subtracting, multiplying and dividing coefficients is exact, for any polynomials.
 - No file is written unless the equations were accepted, and the stages that go to be drawn or
   printed are the ones that these claims are about.
