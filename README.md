@@ -91,48 +91,45 @@ its answer is over 4 MB of text, and takes about 15 seconds.
 
 ## How sure it is
 
-The proofs start from the equations as the parser read them, and end at each stage's diagram (its
-signals, signs and blocks) and at the exact answers with the values. Reading the file, and turning
-those into a picture or text, are only tested. `src/meaning.stet` defines the claims' terms, and
-`lesson.of` and `responses.of` have the main claims.
+The proofs cover each stage's diagram (its signals, signs and blocks), and putting your values into
+the Result. The Result itself isn't proved, but is checked on every run. Reading the file, drawing
+the pictures and writing out the formulas are only tested.
+
+Where a proof says that two things are equal, that's for any 64-bit whole numbers as the symbols. It
+leaves out numbers that make a block, a value or a signal's response divide by zero, or that give a
+loop a gain of exactly 1 when it's closed. The proofs don't say that any file is accepted, that the
+reduction ends or that the checks below pass.
 
 **Proved**
-- In the first diagram, each term has the sign from its equation, times any minus signs on its
-  signal, as in `G*-x`. That includes the terms of a sum in brackets.
-- Each signal's terms in that diagram add up to its right side as it's written, given the equations
-  of Σ1, Σ2 and so on. Each of its blocks has the exact value of its formula.
-- With one input, every stage allows exactly the same values of the input, the output and the kept
-  signals as the first. With several, every step allows the same as the opening of its part. That's
-  for any 64-bit whole numbers as the symbols, apart from those that make a block of that first
-  diagram divide by zero, or give a loop that's closed a gain of exactly 1.
-- The diagram that opens an input's part has the same solutions as the whole system, when the other
-  inputs are zero, and so are the signals that it leaves out or lists as zero. That the equations
-  force those signals to be zero is only tested, and so is putting each stage under the right
-  heading.
+- In the first diagram, each term has the sign from its equation, even inside brackets. A minus on
+  the signal itself, as in `G*-x`, flips that sign.
+- The first diagram says what your equations say, and each block has the exact value of its formula.
+- No step changes how the input, the output and the kept signals are related. With several inputs,
+  each step is compared with the diagram that opens its part. Putting it under the right heading is
+  only tested.
+- An input's part opens with the whole system, with the other inputs and the signals that its input
+  doesn't reach set to zero. That those signals have to be zero is only tested.
 - Every stage has the output, and each signal on a `keep:` line that isn't an input.
-- If the file has values, each formula of the Result has an answer: an exact fraction that equals
-  that formula with the values in place of their names. That's for any 64-bit whole numbers as the
-  remaining symbols, apart from those that make a value or that formula divide by zero. Writing the
-  fraction out, beside the right ratio's name, is only tested, and so is refusing a name that has
-  two values, which the proof leaves out.
-- Adding, subtracting, multiplying and dividing coefficients is exact, for any polynomials.
-- No file is written unless the equations were accepted, and the stages that go to be drawn or
-  printed are the ones that these claims are about.
+- For each formula of the Result, the fraction that's worked out for "With the values" equals that
+  formula with your values put in. That doesn't mean that your equations still have a solution with
+  those values. Refusing a name that has two values, or values that make the formula divide by zero,
+  is only tested.
+- Adding, subtracting, multiplying and dividing coefficients is exact.
+- No file is written unless the equations were accepted. The stages that go to be drawn or printed
+  are the ones that these proofs are about.
 
-The proofs don't say that any equations are accepted, that a step makes progress or that the program
-never stops at one of the checks below.
+`lesson.of` and `responses.of` have the main claims, and `src/meaning.stet` defines their terms.
 
 **Checked on every run.** If one of these failed, the program would stop without writing a handout.
-- The final answer is put back, symbolically, into every equation of every stage, including the
-  first.
+- Before they're written out, the Result's fractions are put back, symbolically, into every equation
+  of every stage.
 - With several inputs, each response is also put back into every equation of the whole system. From
-  that check, it's proved that the responses add up: for any values of the inputs together, the
-  system has a solution in which the output, or a kept signal, is the sum of each input times its
-  block in that signal's total. That leaves out symbols' values at which a block or any signal's
-  response divides by zero. That there's no other solution is only tested.
-- The proofs rest on these: a canceled factor multiplies back, no denominator is zero, and a primed
-  name is new. In the first diagram, the output and the kept signals have equations, and the inputs
-  have none.
+  that check, it's proved that the responses add up: with all the inputs acting together, the sum of
+  each input times its response solves your equations. That there's no other solution is only
+  tested.
+- The proofs rely on these checks too: a canceled factor multiplies back, no denominator is zero,
+  and a primed name is new. In the first diagram, the output and the kept signals have equations,
+  and the inputs have none.
 
 **Only tested**, on examples, on generated formulas, and on generated systems that a separate
 numeric solver also solves. Those have six signals, up to three inputs and up to two sums in
