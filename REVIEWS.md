@@ -102,3 +102,77 @@ NOTES.md or README.md names each of these gaps. I tried them, and they could hur
   SVG, and exits with 0.
 - **Nothing limits a formula's size.** `(a + b + c + d)^1000`, and `G^1000` with
   `G = (s + 1)^1000`, were each still running with no message when I stopped them after 30 s.
+
+## 2027-01-09, a second look at the same code
+I looked where the review above didn't, and found no wrong formula, lost data or panic. There are two
+more bugs: the wrong route drawn as the forward path, and a slow system with only two symbols. The
+code hasn't changed, so bugs 1 and 2 are still open.
+
+### What I tried
+- 8,000 random files with no `values:` line, against the program as it was before values (722848e).
+  The text, the SVG and the refusals were the same, byte for byte.
+- In the 37,556 steps of those that were accepted, the captions name every signal that comes or goes,
+  and as many blocks are colored as are made. I also compared each first picture's forward path with
+  a search of every route. Five were too short, which led to bug 3.
+- 104 handouts measured in Chromium, with long names, several scripts, nested fractions and titles
+  in capitals. No text overlapped other text or ran off the page. I looked at some 20 pictures,
+  including an observer, internal model control and a disturbance observer.
+- Times for both text and SVG, on digital filters, canonical forms, dense state space, plants with
+  Padé delays and a heated rod. Besides bug 4, three with many symbols passed 40 s, much as in bug 1.
+- Notation from elsewhere, such as `1e-3`, `z^-1`, `s**2`, `s²`, `0,5` and an en dash. Each was
+  refused, and not misread. Also `-` as a file, `-o /dev/stdout >> eq.txt`, a named pipe and closed
+  standard streams.
+
+### Bug 3: the feedforward is drawn as the forward path, and the controller as feedback
+    input: r
+    output: y
+    e = r - H*v
+    u = C*e + F*r
+    v = P*u
+    y = v + D*e
+
+**The right answer** has `r`, `e`, `u`, `v` and `y` on the straight line, through `C` and `P`, with
+`H` beneath. NOTES.md says that the forward path is "the route with the most signals, avoiding terms
+that are subtracted from others". That route has the most, and none of its terms is subtracted. With
+`y = v` as the last line, the program draws it so.
+
+**What it did:** the first picture's straight line is `r`, `u`, `v`, `y`, through `F` and `P`. The
+error's circle and `C` are beneath it, running right to left, and `r` crosses another wire to reach
+them. The wiring and the Result are right, but it isn't the textbook diagram. Swapping the first two
+equations, or the terms of the last, doesn't help.
+
+More signals don't help either. Here the line skips `e`, `a` and `b`, and goes through `F`:
+
+    input: r
+    output: y
+    e = r - w
+    a = G1*e
+    b = G2*a
+    c = b + F*r
+    w = G3*c
+    y = G4*w + G5*e
+
+### Bug 4: a long rod with only two symbols takes minutes
+This is minor, since few handouts would have so many signals. It's like bug 1, but README.md's
+warning about "many symbols" doesn't cover it. It's heat flow along a rod in 80 slices. Write the
+`x1` line for 1 to 79, and run it with `--text`.
+
+    input: x0
+    output: x80
+    x1 = k/s*(x0 - 2*x1 + x2)
+    x80 = k/s*(x79 - x80)
+
+**The right answer** is a handout in seconds. With `A` in place of `k/s`, and `values: A = k/s`, the
+program gives the very same formula in 1.4 s, in a handout of about the same size.
+
+**What it did:** it took 209 s. With 50 slices it takes 7 to 10 s against 0.2 s. With 100 it hadn't
+finished after 8 minutes, against 4 s.
+
+### For the owner to decide
+- **Without a Times font, signs can be hidden.** README.md says that other fonts aren't measured. The
+  SVG falls back to the viewer's `serif`, so I showed examples/servo.txt in DejaVu Serif. The minus
+  in `error = target − measurement` is drawn over the letters, `motor·sensor` runs together, and a
+  caption is cut off at the page's edge.
+- **A comment on the title's line is printed.** `title: Servo  # week 4` puts `# week 4` in the
+  handout's title, though `#` starts a comment on every other line. A test wants `Lab #2` to be a
+  title, so it looks deliberate, but neither README.md nor NOTES.md says so.
