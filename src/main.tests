@@ -486,6 +486,21 @@ test "values that can't be used are refused, and nothing is written" with scenar
   expect_refusal(equations, reason)
 }
 
+fn expect_ending(equations: Str, ending: Str) {
+  with_tool(() => {
+    run = run_command("--text", input: equations)
+    expect run.exit_code == 0 and run.stdout.ends_with(ending)
+  })
+}
+
+test "loops with a gain of 1 that feed each other are solved" with scenarios {
+  (equations, results) = each(
+    ("keep: e\ne = r + u\nu = e + y\ny = u\n", ".\n  y/r = -1\n  e/r = 0\n"),
+    ("e = r + u\nu = e - y\ny = u - H*e + y\n", ".\n  y/r = 1\n"),
+  )
+  expect_ending("input: r\noutput: y\n{equations}", results)
+}
+
 test "whatever fails, the handout is the old one or the new one" with scenarios {
   with_tool(() => check_all_or_nothing("servo -o old"))
 }
