@@ -1,5 +1,6 @@
 import ./reading
 import ./systems { Disturbed, Generated, Valued, value_of }
+import ./tangles { Tangle }
 
 fn headings(text: Str) -> List<Text> {
   of("input: r\noutput: y\n{text}").stages[1..].map(it => it.heading)
@@ -42,7 +43,7 @@ test "values go into the Result alone, so a block may divide by zero with them" 
 
 test "every formula in the plain text is true of the plain solution" (generated: Generated) {
   lesson = of(generated.file()) catch _ {
-    expect systems.has_singular_part(generated.flows())
+    expect systems.solve(generated.flows()) is none
     return
   }
 
@@ -64,6 +65,23 @@ test "every formula in the plain text is true of the plain solution" (generated:
   }
 }
 
+// Checks that each formula, such as y/r = G, gives its signal's value.
+fn expect_solution(ratios: [Identity], solution: Map<Text, Int>) {
+  for ratio in ratios {
+    expect value_of(ratio[1], Map()) == solution[ratio[0].names()[0]]
+  }
+}
+
+test "equations are accepted just if they have one solution, in any order and whatever is kept" (
+  tangle: Tangle,
+) {
+  if tangle.solution() is some(solution) {
+    expect_solution(of(tangle.file()).results, solution)
+  } else {
+    expect of(tangle.file()) fails source.Mistake { line: none, .. }
+  }
+}
+
 // Reads the formulas in some of the plain text.
 fn identities_in(text: Str) -> List<Identity> {
   text.lines().filter(it => it.starts_with("  ")).map(reading.plain_identity)
@@ -78,7 +96,7 @@ fn sections(lesson: Lesson) -> (List<Text>, Text) {
 
 test "every formula in a part is true when the other inputs are zero" (disturbed: Disturbed) {
   lesson = of(disturbed.file()) catch _ {
-    expect systems.has_singular_part(disturbed.flows())
+    expect systems.solve(disturbed.flows()) is none
     return
   }
 

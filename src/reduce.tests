@@ -92,7 +92,7 @@ fn flows_of(diagram: Diagram, system: System) -> List<Flow> {
 test "every step agrees with a plain solution of the equations" (generated: Generated) {
   system = build.system(source.parse(generated.file()))
   taken = steps(system) catch _ {
-    expect systems.has_singular_part(generated.flows())
+    expect systems.solve(generated.flows()) is none
     return
   }
 

@@ -37,7 +37,7 @@ test "what remains has just the terms that the input reaches" (disturbed: Distur
 test "each response is the plain solution with the other inputs at zero" (disturbed: Disturbed) {
   system = build.system(source.parse(disturbed.file()))
   found = of(system) catch _ {
-    expect systems.has_singular_part(disturbed.flows())
+    expect systems.solve(disturbed.flows()) is none
     return
   }
 

@@ -42,7 +42,11 @@ pub data Generated {
   kept: [Index?; 2],
   is_chain: Bool,
   has_plain_loops: Bool,  // which makes a loop gain of exactly 1 likely
+  knot: Knot?,
 }
+
+// Two signals that read each other, and that each read themselves with a gain of exactly 1.
+pub data Knot { first: Link, second: Link }
 
 // `is_negative` is the sign that the term's summing circle has to show.
 pub data Edge { from: Text, to: Text, is_negative: Bool, gain: Gain, form: Form }
@@ -65,6 +69,14 @@ pub fn Generated.edges(self) -> List<Edge> {
     from = if link.from == link.to and link.is_negative { 0 } else { link.from + 1 }
     gain: Gain = if @has_plain_loops { :wire } else { link.gain }
     edges.push(Edge { ..link.edge("x{from}", "x{link.to + 1}"), gain })
+  }
+
+  if @has_plain_loops and @knot is some(knot) {
+    (one, other) = ("x{knot.first.to + 1}", "x{knot.second.to + 1}")
+    edges.extend([knot.first.edge(other, one), knot.second.edge(one, other)])
+    for signal in [one, other] {
+      edges.push(Edge { from: signal, to: signal, is_negative: false, gain: :wire, form: :before })
+    }
   }
 
   edges.sort_by(it => copy it.to)
@@ -388,18 +400,4 @@ pub fn with_definitions(take known: Map<Text, Int>, identities: [List<Formula>])
   }
 
   known
-}
-
-// Reports whether some group of the signals has no single solution when it's taken by itself.
-pub fn has_singular_part(flows: [Flow]) -> Bool {
-  signals = Set.of(flows.map(it => it.to)).keys()
-  for group in 1..(1 << signals.size) {
-    members = List
-      .filled_by(signals.size, at => at)
-      .filter(at => ((group >> at) & 1) == 1)
-      .map(at => signals[at])
-    if solve(flows.filter(it => members.has(it.to))) is none { return true }
-  }
-
-  false
 }
