@@ -26,6 +26,8 @@
 9. Each formula under "With the values" is exactly its formula in the Result, with my values in
    place of their names.
 10. A file with no `values:` line has no such section, and spends no time on one.
+11. Well-formed equations are accepted just if they have a single solution, whatever their order and
+    whichever signals I keep.
 
 ## Other rules
 - Keeping wins over "one block". The reduction then ends at a diagram with no loops, whose only
@@ -72,9 +74,8 @@
   beneath it. No wire crosses the forward path. Where other wires have to cross, the level one hops.
 - Symbols commute, so blocks can't be matrices. `s` is only special in how a formula is arranged.
 - `G_1` and `G1` are the same name. `equals`, `plus`, `minus`, `times` and `over` can't be names.
-- A loop with a gain of exactly 1 is refused, unless an outer loop changes its gain. So equations
-  that could only be solved by rearranging them, and not by substitution, are refused too, as
-  `a = a + b - r` with `b = b + a - 2*r` is.
+- A loop with a gain of exactly 1 isn't closed until an outer loop has changed its gain. If each
+  signal on that outer loop has such a loop of its own, branch points are moved until it does.
 - A signal that no input reaches is refused, and so is a term that isn't linear in the signals.
 - A power can't be above 1,000, with nested powers multiplied. Brackets can't nest about 200 deep,
   and nor can divisions, as in `a/b/c`. Nothing else limits a formula's size. Each value is a

@@ -152,8 +152,8 @@ brackets, and use every spelling.
 - The formulas under "With the values" are written just as the Result would be if the values were in
   the equations, and the text before them is as it is without values. Well-formed values are refused
   just when they make a formula of the Result divide by zero.
-- The reduction ends, at one block if nothing is kept. Well-formed equations are refused only if
-  some group of them has no single solution.
+- The reduction ends, at one block if nothing is kept. Well-formed equations are refused just when
+  they have no single solution, in any order and whatever is kept.
 
 The wording of the captions, the refusals of inputs and of names in values, the names that new
 blocks and sums avoid, which blocks are colored and which route is the forward path have only a few

@@ -231,9 +231,12 @@ test "a block is outlined if the next step uses it, and not if it's left alone" 
     for block in before {
       if block.is_outlined {
         // Moving a branch point copies the blocks into a signal, and they stay too. If that signal
-        // is just a second name for a wire, the blocks that read it only move along that wire.
+        // is just a second name for a wire, the blocks that read it only move along that wire. If a
+        // plain wire leads from it back to itself, they're copied along that one.
         (from, to) = (block.place.from, block.place.to)
-        stays = (if from.size > 1 { to + from } else { to }).any(
+        terms = taught.stages[at - 1].diagram.equations.get(from[0]) else []
+        has_wire_loop = terms.any(it => it.from == from[0] and it.block is none)
+        stays = (if from.size > 1 or has_wire_loop { to + from } else { to }).any(
           it => next.caption.contains("`{it}` cannot be eliminated")
         )
         expect stays

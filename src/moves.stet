@@ -28,8 +28,9 @@ pub spec fn Move.is_allowed(self, diagram: Diagram) -> Bool {
 // Reports whether the diagram has the pattern that the move's algebra needs.
 pub spec fn Move.fits(self, diagram: Diagram) -> Bool {
   match self {
-    :rename(signal) | :drop(signal) | :series(signal) | :eliminate(signal) | :bypass(signal, _) =>
+    :rename(signal) | :drop(signal) | :series(signal) | :eliminate(signal) =>
       not reads(diagram, signal, signal)
+    :bypass(signal, readers) => not (readers.has(signal) and reads(diagram, signal, signal))
     :parallel(signal, first, second) => diagram.equations.get(signal) is some(terms)
       and first < second < terms.size
       and terms[first].from == terms[second].from
@@ -95,7 +96,7 @@ pub fn next(diagram: Diagram) -> Move? {
     return :eliminate(signal)
   }
 
-  find_bypass(diagram, all_uses)
+  find_bypass(diagram, all_uses) else find_outer_loop(diagram, all_uses)
 }
 
 pub fn reads(diagram: Diagram, reader: Str, signal: Str) -> Bool {
@@ -189,3 +190,30 @@ fn find_bypass(diagram: Diagram, all_uses: Map<Text, List<Use>>) -> Move? {
 
   none
 }
+
+// By now, each signal on a loop also reads itself with a gain of exactly 1. One that's on a longer
+// loop too takes the equation of the signal before it on the shortest. That shortens the loop,
+// until it joins the inner one and changes its gain. With no such loop, there's no single solution.
+fn find_outer_loop(diagram: Diagram, all_uses: Map<Text, List<Use>>) -> Move? {
+  claim if result is some(move) { move.is_allowed(diagram) and move.fits(diagram) }
+
+  for signal, terms in diagram.equations {
+    if not reads(diagram, signal, signal) { continue }
+    nearest_first = graph
+      .reachable([copy signal], from => {
+        all_uses[from].filter(it => carries(diagram.term(it))).map(it => it.reader)
+      })
+      .keys()
+
+    for other in nearest_first {
+      if other != signal and terms.any(it => it.from == other and carries(it)) {
+        return :bypass(other, [signal])
+      }
+    }
+  }
+
+  none
+}
+
+// Paths that cancel leave a block of 0, which can't change a loop's gain.
+fn carries(term: Term) -> Bool { not term.gain().is_zero() }

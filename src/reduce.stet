@@ -246,9 +246,11 @@ pub fn rest_of(sum: Str) -> Text { "{sum}′" }
 
 // Puts the equation of `signal` in its place, wherever one of `readers` reads it.
 fn Workshop.substitute(edit self, edit diagram: Diagram, signal: Str, readers: [Text]) {
-  proved require not moves.reads(diagram, signal, signal)
+  proved require not (readers.has(signal) and moves.reads(diagram, signal, signal))
+
+  spec has_loop = moves.reads(old diagram, signal, signal)
   claim has_same_signals(old diagram, diagram)
-  claim every reader in readers { not moves.reads(diagram, reader, signal) }
+  claim has_loop or every reader in readers { not moves.reads(diagram, reader, signal) }
   claim every p: [Int] {
     if is_defined(old diagram, p) { has_same_solutions(old diagram, diagram, p) }
   }
@@ -258,7 +260,8 @@ fn Workshop.substitute(edit self, edit diagram: Diagram, signal: Str, readers: [
   for done, reader in readers {
     invariant has_same_signals(start, diagram)
     invariant diagram.equations.get(signal) == replacements
-    invariant every earlier in readers[..done] { not moves.reads(diagram, earlier, signal) }
+    invariant has_loop
+      or every earlier in readers[..done] { not moves.reads(diagram, earlier, signal) }
     invariant every p: [Int] {
       if is_defined(start, p) { has_same_solutions(start, diagram, p) }
     }
@@ -283,8 +286,8 @@ fn Workshop.substitute(edit self, edit diagram: Diagram, signal: Str, readers: [
 }
 
 fn Workshop.substituted(edit self, terms: [Term], signal: Str, replacements: [Term]) -> List<Term> {
-  proved require every term in replacements { term.from != signal }
-  claim every term in result { term.from != signal }
+  spec has_loop = replacements.any(it => it.from == signal)
+  claim has_loop or every term in result { term.from != signal }
   claim every p: [Int] {
     if have_gains(terms, p) and have_gains(replacements, p) {
       is_substituted(result, terms, signal, replacements, p)
@@ -293,6 +296,7 @@ fn Workshop.substituted(edit self, terms: [Term], signal: Str, replacements: [Te
 
   var all = List<Term>()
   for done, term in terms {
+    invariant has_loop or every earlier in all { earlier.from != signal }
     invariant every p: [Int] {
       if have_gains(terms, p) and have_gains(replacements, p) {
         is_substituted(all, terms[..done], signal, replacements, p)

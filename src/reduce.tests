@@ -82,6 +82,15 @@ test "a loop with a gain of 1 is refused, unless an outer loop changes it" {
   expect story("u = r - H*y + u\ny = G*u").any(it => it.ends_with("= 1/H;"))
 }
 
+test "an outer loop is shortened until it joins a loop with a gain of 1" {
+  told = story("keep: a, b\na = a + A*b\nb = b + B*y\ny = y + C*a + r")
+  expect told[0].starts_with(`bypass("b", ["a"])`)
+  expect told.any(it => it.starts_with(`bypass("y", ["a"])`))
+
+  // An outer loop whose paths cancel changes nothing.
+  expect story("a = a + y - y + r\ny = y + a") fails Mistake { line: none, .. }
+}
+
 fn flows_of(diagram: Diagram, system: System) -> List<Flow> {
   diagram.equations.entry_list().flat_map(entry => entry.value.map(term => {
     gain = systems.value_of(system.symbols.formula_of(term.signed_gain()), Map())
