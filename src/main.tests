@@ -486,6 +486,87 @@ test "values that can't be used are refused, and nothing is written" with scenar
   expect_refusal(equations, reason)
 }
 
+test "values that make the equations impossible are refused by name" with scenarios {
+  (equations, reason) = each(
+    (
+      "x = leak*x + r\ny = (1 - leak)*x\nvalues: leak = 1\n",
+      "the equations have no single solution with leak = 1",
+    ),
+    ("y = a*y + (1 - a)*r\nvalues: a = 1\n", "the equations have no single solution with a = 1"),
+    (
+      "e = r - y\ny = K*(1 + 1/(T_i*s))*P*e\nvalues: T_i = 0\n",
+      "`K*(1 + 1/(T_i*s))*P` divides by zero with T_i = 0",
+    ),
+  )
+  expect_refusal("input: r\noutput: y\n{equations}", reason)
+}
+
+test "values may make a step's new block divide by zero" with scenarios {
+  steps = """
+    Block diagram reduction
+
+    The equations
+    The input is `r`, and the output is `y`.
+      e = r - y
+      x = a*x + e
+      y = G*x
+
+    Step 1: Close a feedback loop
+    A loop leads from `x` back to itself, so each other path into `x` is divided by one minus the loop gain.
+      T1 = 1/(1 - a)
+      x = T1*e
+
+    Step 2: Combine blocks in series
+    The blocks on each side of `x` multiply.
+      T2 = T1*G = G/(1 - a)
+      y = T2*e
+
+    Step 3: Close a feedback loop
+    The loop from `y` back to `e` becomes its forward gain over one minus its loop gain.
+      T3 = T2/(1 + T2) = G/(1 + G - a)
+      y = T3*r
+
+    Result
+    The whole diagram is one block.
+      y/r = G/(1 + G - a)
+
+    With the values
+    The Result, with these values put in.
+      a = 1
+      y/r = 1
+
+    """
+  expect_steps("input: r\noutput: y\ne = r - y\nx = a*x + e\ny = G*x\nvalues: a = 1\n", steps)
+}
+
+test "s = 0 gives a steady-state gain, even through an integrator" with scenarios {
+  steps = """
+    Block diagram reduction
+
+    The equations
+    The input is `r`, and the output is `y`.
+      e = r - H*y
+      y = (K/s)*e
+
+    Step 1: Close a feedback loop
+    The loop from `y` back to `e` becomes its forward gain over one minus its loop gain.
+      T1 = (K/s)/(1 + (K/s)*H) = K/(s + H*K)
+      y = T1*r
+
+    Result
+    The whole diagram is one block.
+      y/r = K/(s + H*K)
+
+    With the values
+    The Result, with these values put in.
+      s = 0
+      H = 0.5
+      y/r = 2
+
+    """
+  expect_steps("input: r\noutput: y\ne = r - H*y\ny = K/s*e\nvalues: s = 0, H = 0.5\n", steps)
+}
+
 fn expect_ending(equations: Str, ending: Str) {
   with_tool(() => {
     run = run_command("--text", input: equations)
