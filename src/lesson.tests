@@ -1,6 +1,6 @@
 import ./reading
 import ./systems { Disturbed, Generated, Valued, value_of }
-import ./tangles { Tangle }
+import ./tangles { Choices, Tangle }
 
 fn headings(text: Str) -> List<Text> {
   of("input: r\noutput: y\n{text}").stages[1..].map(it => it.heading)
@@ -34,11 +34,6 @@ test "each kept signal has its own result" {
 test "a new block avoids the names in the values" {
   steps = of("values: G = K/(T1*s + W)\ne = r - output\noutput = G*e").stages[1..]
   expect steps[0].identities.map(it => plain(it)) == ["M1 = G/(1 + G)", "output = M1*r"]
-}
-
-test "values go into the Result alone, so a block may divide by zero with them" {
-  valued = of("values: J = 0\ne = r - output\noutput = K/J*e").valued()
-  expect valued.map(it => plain(it)) == ["J = 0", "output/r = 1"]
 }
 
 test "every formula in the plain text is true of the plain solution" (generated: Generated) {
@@ -169,20 +164,35 @@ test "a part is reduced as its equations are alone, with its numbers running on"
   }
 }
 
+fn numbers_of(values: Map<Text, Text>) -> Map<Text, Int> {
+  Map.of_pairs(values.map((name, text) => {
+    (copy name, value_of(reading.plain_identity(text)[0], Map()))
+  }))
+}
+
+// Whether the values are possible is judged by typing them into the equations.
 fn expect_values_go_in(equations: Str, values: Map<Text, Text>) {
   without = of(equations) catch _ { return }
   results = identities_in(sections(without).1)
-  known = Map.of_pairs(values.map((name, text) => {
-    (copy name, value_of(reading.plain_identity(text)[0], Map()))
-  }))
+  known = numbers_of(values)
+  is_possible = {
+    _ = of(typed_in(equations, values))
+    true
+  } catch _ {
+    false
+  }
 
   undefined = results.first_where(it => divides_by_zero(it[1], known))
   told = of(systems.with_values(equations, values)).plain() catch e {
-    expect undefined is some(first) and e.message.starts_with("{first[0].plain()} divides by zero")
+    expect not is_possible
+    if undefined is some(first) {
+      expect e.message.starts_with("{first[0].plain()} divides by zero")
+    }
+
     return
   }
 
-  expect undefined is none
+  expect is_possible and undefined is none
   (before, after) = told.cut_text("\nWith the values\nThe Result, with these values put in.\n")
   expect before == without.plain() and (after is none) == values.is_empty()
   rest = after else return
@@ -194,9 +204,34 @@ fn expect_values_go_in(equations: Str, values: Map<Text, Text>) {
 
 fn divides_by_zero(written: Formula, known: Map<Text, Int>) -> Bool {
   match written {
-    :sum([only]) => divides_by_zero(only.formula, known)
-    :quotient(_, bottom) => value_of(bottom, known) == 0
-    else => false
+    :number(_) | :name(_) => false
+    :sum(addends) => addends.any(it => divides_by_zero(it.formula, known))
+    :product(factors) => factors.any(it => divides_by_zero(it, known))
+    :quotient(top, bottom) =>
+      value_of(bottom, known) == 0 or divides_by_zero(top, known) or divides_by_zero(bottom, known)
+    :power(base, _) => divides_by_zero(base, known)
+  }
+}
+
+test "an answer with values is the only solution of the equations with them, or else is refused" (
+  tangle: Tangle,
+  choices: Choices,
+) {
+  values = tangle.values(choices)
+  if values.is_empty() or tangle.solution() is none { return }
+  (file, known) = (systems.with_values(tangle.file(), values), numbers_of(values))
+  is_defined = not tangle.terms().any(it => divides_by_zero(it.coefficient.formula(), known))
+  if is_defined and tangle.solution(known) is some(solution) {
+    expect_solution(of(file).valued()[values.size..], solution)
+  } else {
+    reason = {
+      _ = of(file)
+      ""
+    } catch e {
+      e.message
+    }
+
+    expect values.any((name, text) => reason.contains("{name} = {text}"))
   }
 }
 
@@ -206,21 +241,24 @@ test "each formula with the values is the Result's, and the rest is as without t
   expect_values_go_in(valued.disturbed.file(), valued.values())
 }
 
-test "a loop's values are refused just when they make its Result divide by zero" {
+test "a loop's values are refused just when they'd be refused in its equations" {
   var values = Map<Text, Text>()
   for name in ["H", "G"] { values[name] = each(systems.Value.all).text }
   expect_values_go_in("keep: e\ne = r - output/H\noutput = G*e", values)
 }
 
 test "the formulas are written just as if the values had been in the equations" (valued: Valued) {
-  var file = valued.disturbed.file()
-  for name, text in valued.values() { file = with_word_replaced(file, name, "({text})") }
-
-  direct = of(file) catch _ { return }
+  direct = of(typed_in(valued.disturbed.file(), valued.values())) catch _ { return }
   lesson = of(valued.file())
   if not valued.values().is_empty() {
     expect lesson.valued()[valued.values().size..] == direct.results
   }
+}
+
+fn typed_in(equations: Str, values: Map<Text, Text>) -> Text {
+  var file = Text(equations)
+  for name, text in values { file = with_word_replaced(file, name, "({text})") }
+  file
 }
 
 fn with_word_replaced(text: Str, word: Str, replacement: Str) -> Text {

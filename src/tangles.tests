@@ -2,7 +2,7 @@
 // 1. The model in systems.tests solves them.
 import ./formula { Formula }
 import ./reading
-import ./systems { Flow }
+import ./systems { Flow, Value }
 
 type Index = Int where 0 <= it < 4
 
@@ -32,6 +32,9 @@ pub data Row {
 }
 
 pub data Tangle { rows: [Row; 4], output: Index }
+
+// Values for the symbols of a tangle.
+pub data Choices { a: Value?, b: Value? }
 
 pub data Term { from: Text, to: Text, coefficient: Coefficient }
 
@@ -71,4 +74,13 @@ pub fn Tangle.solution(self, known: Map<Text, Int> = Map()) -> Map<Text, Int>? {
     to: it.to,
     gain: systems.value_of(it.coefficient.formula(), known),
   }))
+}
+
+// Returns the values of those symbols that the tangle has.
+pub fn Tangle.values(self, choices: Choices) -> Map<Text, Text> {
+  names = @terms().flat_map(it => it.coefficient.formula().names())
+  var values = Map<Text, Text>()
+  if names.has("a") and choices.a is some(value) { values["a"] = value.text.replace("b", "c") }
+  if names.has("b") and choices.b is some(value) { values["b"] = value.text.replace("b", "c") }
+  values
 }
