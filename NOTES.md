@@ -1,12 +1,7 @@
 # Notes
 
 ## Open questions
-- **What if my values make a formula of the Result divide by zero,** as `G = -1` does to
-  `G/(1 + G)`? The ticket doesn't say. There's no formula to give, so the file is refused, naming
-  the ratio and its values. The alternative is a handout that calls that one formula undefined.
-- **What if they only make a block or a step divide by zero?** With `J = 0`, the block `K/J` has no
-  value, but its loop's Result, `K/(J + K)`, is 1. The ticket puts the values into the Result alone,
-  so the handout gives 1. The alternative is to refuse the file.
+None.
 
 ## Rules that must always hold
 1. Every stage has the same relationship between input and output as the equations that I wrote.
@@ -28,6 +23,8 @@
 10. A file with no `values:` line has no such section, and spends no time on one.
 11. Well-formed equations are accepted just if they have a single solution, whatever their order and
     whichever signals I keep.
+12. Unless `s` has a value, each answer under "With the values" is the only solution of my equations
+    with those values.
 
 ## Other rules
 - Keeping wins over "one block". The reduction then ends at a diagram with no loops, whose only
@@ -57,6 +54,10 @@
 - A name is refused if it's given a value twice, or is given one but is a signal or is in no
   equation. So is a name inside a value that's a signal or has a value itself, and one whose value
   divides by zero. A value for a symbol that the Result lacks is fine, and so is one for `s`.
+- Values are judged against all of my equations, even one that the output doesn't need, and against
+  each coefficient as I wrote it, so `a/a` can't have `a = 0`. If `s` has a value, the others are
+  still judged, with `s` as a symbol. A refusal names the values in the formula or the loops at
+  fault, and if the Result divides by zero, that's the reason that it gives.
 - The values all go in at once, so a formula that becomes 0/0 is refused like any division by zero.
 - A sum of more than two terms is a row of circles. Each passes its total to the next with a plus.
 - An equation with a single, negative term has no circle, so its block shows the minus sign.

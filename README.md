@@ -76,6 +76,10 @@ A value is written like any coefficient, and may bring in new symbols, but it ca
 a name that has a value itself. Only a symbol in the equations can have a value, and only one. The
 file is also refused if a value divides by zero, or makes a formula of the Result do so.
 
+Values are refused too if they make a coefficient that you wrote divide by zero, or leave your
+equations with no single solution. A step's new block may divide by zero. A value for `s` is left
+out of this rule, so `s = 0` gives a steady-state gain even if there's an integrator.
+
 ## Speed
 
 Formulas are multiplied out, so many interlocked loops with many symbols get slow. A ladder of 12
@@ -111,9 +115,8 @@ reduction ends or that the checks below pass.
   doesn't reach set to zero. That those signals have to be zero is only tested.
 - Every stage has the output, and each signal on a `keep:` line that isn't an input.
 - For each formula of the Result, the fraction that's worked out for "With the values" equals that
-  formula with your values put in. That doesn't mean that your equations still have a solution with
-  those values. Refusing a name that has two values, or values that make the formula divide by zero,
-  is only tested.
+  formula with your values put in. That it's the only solution of your equations with those values
+  is only tested. So is refusing a name that has two values, or values that are impossible.
 - Adding, subtracting, multiplying and dividing coefficients is exact.
 - No file is written unless the equations were accepted. The stages that go to be drawn or printed
   are the ones that these proofs are about.
@@ -150,8 +153,8 @@ brackets, and use every spelling.
   aren't measured.
 - Fractions are in lowest terms.
 - The formulas under "With the values" are written just as the Result would be if the values were in
-  the equations, and the text before them is as it is without values. Well-formed values are refused
-  just when they make a formula of the Result divide by zero.
+  the equations, and the text before them is as it is without values. Well-formed values, apart from
+  one for `s`, are refused just when they would be if they were typed into the equations.
 - The reduction ends, at one block if nothing is kept. Well-formed equations are refused just when
   they have no single solution, in any order and whatever is kept.
 

@@ -1,6 +1,7 @@
 // Decides what the handout says: its stages, each with a diagram, a caption and formulas.
 import ./build { System }
 import ./diagram { Diagram, Use }
+import ./feasibility
 import ./formula { Formula }
 import ./meaning
 import ./reduce { Step }
@@ -94,6 +95,9 @@ pub fn of(text: Str) -> Lesson {
   // No lesson is made without the check of its answer.
   claim if succeeds { solution.verified returned some(_) }
 
+  // Nor is one made with values that haven't been checked against the equations.
+  claim if succeeds and not result.given.is_empty() { feasibility.check returned _ }
+
   parsed = source.parse(text)
   system = build.system(parsed)
   whole = system.diagram
@@ -127,6 +131,7 @@ pub fn of(text: Str) -> Lesson {
   title = parsed.title?.text else "Block diagram reduction"
   given = parsed.given
   answers: List<Answer> = if given.is_empty() { [] } else { substitution.answers(results, given) }
+  if not given.is_empty() { feasibility.check(system, given) }
   Lesson { title, symbols: system.symbols, stages, conclusion, totals, results, given, answers }
 }
 

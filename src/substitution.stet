@@ -11,7 +11,7 @@ part proofs/substitution
 pub data Answer { exact: Fraction, symbols: Symbols }
 
 // The value of each name that has one.
-type Replacements = Map<Text, Formula>
+pub type Replacements = Map<Text, Formula>
 
 // Reports whether `after` is `before`, except that each name with a value has that value.
 pub spec fn are_put_in(after: Values, before: Values, all: [Given]) -> Bool {
@@ -64,12 +64,17 @@ pub fn answers(results: [List<Formula>], all: [Given]) -> List<Answer> {
 }
 
 fn division_by_zero(ratio: Formula, written: Formula, all: [Given]) -> Mistake {
-  inside = Set.of(written.names())
-  used = all.filter(it => inside.has(it.name)).map(it => "{it.name} = {it.formula.plain()}")
-  Mistake { line: none, message: "{ratio.plain()} divides by zero with {used.join(", ")}" }
+  message = "{ratio.plain()} divides by zero with {values_in(written.names(), all)}"
+  Mistake { line: none, message }
 }
 
-fn replacements_of(all: [Given]) -> Replacements {
+// Lists the values that any of these names have, for a refusal.
+pub fn values_in(names: [Text], all: [Given]) -> Text {
+  inside = Set.of(names)
+  all.filter(it => inside.has(it.name)).map(it => "{it.name} = {it.formula.plain()}").join(", ")
+}
+
+pub fn replacements_of(all: [Given]) -> Replacements {
   claim are_replacements(result, all)
 
   var replacements = Replacements()
@@ -78,7 +83,7 @@ fn replacements_of(all: [Given]) -> Replacements {
   replacements
 }
 
-fn replaced(written: Formula, replacements: Replacements) -> Formula {
+pub fn replaced(written: Formula, replacements: Replacements) -> Formula {
   claim is_replaced(result, written, replacements)
 
   match written {

@@ -14,7 +14,7 @@ pub type Symbols { names: List<Text>, numbers: Map<Text, Size> }
   claim every name, number in @numbers { @names.get(number) == name }
 
 // The Laplace variable ends a product, and a sum is arranged by its falling powers.
-const laplace = "s"
+pub const laplace = "s"
 
 pub fn Symbols.new(names: [Text]) -> Symbols {
   // Sizes break ties between stems, so that G2 comes before G10.
