@@ -1,6 +1,7 @@
 #!/usr/bin/env python3
 # Runs textbook systems whose formulas are large, and gives each a limit on its time.
 import os
+import random
 import re
 import subprocess
 from xml.etree import ElementTree
@@ -17,7 +18,7 @@ def run(equations, *options):
 
 
 def results(text):
-    return [line.strip() for line in text.split("\n\n")[-1].splitlines() if re.match(r"  \w+/", line)]
+    return re.findall(r"^  (\w+/.*)", text.split("\n\n")[-1], re.MULTILINE)
 
 
 def masses(count):
@@ -53,3 +54,45 @@ for equations in [rod(80), MOTOR, masses(6), masses(7)]:
     answers = results(run(equations, "--text"))
     spoken = [each.get("aria-label") for each in ElementTree.fromstring(run(equations)).iter()]
     assert answers and [each for each in spoken if each][-len(answers) :] == answers
+
+
+# Each of these draws equations with named blocks, and what goes in each block.
+def drawn_rod(draw):
+    equations = rod(draw.randint(50, 80)).replace("k/s", "A")
+    return equations, {"A": draw.choice(["k/s", "1/(R*C*s)", "k/(h^2*s)", "c^2/s^2", "2*k/s"])}
+
+
+def drawn_masses(draw):
+    equations = re.sub(r"1/\(m(\d)\*s\^2\)", r"P\1", masses(6))
+    equations = re.sub(r"\(k(\d)\+c\d\*s\)", r"Z\1", equations)
+    blocks = {}
+    for i in range(1, 7):
+        blocks[f"P{i}"] = draw.choice([f"1/(m{i}*s^2)", f"1/(J{i}*s)"])
+        blocks[f"Z{i}"] = draw.choice([f"k{i} + c{i}*s", f"k{i}/s + c{i}", f"k{i}"])
+    return equations, blocks
+
+
+def drawn_cascade(draw):
+    lines, blocks = ["input: u4", "output: y3", "y0 = u1"], {}
+    for i in range(1, 4):
+        lines += [f"u{i} = C{i}*(u{i + 1} - H{i}*y{i})", f"y{i} = P{i}*y{i - 1}"]
+        blocks[f"C{i}"] = draw.choice([f"K{i} + I{i}/s", f"K{i} + I{i}/s + D{i}*s/(N{i}*s + 1)"])
+        blocks[f"H{i}"] = f"1/(t{i}*s + 1)"
+        blocks[f"P{i}"] = draw.choice([f"w{i}^2/(s^2 + 2*z{i}*w{i}*s + w{i}^2)", f"1/(s + a{i})"])
+    return "\n".join(lines), blocks
+
+
+# Writing the blocks out gives the formulas that `values:` does, and still takes only seconds.
+for seed in range(18):
+    draw = random.Random(seed)
+    named, blocks = [drawn_rod, drawn_masses, drawn_cascade][seed % 3](draw)
+    inner = draw.choice(re.findall(r"^(\w+) =", named, re.MULTILINE))
+    if draw.random() < 0.5:
+        named += f"\nkeep: {inner}"
+    if draw.random() < 0.5:
+        named = named.replace("input: ", "input: d, ").replace(f"\n{inner} = ", f"\n{inner} = d + ")
+
+    written = re.sub(r"\w+", lambda it: f"({blocks[it[0]]})" if it[0] in blocks else it[0], named)
+    values = "".join(f"\nvalues: {name} = {value}" for name, value in blocks.items())
+    answers = results(run(written, "--text"))
+    assert answers and answers == results(run(named + values, "--text")), written
