@@ -6,6 +6,7 @@ import ./polynomial { Polynomial, power_of }
 pub fn gcd(a: Polynomial, b: Polynomial) -> Polynomial {
   if a.is_zero() or a == b { return made_positive(b) }
   if b.is_zero() { return made_positive(a) }
+  if a == polynomial.one() or b == polynomial.one() { return polynomial.one() }
   if a.monomials.size == 1 or b.monomials.size == 1 { return common_monomial(a, b) }
 
   a_degrees = a.degrees()
@@ -33,6 +34,7 @@ pub fn cancel(dividend: Polynomial, divisor: Polynomial) -> Polynomial {
   claim every point: [Int] { divisor.at(point) * result.at(point) == dividend.at(point) }
 
   if divisor == polynomial.one() { return dividend }
+  if divisor == dividend { return polynomial.one() }
   dividend.divided_by(divisor) else panic("a common divisor divides exactly")
 }
 
@@ -68,7 +70,7 @@ fn gcd_with_linear(linear: Polynomial, other: Polynomial, symbol: Size) -> Polyn
   content = gcd_with_coefficients(polynomial.zero(), linear, symbol)
   prime = made_positive(cancel(linear, content))
   rest = gcd(content, other)
-  if other.divided_by(prime) is none { rest } else { prime.times(rest) }
+  if prime.divides(other) { prime.times(rest) } else { rest }
 }
 
 // The method of Char, Geddes and Gonnet: put a large number in place of `symbol`, take the divisor
@@ -83,9 +85,7 @@ fn gcd_by_evaluation(a: Polynomial, b: Polynomial, symbol: Size) -> Polynomial {
     base = Integer.from_int(1).shl(bits).add_int(1)
     image = gcd(evaluated(left, symbol, base), evaluated(right, symbol, base))
     guess = made_positive(without_common_number(from_digits(image, symbol, base)))
-    if left.divided_by(guess) is not none and right.divided_by(guess) is not none {
-      return guess.times(number)
-    }
+    if guess.divides(left) and guess.divides(right) { return guess.times(number) }
 
     bits += bits / 2
   }
@@ -93,7 +93,11 @@ fn gcd_by_evaluation(a: Polynomial, b: Polynomial, symbol: Size) -> Polynomial {
 
 fn common_number(value: Polynomial) -> Nat {
   var number = Nat.zero()
-  for monomial in value.monomials { number = number.gcd(monomial.coefficient.magnitude) }
+  for monomial in value.monomials {
+    number = number.gcd(monomial.coefficient.magnitude)
+    if number.to_u64() == 1 { break }
+  }
+
   number
 }
 
@@ -106,9 +110,10 @@ fn coefficient_bits(value: Polynomial) -> Int {
 }
 
 fn evaluated(value: Polynomial, symbol: Size, number: Integer) -> Polynomial {
-  var sum = polynomial.zero()
-  for power, coefficient in value.coefficients_of(symbol) {
-    sum = sum.plus(coefficient.times(polynomial.constant(number.pow(power))))
+  var sum = polynomial.zero(), raised = Integer.from_int(1), power = 0
+  for entry in value.coefficients_of(symbol).entry_list().sorted_by(it => it.key) {
+    (raised, power) = (raised.mul(number.pow(entry.key - power)), entry.key)
+    sum = sum.plus(entry.value.times(polynomial.constant(raised)))
   }
 
   sum

@@ -152,7 +152,11 @@ pub fn Polynomial.minus(self, other: Polynomial) -> Polynomial { @plus(other.neg
 pub fn Polynomial.times(self, other: Polynomial) -> Polynomial {
   claim every point: [Int] { result.at(point) == @at(point) * other.at(point) }
 
-  @times_all(other.monomials)
+  if @monomials.size < other.monomials.size {
+    other.times_all(@monomials)
+  } else {
+    @times_all(other.monomials)
+  }
 }
 
 // Halving the list keeps the sums that are merged about the same size.
@@ -196,30 +200,55 @@ pub fn Polynomial.divided_by(self, divisor: Polynomial) -> Polynomial? {
   quotient
 }
 
-// The remainder is a heap, since rewriting it as a list for each monomial would be quadratic.
+pub fn Polynomial.divides(self, dividend: Polynomial) -> Bool {
+  dividend.long_division(self) is not none
+}
+
+// What a long division has yet to subtract for one `part` of its quotient: that part times each of
+// the divisor's monomials from `factor` down. `highest` is the first of those.
+data Debt { highest: Monomial, part: Size, factor: Size }
+
+// The remainder is never written out, since doing so for each monomial would be quadratic. It's the
+// first `left` monomials of the dividend, less the debts.
 fn Polynomial.long_division(self, divisor: Polynomial) -> Polynomial? {
   leading = try divisor.monomials.last()
-  lower = Polynomial { monomials: divisor.monomials[..divisor.monomials.size - 1] }.negated()
-  var remainder = Heap<Monomial>(), quotient = List<Monomial>()
-  for monomial in reverse @monomials { remainder.push(monomial, is_higher) }
-  while remainder.pop(is_higher) is some(first) {
-    var highest = first
-    while remainder.peek() is some(next) and next.powers == highest.powers {
-      highest.coefficient = highest.coefficient.add(next.coefficient)
-      _ = remainder.pop(is_higher)
+  var left = @monomials.size, debts = Heap<Debt>(), quotient = List<Monomial>()
+  while left > 0 or not debts.is_empty() {
+    var highest = if debts.peek() is some(debt)
+        and (left == 0 or debt.highest.powers > @monomials[left - 1].powers) {
+      Monomial { coefficient: Integer.from_int(0), powers: debt.highest.powers }
+    } else {
+      left -= 1
+      copy @monomials[left]
+    }
+
+    while debts.peek() is some(debt) and debt.highest.powers == highest.powers {
+      highest.coefficient = highest.coefficient.sub(debt.highest.coefficient)
+      if divisor.debt_below(debt.factor, quotient, debt.part) is some(rest) {
+        debts.replace_first(rest, is_higher)
+      } else {
+        debts.pop(is_higher)
+      }
     }
 
     if highest.coefficient.is_zero() { continue }
-    part = try highest.divided_by(leading)
-    for monomial in lower.monomials { remainder.push(monomial.times(part), is_higher) }
-    quotient.push(part)
+    quotient.push(try highest.divided_by(leading))
+    if divisor.debt_below(divisor.monomials.size - 1, quotient, quotient.size - 1) is some(debt) {
+      debts.push(debt, is_higher)
+    }
   }
 
   quotient.reverse()
   Polynomial { monomials: quotient }
 }
 
-fn is_higher(a: Monomial, b: Monomial) -> Bool { a.powers > b.powers }
+// Returns what a part owes once the divisor's monomials from `paid` up have been subtracted.
+fn Polynomial.debt_below(self, paid: Size, quotient: [Monomial], part: Size) -> Debt? {
+  factor = try Size.of(paid - 1)
+  Debt { highest: quotient[part].times(@monomials[factor]), part, factor }
+}
+
+fn is_higher(a: Debt, b: Debt) -> Bool { a.highest.powers > b.highest.powers }
 
 // Returns the highest power of each symbol.
 pub fn Polynomial.degrees(self) -> Powers {

@@ -32,6 +32,16 @@ test "a division that leaves something over is refused" {
   expect x.divided_by(symbol_power(1, 1)) is none
 }
 
+test "a divisor of two monomials or more doesn't divide its multiple plus a monomial" (
+  a: Sample,
+  b: Sample,
+) {
+  (divisor, multiple) = (b.polynomial(), a.polynomial().times(b.polynomial()))
+  if divisor.monomials.size < 2 { return }
+  expect divisor.divides(multiple)
+  expect not divisor.divides(multiple.plus(symbol_power(each(0..3), each(0, 1, 5))))
+}
+
 test "the coefficients of a symbol add back up" (a: Sample) {
   symbol = each(0..4)
   var sum = zero()
