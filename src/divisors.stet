@@ -1,6 +1,7 @@
 // Greatest common divisors of polynomials, which put fractions in lowest terms.
 import big { Integer, Nat }
-import ./polynomial { Polynomial, power_of }
+import ./polynomial { Polynomial, power_of, symbols_in }
+import ./residues
 
 // Returns the greatest common divisor, with a positive coefficient on its highest monomial.
 pub fn gcd(a: Polynomial, b: Polynomial) -> Polynomial {
@@ -9,17 +10,17 @@ pub fn gcd(a: Polynomial, b: Polynomial) -> Polynomial {
   if a == polynomial.one() or b == polynomial.one() { return polynomial.one() }
   if a.monomials.size == 1 or b.monomials.size == 1 { return common_monomial(a, b) }
 
-  a_degrees = a.degrees()
-  b_degrees = b.degrees()
-  var shared_symbols = List<Size>()
-  for symbol in 0..max(a_degrees.size, b_degrees.size) {
-    // If only one side has a symbol, the divisor has to divide each of its coefficients.
-    match (power_of(a_degrees, symbol) > 0, power_of(b_degrees, symbol) > 0) {
-      (true, false) => return gcd_with_coefficients(b, a, symbol)
-      (false, true) => return gcd_with_coefficients(a, b, symbol)
-      (true, true) => shared_symbols.push(symbol)
-      (false, false) => {}
-    }
+  // Most often their only common factor is a number, or one divides the other.
+  bounds = residues.common_degrees(a, b)
+  if bounds.is_empty() { return shared_number(a, b) }
+  (a_degrees, b_degrees) = (a.degrees(), b.degrees())
+  if a_degrees == bounds and a.divides(b) { return made_positive(a) }
+  if b_degrees == bounds and b.divides(a) { return made_positive(b) }
+
+  // If the divisor lacks some of their symbols, it has to divide each coefficient of those.
+  shared_symbols = symbols_in(bounds)
+  if symbols_in(a_degrees) != shared_symbols or symbols_in(b_degrees) != shared_symbols {
+    return gcd_of_all(a.coefficients_within(bounds) + b.coefficients_within(bounds))
   }
 
   symbol = shared_symbols.min_by(it => min(a_degrees[it], b_degrees[it]))
@@ -53,12 +54,12 @@ fn common_monomial(a: Polynomial, b: Polynomial) -> Polynomial {
   polynomial.single(common_number(a).gcd(common_number(b)).to_integer(), powers)
 }
 
-// Returns the greatest divisor of `start` that divides every coefficient of `symbol` in `value`.
-fn gcd_with_coefficients(start: Polynomial, value: Polynomial, symbol: Size) -> Polynomial {
-  var divisor = copy start
-  for coefficient in value.coefficients_of(symbol).values().sorted_by(it => it.monomials.size) {
-    divisor = gcd(divisor, coefficient)
+fn gcd_of_all(take all: List<Polynomial>) -> Polynomial {
+  all.sort_by(it => it.monomials.size)
+  var divisor = made_positive(all[0])
+  for value in all[1..] {
     if divisor == polynomial.one() { break }
+    if not divisor.divides(value) { divisor = gcd(divisor, value) }
   }
 
   divisor
@@ -67,7 +68,7 @@ fn gcd_with_coefficients(start: Polynomial, value: Polynomial, symbol: Size) -> 
 // Without its factors that lack `symbol`, `linear` can't be factored. So that part divides `other`
 // either whole or not at all.
 fn gcd_with_linear(linear: Polynomial, other: Polynomial, symbol: Size) -> Polynomial {
-  content = gcd_with_coefficients(polynomial.zero(), linear, symbol)
+  content = gcd_of_all(linear.coefficients_of(symbol).values())
   prime = made_positive(cancel(linear, content))
   rest = gcd(content, other)
   if prime.divides(other) { prime.times(rest) } else { rest }
@@ -78,7 +79,7 @@ fn gcd_with_linear(linear: Polynomial, other: Polynomial, symbol: Size) -> Polyn
 // the coefficients of either side, a result that divides both is the greatest. Euclid's algorithm
 // is simpler, but its remainders grow too fast with several symbols.
 fn gcd_by_evaluation(a: Polynomial, b: Polynomial, symbol: Size) -> Polynomial {
-  number = polynomial.constant(common_number(a).gcd(common_number(b)).to_integer())
+  number = shared_number(a, b)
   (left, right) = (without_common_number(a), without_common_number(b))
   var bits = min(coefficient_bits(left), coefficient_bits(right)) + 4
   loop {
@@ -99,6 +100,10 @@ fn common_number(value: Polynomial) -> Nat {
   }
 
   number
+}
+
+fn shared_number(a: Polynomial, b: Polynomial) -> Polynomial {
+  polynomial.constant(common_number(a).gcd(common_number(b)).to_integer())
 }
 
 fn without_common_number(value: Polynomial) -> Polynomial {

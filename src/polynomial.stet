@@ -32,7 +32,12 @@ pub spec fn raised(point: [Int], powers: [Size], count: Int) -> Int {
 // Returns the power of `symbol`, which is 0 past the end of the list.
 pub fn power_of(powers: [Size], symbol: Int) -> Size { powers.get(symbol) else 0 }
 
-fn without_last_zeros(take powers: Powers) -> Powers {
+// Returns the symbols whose powers aren't 0.
+pub fn symbols_in(powers: [Size]) -> List<Size> {
+  List<Size>.filled_by(powers.size, symbol => symbol).filter(symbol => powers[symbol] > 0)
+}
+
+pub fn without_last_zeros(take powers: Powers) -> Powers {
   claim if (old powers).last() != 0 { result == old powers }
 
   while powers.last() == 0 { _ = powers.pop() }
@@ -272,6 +277,23 @@ pub fn Polynomial.coefficients_of(self, symbol: Size) -> Map<Size, Polynomial> {
   }
 
   coefficients
+}
+
+// Treats this as a polynomial in the symbols that `inner` has no power of, and returns its
+// coefficients, which have only the others.
+pub fn Polynomial.coefficients_within(self, inner: Powers) -> List<Polynomial> {
+  var coefficients = Map<Powers, Polynomial>()
+  for monomial in @monomials {
+    var inside = copy monomial.powers, outside = copy monomial.powers
+    for symbol in 0..inside.size {
+      if power_of(inner, symbol) > 0 { outside[symbol] = 0 } else { inside[symbol] = 0 }
+    }
+
+    edit coefficient = coefficients.get_or_insert(without_last_zeros(outside), zero())
+    coefficient.monomials.push(Monomial { ..monomial, powers: without_last_zeros(inside) })
+  }
+
+  coefficients.values()
 }
 
 proof fn last_zeros_are_ignored(point: [Int], powers: [Size], count: Int) {
