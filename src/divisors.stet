@@ -27,6 +27,7 @@ pub fn gcd(a: Polynomial, b: Polynomial) -> Polynomial {
     else panic("a polynomial with two monomials has a symbol")
   if a_degrees[symbol] == 1 { return gcd_with_linear(a, b, symbol) }
   if b_degrees[symbol] == 1 { return gcd_with_linear(b, a, symbol) }
+  if find_tie(a, b, shared_symbols) is some(tie) { return gcd_with_tie(a, b, tie) }
   gcd_by_evaluation(a, b, symbol)
 }
 
@@ -72,6 +73,47 @@ fn gcd_with_linear(linear: Polynomial, other: Polynomial, symbol: Size) -> Polyn
   prime = made_positive(cancel(linear, content))
   rest = gcd(content, other)
   if prime.divides(other) { prime.times(rest) } else { rest }
+}
+
+// Two symbols that only come together, as k and s do if every block is k/s. From one monomial to
+// another, the follower's power changes by `rate` times as much as the leader's.
+data Tie { leader: Size, follower: Size, rate: Int }
+
+fn find_tie(a: Polynomial, b: Polynomial, symbols: [Size]) -> Tie? {
+  for leader in symbols {
+    for follower in symbols.filter(it => it != leader) {
+      rate = rate_in(a, leader, follower) else continue
+      if rate_in(b, leader, follower) == rate { return Tie { leader, follower, rate } }
+    }
+  }
+
+  none
+}
+
+fn rate_in(value: Polynomial, leader: Size, follower: Size) -> Int? {
+  pairs = value.monomials.map(it => (power_of(it.powers, leader), power_of(it.powers, follower)))
+  (x, y) = pairs[0]
+  other = try pairs.first_where(it => it.0 != x)
+  rate = (other.1 - y) / (other.0 - x)
+  if pairs.all(it => it.1 - y == rate * (it.0 - x)) { rate } else { none }
+}
+
+// Each symbol multiplies the digits that `gcd_by_evaluation` needs by its degree. A follower can be
+// set to 1 instead, since its powers in the divisor follow from the leader's.
+fn gcd_with_tie(a: Polynomial, b: Polynomial, tie: Tie) -> Polynomial {
+  coefficients = gcd(untied(a, tie), untied(b, tie)).coefficients_of(tie.leader)
+  least = coefficients.keys().map(it => tie.rate * it).min() else panic("the divisor isn't zero")
+  var sum = polynomial.zero()
+  for power, coefficient in coefficients {
+    following = polynomial.symbol_power(tie.follower, tie.rate * power - least)
+    sum = sum.plus(coefficient.times(polynomial.symbol_power(tie.leader, power).times(following)))
+  }
+
+  made_positive(sum).times(common_monomial(a, b))
+}
+
+fn untied(value: Polynomial, tie: Tie) -> Polynomial {
+  evaluated(cancel(value, common_monomial(value, value)), tie.follower, Integer.from_int(1))
 }
 
 // The method of Char, Geddes and Gonnet: put a large number in place of `symbol`, take the divisor
