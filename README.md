@@ -82,16 +82,26 @@ out of this rule, so `s = 0` gives a steady-state gain even if there's an integr
 
 ## Speed
 
-Formulas are multiplied out, so many interlocked loops with many symbols get slow. A ladder of 12
-such stages takes under a second, and one of 16, whose answer has 1,597 terms, takes most of a
-minute. Ten tangled signals with second-order blocks can take half a minute. A chain of 400 blocks
-takes under a second. Each input is reduced by itself, so the times add, and a sum of 1,000 inputs
-takes about two seconds. Nothing limits a formula's size, so `(a + b + c + d)^1000` is accepted,
-though it's far too large to multiply out.
+A chain of seven masses, springs and dampers, each with its own symbols, takes two or three seconds,
+as text or SVG. So does a motor with three controllers. A heated rod in 80 slices takes under a
+second, and so do a chain of 400 blocks and a ladder of 16 interlocked loops. Each input is reduced
+by itself, so the times add, and a sum of 1,000 inputs takes a second or two.
 
-Values add little time, unless they bring in many symbols or high powers. With a second-order value
-for each forward block, the ladder of 12 still takes under a second. With two new symbols in each,
-its answer is over 4 MB of text, and takes about 15 seconds.
+These are still slow:
+- **Very large formulas,** since each is multiplied out. Eight masses take about 15 seconds, and
+  each further one makes the answer four times as long. Four nested PID loops around second-order
+  plants take half a minute, and five state equations with a symbol for every entry take longer.
+  Nothing limits a formula's size, so `(a + b + c + d)^1000` is accepted, though it's far too large
+  to multiply out.
+- **Keeping a signal early in a long chain of loops,** which makes the steps' blocks much larger
+  than the answer. Seven masses take half a minute with `keep: x2`, and longer with `keep: x1`.
+- **High powers of three or more symbols that don't just come as one product or ratio.** A rod of 30
+  slices with the block `k/(s + h)` takes about 10 seconds, and 13 equal masses about 20. Ten tangled
+  signals with second-order blocks can take as long. Naming the blocks, and giving them as
+  `values:`, usually helps.
+- **Values that bring in many symbols or high powers.** With `K1/(s + a1)` and so on for each forward
+  block of a ladder of 12, the answer is over 4 MB of text, and takes about five seconds. Refusing
+  values that leave no single solution takes about as long as it would with them typed in.
 
 ## How sure it is
 

@@ -8,6 +8,9 @@ import ./rational { Rational }
 // Each signal, as a multiple of the input.
 pub type Solution = Map<Text, Fraction>
 
+// A block with more monomials than this below its bar is large. This only affects the speed.
+const most_in_small_block = 16
+
 // Returns the one solution of the last stage, which has no loops, along with the signals that were
 // eliminated on the way. Returns none unless it satisfies every equation of every stage exactly.
 pub fn verified(stages: [Diagram]) -> Solution? {
@@ -15,12 +18,12 @@ pub fn verified(stages: [Diagram]) -> Solution? {
   for at, stage in reverse stages {
     solution[stage.inputs[0]] = fraction.one()
     for signal in try unsolved_in_order(stage, solution) {
-      solution[signal] = total(stage.equations[signal], solution)
+      solution[signal] = quick_total(stage.equations[signal], solution)
     }
 
     for signal, terms in stage.equations {
       was_checked = stages.get(at + 1) is some(later) and later.equations.get(signal) == terms
-      if not was_checked and total(terms, solution) != solution[signal] { return none }
+      if not was_checked and quick_total(terms, solution) != solution[signal] { return none }
     }
   }
 
@@ -77,6 +80,30 @@ fn unsolved_in_order(stage: Diagram, solution: Solution) -> List<Text>? {
 
   :sorted(order) = graph.dependency_order(unsolved, edges) else return none
   order
+}
+
+fn quick_total(terms: [Term], solution: Solution) -> Fraction {
+  if terms.size > 1 and terms.any(it => size_below(it.gain()) > most_in_small_block) {
+    total_by_shares(terms, solution)
+  } else {
+    total(terms, solution)
+  }
+}
+
+fn size_below(ratio: Fraction) -> Int { ratio.denominator.monomials.size }
+
+// The same as `total`, which would multiply each block's denominator by its signal's, only to
+// cancel it again. Signals mostly share theirs, so this takes one of them outside the sum. It
+// starts with the largest blocks, whose denominators tend to cancel once they're added.
+fn total_by_shares(terms: [Term], solution: Solution) -> Fraction {
+  ratios = terms.map(it => solution[it.from]).filter(it => not it.is_zero())
+  unit =
+    ratios.max_by(it => (size_below(it), -it.numerator.monomials.size)) else return fraction.zero()
+  shares = Map.of(terms, term => {
+    (copy term.from, solution[term.from].divided_by(unit) else panic("the unit isn't zero"))
+  })
+
+  total(terms.sorted_by(it => -size_below(it.gain())), shares).times(unit)
 }
 
 fn total(terms: [Term], solution: Solution) -> Fraction {

@@ -1,5 +1,7 @@
 import ./build
+import ./samples { Sample }
 import ./source
+import ./tangles { Tangle }
 
 // Verifies stages that are written by hand, and returns y as a multiple of r.
 fn verdict(texts: [Str]) -> Text {
@@ -23,6 +25,26 @@ test "a wrong reduction is rejected" {
 
   // The output is right, but e has changed its meaning.
   expect verdict([servo, "e = r\ny = G/(1 + G*H)*e"]) == "rejected"
+}
+
+test "so is one with large blocks" {
+  large = "(G + H + 1)^5"
+  start = "e = r - H*y\ny = e/{large}"
+  (middle, last) = ("y = r/{large} - H/{large}*y", "y = r/({large} + H)")
+  expect verdict([start, middle, last]) == verdict([last])
+  expect verdict([start, middle.replace("-", "+"), last]) == "rejected"
+}
+
+test "a total by shares is the plain total" (tangle: Tangle, ratios: [(Sample, Sample); 2]) {
+  var solution = Solution()
+  for at in 0..5 {
+    (top, bottom) = (ratios[at % 2].0.polynomial(), ratios[at / 3].1.polynomial())
+    solution["x{at}"] = fraction.whole(top).divided_by(fraction.whole(bottom)) else fraction.one()
+  }
+
+  for _, terms in build.system(source.parse(tangle.file())).diagram.equations {
+    expect total_by_shares(terms, solution) == total(terms, solution)
+  }
 }
 
 test "a response has to satisfy the whole system" {
