@@ -26,6 +26,13 @@ test "the forward path doesn't go through the sensor" {
   expect routes("e = -r - f\ny = G*e\nm = H*y + N*r\nf = F*m")[0] == "r e y"
 }
 
+test "the forward path goes through the controller, and not the feedforward" {
+  expect routes("e = r - H*v\nu = C*e + F*r\nv = P*u\ny = v + D*e")
+    == ["r e u v y", "v > e", "e > y", "r > u"]
+  expect routes("e = r - w\na = G1*e\nb = G2*a\nc = b + F*r\nw = G3*c\ny = G4*w + G5*e")[0]
+    == "r e a b c w y"
+}
+
 // Takes each order in turn.
 fn shuffled(take items: List<Text>) -> List<Text> {
   for at in 1..items.size { items.swap(at, each(0..=at)) }
