@@ -1,6 +1,7 @@
 import ./build
+import ./lesson
 import ./source
-import ./systems { Generated }
+import ./systems { Disturbed, Generated }
 
 // Lists each track's signals, with > before the one that it joins.
 fn routes(text: Str) -> List<Text> {
@@ -60,4 +61,50 @@ test "every term is on exactly one track" (generated: Generated) {
   }
 
   expect drawn.size == generated.edges().size and Set.of(drawn).size == drawn.size
+}
+
+// Tries every route that has nothing subtracted, back from the end of `route` to the first input,
+// and returns the most signals that one has.
+fn most_signals(diagram: Diagram, route: [Text]) -> Int {
+  signal = route[route.size - 1]
+  if signal == diagram.inputs[0] { return route.size }
+  terms = diagram.equations.get(signal) else return 0
+  var most = 0
+  for at, term in terms {
+    is_added = term.sign is :plus or (at == 0 and terms.all(it => it.sign is :minus))
+    if is_added and not route.has(term.from) {
+      most = max(most, most_signals(diagram, route + [term.from]))
+    }
+  }
+
+  most
+}
+
+fn expect_long_forward_path(diagram: Diagram) {
+  var route: List<Text> = [diagram.inputs[0]]
+  for link in of(diagram)[0].links {
+    expect diagram.term(link).from == route.last() and not route.has(link.reader)
+    route.push(link.reader)
+  }
+
+  expect route.last() == diagram.output and route.size >= most_signals(diagram, [diagram.output])
+}
+
+test "in every stage, no route with nothing subtracted has more signals than the forward path" (
+  disturbed: Disturbed,
+) {
+  taught = lesson.of(each(disturbed.system.file(), disturbed.file())) catch _ { return }
+  for stage in taught.stages { expect_long_forward_path(stage.diagram) }
+}
+
+type Number = Int where 0 <= it < 12
+
+test "nor in a tangle of 12 signals" (extras: [(Number, Number, Bool); 24], output: Number) {
+  var text = "input: x0\noutput: x{max(output, 1)}\n"
+  for number in 1..12 {
+    terms = extras.filter(it => it.0 == number).map(it => "{if it.2 { "-" } else { "+" }} x{it.1}")
+    text.add("x{number} = {terms.join(" ")} + x{number / 2}\n")
+  }
+
+  expect_long_forward_path(build.system(source.parse(text)).diagram)
 }
