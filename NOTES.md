@@ -13,7 +13,8 @@ None.
 4. Every input of a summing circle carries the sign from its equation.
 5. The picture says what the equations say: each wire joins the right things, and nothing is drawn
    over anything else.
-6. The forward path is one straight line, with its feedback loops nested beneath it.
+6. The forward path is one straight line, with its feedback loops nested beneath it. Within the
+   limit in README.md, it never has fewer signals than a route with nothing subtracted.
 7. Equations that can't be drawn or reduced are refused with a reason, and no handout is written.
    That includes a file in which just one part can't be reduced.
 8. The responses add up. For any values of all the inputs together, each input times its formula in
@@ -70,9 +71,11 @@ None.
 - A block has a dashed outline if the next step combines, moves or drops it. A picture that no step
   follows directly has none.
 - A signal that nothing reads is drawn, and then dropped unless it's kept.
-- The forward path is the route with the most signals, avoiding terms that are subtracted from
-  others. Feedforward paths go above it, unless branches connect them to feedback or to a dead end
-  beneath it. No wire crosses the forward path. Where other wires have to cross, the level one hops.
+- The forward path avoids terms that are subtracted from others. A lone negative term isn't one, and
+  nor is the first in a sum that has only minus signs.
+- Feedforward paths go above the forward path, unless branches connect them to feedback or to a dead
+  end beneath it. No wire crosses the forward path. Where other wires have to cross, the level one
+  hops.
 - Symbols commute, so blocks can't be matrices. `s` is only special in how a formula is arranged.
 - `G_1` and `G1` are the same name. `equals`, `plus`, `minus`, `times` and `over` can't be names.
 - A loop with a gain of exactly 1 isn't closed until an outer loop has changed its gain. If each

@@ -40,6 +40,11 @@ Symbols work as well as words, and a coefficient can be any ratio of polynomials
 Each step combines two blocks in series, combines two in parallel or closes a loop. When none of
 those fits, it eliminates an inner signal.
 
+In each picture, the straight forward path has at least as many signals as any route with nothing
+subtracted. The search for that route stops after 6,000 partial routes, and takes the best so far.
+That's always enough for 12 signals, counting the input and each sum in brackets, and for far more
+unless many loops with plus signs interlock.
+
 ## Disturbances and noise
 
 `input:` can list several names, as in examples/disturbance.txt:
@@ -156,6 +161,8 @@ brackets, and use every spelling.
   that can be seen in the SVG, and solve what they find.
 - The forward path is straight, and every loop leads back beneath it. Wires hop where they cross.
   A further input that's read once, on the forward path, comes down into its circle.
+- No route with nothing subtracted has more signals than the forward path. That's also tried on
+  tangles of 12 signals.
 - A block is outlined if the next step uses it, and not if it's left alone.
 - Nothing overlaps or runs off the page, except that a dashed outline crosses its block's wires. The
   tests use the program's own table of letter widths. For Latin, Greek and Cyrillic names, that's
@@ -169,7 +176,6 @@ brackets, and use every spelling.
   they have no single solution, in any order and whatever is kept.
 
 The wording of the captions, the refusals of inputs and of names in values, the names that new
-blocks and sums avoid, which blocks are colored and which route is the forward path have only a few
-examples. A script tests that the equations' own file is never overwritten.
+blocks and sums avoid, and which blocks are colored have only a few examples. A script tests that the equations' own file is never overwritten.
 
 NOTES.md has the open questions and the smaller rules.

@@ -3,6 +3,7 @@
 // from another input.
 import graph
 import ./diagram { Diagram, Term, Use }
+import ./routes
 
 pub data Track {
   source: Text,
@@ -68,6 +69,32 @@ fn Survey.add_branches(edit self, diagram: Diagram, all_uses: Uses, take waiting
 // Returns a path from the first input to the output that has many signals. It avoids terms that are
 // subtracted from others, since those are usually feedback.
 fn forward_path(diagram: Diagram, all_uses: Uses) -> List<Use> {
+  path = downstream_path(diagram, all_uses)
+  longer_path(diagram, all_uses, path.size) else path
+}
+
+// Returns the longest path that has nothing subtracted, if it has more than `to_beat` terms.
+fn longer_path(diagram: Diagram, all_uses: Uses, to_beat: Int) -> List<Use>? {
+  signals = all_uses.keys()
+  var numbers = Map<Text, Size>()
+  for number, signal in signals { numbers[signal] = number }
+  added = all_uses.values().map(listed => {
+    listed.filter(it => not is_subtracted(diagram.equations[it.reader], it.at))
+  })
+
+  ahead = graph.Graph.of_lists(added.map(listed => listed.map(it => Int(numbers[it.reader]))))
+  var from = numbers[diagram.inputs[0]], path = List<Use>()
+  for to in try routes.longest(ahead, from, numbers[diagram.output], to_beat) {
+    path.push(added[from].first_where(it => it.reader == signals[to]) else panic("it's an edge"))
+    from = to
+  }
+
+  path
+}
+
+// Returns the best path that follows `flow_order`. That's only a guess at which way the signals of
+// a loop flow, so it can miss a longer one.
+fn downstream_path(diagram: Diagram, all_uses: Uses) -> List<Use> {
   order = flow_order(diagram, all_uses)
   var best = Map<Text, (Int, Use?)>()
   best[diagram.inputs[0]] = (0, none)

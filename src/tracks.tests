@@ -4,7 +4,7 @@ import ./source
 import ./systems { Disturbed, Generated }
 
 // Lists each track's signals, with > before the one that it joins.
-fn routes(text: Str) -> List<Text> {
+fn signals_on(text: Str) -> List<Text> {
   of(build.system(source.parse("input: r\noutput: y\n{text}")).diagram).map(track => {
     signals = [track.source] + track.links.map(it => it.reader)
     if track.join is some(join) { "{signals.join(" ")} > {join.reader}" } else { signals.join(" ") }
@@ -12,25 +12,25 @@ fn routes(text: Str) -> List<Text> {
 }
 
 test "a feedback path with several blocks is one track" {
-  expect routes("e = r - f\ny = G*e\nm = H*y\nf = F*m") == ["r e y", "y m f > e"]
+  expect signals_on("e = r - f\ny = G*e\nm = H*y\nf = F*m") == ["r e y", "y m f > e"]
 }
 
 test "the forward path doesn't take a short cut, whatever the order of the equations" {
   lines: List<Text> = ["a = r - H*c", "b = G1*a", "c = F*r + G2*b", "y = G3*c"]
-  expect routes(lines.join("\n")) == ["r a b c y", "c > a", "r > c"]
-  expect routes(lines.reversed().join("\n"))[0] == "r a b c y"
+  expect signals_on(lines.join("\n")) == ["r a b c y", "c > a", "r > c"]
+  expect signals_on(lines.reversed().join("\n"))[0] == "r a b c y"
 }
 
 test "the forward path doesn't go through the sensor" {
-  expect routes("e = r - m\ny = G*e\nm = H*y + N*r") == ["r e y", "y m > e", "r > m"]
-  expect routes("e = -m + r\ny = G*e\nm = H*y + N*r") == ["r e y", "y m > e", "r > m"]
-  expect routes("e = -r - f\ny = G*e\nm = H*y + N*r\nf = F*m")[0] == "r e y"
+  expect signals_on("e = r - m\ny = G*e\nm = H*y + N*r") == ["r e y", "y m > e", "r > m"]
+  expect signals_on("e = -m + r\ny = G*e\nm = H*y + N*r") == ["r e y", "y m > e", "r > m"]
+  expect signals_on("e = -r - f\ny = G*e\nm = H*y + N*r\nf = F*m")[0] == "r e y"
 }
 
 test "the forward path goes through the controller, and not the feedforward" {
-  expect routes("e = r - H*v\nu = C*e + F*r\nv = P*u\ny = v + D*e")
+  expect signals_on("e = r - H*v\nu = C*e + F*r\nv = P*u\ny = v + D*e")
     == ["r e u v y", "v > e", "e > y", "r > u"]
-  expect routes("e = r - w\na = G1*e\nb = G2*a\nc = b + F*r\nw = G3*c\ny = G4*w + G5*e")[0]
+  expect signals_on("e = r - w\na = G1*e\nb = G2*a\nc = b + F*r\nw = G3*c\ny = G4*w + G5*e")[0]
     == "r e a b c w y"
 }
 
@@ -44,11 +44,11 @@ test "the forward path is the same in whatever order the terms are written" {
   error = shuffled(["+ r", "- m", "- F*y"]).join(" ")
   drive = shuffled(["+ K*e", "- L*m"]).join(" ")
   sensor = shuffled(["+ H*y", "+ N*r"]).join(" ")
-  expect routes("e = {error}\nu = {drive}\ny = G*u\nm = {sensor}")[0] == "r e u y"
+  expect signals_on("e = {error}\nu = {drive}\ny = G*u\nm = {sensor}")[0] == "r e u y"
 }
 
 test "the longest loop gets a shared sensor, and a meter just ends" {
-  expect routes("e = r - m\nu = K*e - m\ny = G*u\nm = H*y\nmeter = M*m")
+  expect signals_on("e = r - m\nu = K*e - m\ny = G*u\nm = H*y\nmeter = M*m")
     == ["r e u y", "y m > e", "m > u", "m meter"]
 }
 
@@ -107,4 +107,22 @@ test "nor in a tangle of 12 signals" (extras: [(Number, Number, Bool); 24], outp
   }
 
   expect_long_forward_path(build.system(source.parse(text)).diagram)
+}
+
+test "a long row of small tangles is still compared in full" {
+  var text = "v0 = r\ny = v40\n"
+  for at in 1..=40 {
+    before = "v{at - 1}"
+    text.add("e{at} = {before} - H*w{at}\nu{at} = C*e{at} + F*{before}\n")
+    text.add("w{at} = P*u{at} + Q*v{at}\nv{at} = w{at} + D*e{at}\n")
+  }
+
+  expect signals_on(text)[0].words().count() == 3 + 4 * 40
+}
+
+test "a diagram that's too tangled to compare still gets a long route" {
+  // Each a reads every b and each b every a, so a route has to take turns, and leave some b out.
+  (a, b) = (List.filled_by(12, at => "a{at}"), List.filled_by(20, at => "b{at}"))
+  lines = a.map(it => "{it} = r + {b.join(" + ")}") + b.map(it => "{it} = {a.join(" + ")}")
+  expect signals_on("y = {b.join(" + ")}\n{lines.join("\n")}")[0].words().count() == 2 + 2 * 12
 }
