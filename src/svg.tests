@@ -1,6 +1,5 @@
 // Reads SVG into the shapes that a viewer would show, in page coordinates. It ignores classes, and
 // panics at any element or attribute that it doesn't know, since that might hide or move a shape.
-import ./typeset
 
 pub data Point { x: F64, y: F64 }
 pub data Area { left: F64, top: F64, right: F64, bottom: F64 }
@@ -96,6 +95,7 @@ type Attributes = Map<Text, Text>
 const known_attributes = """
   class role aria-label xmlns viewBox transform x y width height rx cx cy r d fill stroke stroke-width
   stroke-dasharray font-family font-size font-style font-weight text-anchor baseline-shift
+  textLength lengthAdjust
   """
 
 // Returns the shapes in the order that they're painted.
@@ -175,12 +175,13 @@ fn Context.entered(self, attributes: Attributes, position: Int) -> Context {
 
 fn Context.point(self, x: F64, y: F64) -> Point { Point { x: @origin.x + x, y: @origin.y + y } }
 
-// No font is at hand, so this has to trust the program's table of widths.
+// The viewer's font could be any, so unless a text is fitted to a length, it's a whole em a letter.
 fn Context.text(self, attributes: Attributes, words: Str) -> Shape {
   size = number(attributes, "font-size")
   if size < 12.0 or @fill is not :ink { panic("{words} can't be read") }
-  (anchor, width) =
-    (@point(number(attributes, "x"), number(attributes, "y")), typeset.text_width(words, size))
+  anchor = @point(number(attributes, "x"), number(attributes, "y"))
+  is_fitted = attributes.has("textLength") and attributes.get("lengthAdjust") == "spacingAndGlyphs"
+  width = if is_fitted { number(attributes, "textLength") } else { F64(words.char_count()) * size }
   left = if @is_centered { anchor.x - width / 2.0 } else { anchor.x }
   Shape {
     figure: :text(words, anchor.y, size, attributes.get("font-style") == "italic"),

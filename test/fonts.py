@@ -58,4 +58,25 @@ def expect_clear(page, family):
         assert across < 0.25 or min(a.bottom, b.bottom) <= max(a.top, b.top), f"{a} overlaps {b}"
 
 
-expect_clear(handout((EXAMPLES / "servo.txt").read_text(encoding="utf-8")), "DejaVu Serif")
+def expect_natural(page):
+    for text in texts(page, "Liberation Serif"):
+        assert abs(text.right - text.left - text.natural) < 0.1 + text.natural / 500, text
+
+
+# In any font the text is clear, and one with the widths of Times is neither stretched nor squeezed.
+GREEK = "title: Θέση — «РЕГУЛЯТОР» #2\ninput: θ_ref, ι\noutput: ω\nошибка1 = θ_ref - ω\nω = ξ*ошибка1 + ι"
+for equations in [path.read_text(encoding="utf-8") for path in EXAMPLES.iterdir()] + [GREEK]:
+    page = handout(equations)
+    expect_natural(page)
+    for family in UPRIGHT:
+        expect_clear(page, family)
+
+# That's so for each character, whether it's in the title, a heading, a caption or a formula.
+for c in sorted(font("Liberation Serif", "Bold Italic")):
+    if c.isprintable() and c != " ":
+        name = c * 8 if c.isalpha() and c < "\u0460" and ord(c) not in range(0x180, 0x386) else "d"
+        expect_natural(handout(f"title: {c * 8}\ninput: r, {name}\noutput = r + {name}"))
+
+# Bold capitals can be too wide for the page even in Times.
+for family in UPRIGHT:
+    expect_clear(handout(f"title: {'W' * 29}\ninput: r\noutput = G*r"), family)
