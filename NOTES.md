@@ -12,7 +12,7 @@ None.
    input doesn't reach it, it's shown as zero. An input is only in the first stage and its own part.
 4. Every input of a summing circle carries the sign from its equation.
 5. The picture says what the equations say: each wire joins the right things, and nothing is drawn
-   over anything else.
+   over anything else. No text overlaps or is cut off, whichever serif font the browser uses.
 6. The forward path is one straight line, with its feedback loops nested beneath it. Within the
    limit in README.md, it never has fewer signals than a route with nothing subtracted.
 7. Equations that can't be drawn or reduced are refused with a reason, and no handout is written.
@@ -84,6 +84,9 @@ None.
 - A power can't be above 1,000, with nested powers multiplied. Brackets can't nest about 200 deep,
   and nor can divisions, as in `a/b/c`. Nothing else limits a formula's size. Each value is a
   formula of its own, so its powers aren't multiplied by those of its name.
+- Every text is squeezed or stretched to the width that it has in Times. For a script other than
+  Latin, Greek or Cyrillic, that's a guess: half the font size a letter, or all of it for Chinese,
+  Japanese and Korean.
 - A formula, a title or a name that has nowhere to break widens the page.
 - The handout is never saved over the file of equations, whether that's named or comes by `<`.
   Through a pipe, the program can't tell which file they came from.

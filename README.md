@@ -164,10 +164,10 @@ brackets, and use every spelling.
 - No route with nothing subtracted has more signals than the forward path. That's also tried on
   tangles of 12 signals.
 - A block is outlined if the next step uses it, and not if it's left alone.
-- Nothing overlaps or runs off the page, except that a dashed outline crosses its block's wires. The
-  tests use the program's own table of letter widths. For Latin, Greek and Cyrillic names, that's
-  checked against Liberation Serif. Other scripts, other fonts and the bold title and headings
-  aren't measured.
+- Nothing overlaps or runs off the page, except that a dashed outline crosses its block's wires.
+  That's in any font, since the SVG fits each text to its width in Times. The tests take the letters'
+  heights to be about those of Times. Latin, Greek and Cyrillic widths are checked against Liberation
+  Serif, without its kerning, and the examples are also set in DejaVu Serif.
 - Fractions are in lowest terms.
 - The formulas under "With the values" are written just as the Result would be if the values were in
   the equations, and the text before them is as it is without values. Well-formed values, apart from

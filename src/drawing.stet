@@ -2,6 +2,7 @@
 import markup
 import ./diagram { Diagram, Use }
 import ./scene { Box, Circle, Point, Scene, Wire, Writing }
+import ./times
 import ./typeset { Mark, Setting }
 
 pub const ink = "#1d2530"
@@ -29,7 +30,9 @@ fn mark(drawn: Mark) -> Html {
   match drawn {
     :glyphs(center, y, size, is_italic, text) => {
       style = if is_italic { "italic" } else { "normal" }
-      "<text x='{px(center)}' y='{px(y)}' font-size='{px(size)}' font-style='{style}'>{text}</text>"
+      natural = times.width(text, size, if is_italic { :italic } else { :upright })
+      length = px(min(natural, typeset.text_width(text, size)))
+      "<text x='{px(center)}' y='{px(y)}' font-size='{px(size)}' font-style='{style}' textLength='{length}' lengthAdjust='spacingAndGlyphs'>{text}</text>"
     }
     :bar(left, y, width) =>
       "<rect x='{px(left)}' y='{px(y - 0.5)}' width='{px(width)}' height='1'/>"
@@ -107,7 +110,8 @@ fn box(block: Box, role: Role, is_next: Bool) -> Html {
 
 fn circle(sum: Circle) -> Html {
   signs = sum.signs.map(it => {
-    sign: Html = "<text class='sign' x='{px(it.center.x)}' y='{px(it.center.y + 6.0)}' font-size='18' font-weight='bold' text-anchor='middle'>{it.sign.glyph}</text>"
+    length = px(times.width(it.sign.glyph, 18.0, :bold))
+    sign: Html = "<text class='sign' x='{px(it.center.x)}' y='{px(it.center.y + 6.0)}' font-size='18' font-weight='bold' text-anchor='middle' textLength='{length}' lengthAdjust='spacingAndGlyphs'>{it.sign.glyph}</text>"
     sign
   })
 

@@ -4,6 +4,7 @@ import unicode/wrapping
 import ./drawing { px }
 import ./lesson { Identity, Lesson, Stage }
 import ./scene { Point, Scene }
+import ./times
 import ./typeset
 
 const margin = 44.0
@@ -53,9 +54,17 @@ fn Page.rows_of(edit self, text: Str, size: F64) -> List<Text> {
   rows
 }
 
+// A row of wide capitals can be longer than `row_width` says, so it's squeezed to stay on the page.
+fn Page.length_for(self, natural: F64) -> Text {
+  px(min(natural, max(@width, @right) + margin - 4.0))
+}
+
 fn Page.add_title(edit self, title: Str) {
   for row in @rows_of(title, 28.0) {
-    @parts.push("<text y='{px(@y + 22.0)}' font-size='28' font-weight='bold'>{row}</text>\n")
+    length = @length_for(times.width(row, 28.0, :bold))
+    @parts.push(
+      "<text y='{px(@y + 22.0)}' font-size='28' font-weight='bold' textLength='{length}' lengthAdjust='spacingAndGlyphs'>{row}</text>\n"
+    )
     @y += 34.0
   }
 }
@@ -83,8 +92,9 @@ fn Page.add_legend(edit self, taught: Lesson) {
 
 // Returns where the next key starts.
 fn Page.add_key(edit self, x: F64, y: F64, meaning: Str) -> F64 {
+  length = px(times.width(meaning, 14.0, :upright))
   @parts.push(
-    "<text x='{px(x + 30.0)}' y='{px(y + 4.5)}' font-size='14' fill='{muted}'>{meaning}</text>\n"
+    "<text x='{px(x + 30.0)}' y='{px(y + 4.5)}' font-size='14' fill='{muted}' textLength='{length}' lengthAdjust='spacingAndGlyphs'>{meaning}</text>\n"
   )
   x + 56.0 + typeset.text_width(meaning, 14.0)
 }
@@ -122,29 +132,48 @@ fn Page.add_picture(edit self, drawn: Scene, picture: Html) {
 fn Page.add_heading(edit self, heading: Str, caption: Str) {
   for at, row in @rows_of(heading, 20.0) {
     @y += if at == 0 { 46.0 } else { 24.0 }
-    @parts.push("<text y='{px(@y)}' font-size='20' font-weight='bold'>{spans(row, 14.0)}</text>\n")
+    (words, width) = spans(row, 20.0, 14.0, is_bold: true)
+    @parts.push(
+      "<text y='{px(@y)}' font-size='20' font-weight='bold' textLength='{@length_for(width)}' lengthAdjust='spacingAndGlyphs'>{words}</text>\n"
+    )
   }
 
   @parts.push("<rect y='{px(@y + 7.0)}' width='{px(@width)}' height='1' fill='#c5ccd6'/>\n")
   @y += 7.0
   for row in @rows_of(caption, caption_size) {
     @y += 21.0
-    words = spans(row, 11.0)
-    @parts.push("<text y='{px(@y)}' font-size='{px(caption_size)}' fill='{muted}'>{words}</text>\n")
+    (words, width) = spans(row, caption_size, 11.0, is_bold: false)
+    @parts.push(
+      "<text y='{px(@y)}' font-size='{px(caption_size)}' fill='{muted}' textLength='{@length_for(width)}' lengthAdjust='spacingAndGlyphs'>{words}</text>\n"
+    )
   }
 }
 
-// Typesets the names that are in backticks.
-fn spans(row: Str, script_size: F64) -> List<Html> {
-  var all = List<Html>()
-  for at, text in row.split('`').list() { all.push(span(text, is_name: at % 2 == 1, script_size)) }
-  all
+// Typesets the names that are in backticks. Also returns the row's width in Times.
+fn spans(row: Str, size: F64, script_size: F64, is_bold: Bool) -> (List<Html>, F64) {
+  (upright, italic): (times.Face, times.Face) = if is_bold {
+    (:bold, :bold_italic)
+  } else {
+    (:upright, :italic)
+  }
+
+  var all = List<Html>(), width = 0.0
+  for at, text in row.split('`').list() {
+    if at % 2 == 0 {
+      all.push("{text}")
+      width += times.width(text, size, upright)
+    } else {
+      name = typeset.Name.new(text)
+      all.push(name_span(name, script_size))
+      width += times.width("{name.base}{name.primes}", size, italic)
+      width += times.width(name.subscript, script_size, italic)
+    }
+  }
+
+  (all, width)
 }
 
-fn span(text: Str, is_name: Bool, script_size: F64) -> Html {
-  if not is_name { return "{text}" }
-
-  name = typeset.Name.new(text)
+fn name_span(name: typeset.Name, script_size: F64) -> Html {
   subscript: Html = if name.subscript.is_empty() {
     ""
   } else {
