@@ -151,7 +151,7 @@ reduction ends or that the checks below pass.
 
 **Only tested**, on examples, on generated formulas, and on generated systems that a separate
 numeric solver also solves. Those have six signals, up to three inputs and up to two sums in
-brackets, and use every spelling.
+brackets, and use every spelling. Others have four signals that may all read each other.
 - The equations are read as they're written, and the right input is found if none is named.
 - Every printed formula is true, including each new block's rule and the result. The tests read the
   plain text, and read the SVG's letters, bars and brackets by their positions.
