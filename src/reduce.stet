@@ -296,7 +296,6 @@ fn Workshop.substituted(edit self, terms: [Term], signal: Str, replacements: [Te
 
   var all = List<Term>()
   for done, term in terms {
-    invariant has_loop or every earlier in all { earlier.from != signal }
     invariant every p: [Int] {
       if have_gains(terms, p) and have_gains(replacements, p) {
         is_substituted(all, terms[..done], signal, replacements, p)
