@@ -59,6 +59,8 @@ None.
   each coefficient as I wrote it, so `a/a` can't have `a = 0`. If `s` has a value, the others are
   still judged, with `s` as a symbol. A refusal names the values in the formula or the loops at
   fault, and if the Result divides by zero, that's the reason that it gives.
+- A kept signal's formula is part of the Result. So a value for `s` that makes only that one divide
+  by zero, as `s = 0` does to a kept integral, is refused with the `keep:` and accepted without it.
 - The values all go in at once, so a formula that becomes 0/0 is refused like any division by zero.
 - A sum of more than two terms is a row of circles. Each passes its total to the next with a plus.
 - An equation with a single, negative term has no circle, so its block shows the minus sign.

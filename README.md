@@ -101,12 +101,12 @@ These are still slow:
 - **Keeping a signal early in a long chain of loops,** which makes the steps' blocks much larger
   than the answer. Seven masses take half a minute with `keep: x2`, and longer with `keep: x1`.
 - **High powers of three or more symbols that don't just come as one product or ratio.** A rod of 30
-  slices with the block `k/(s + h)` takes about 10 seconds, and 13 equal masses about 20. Ten tangled
-  signals with second-order blocks can take as long. Naming the blocks, and giving them as
+  slices with the block `k/(s + h)` takes about 10 seconds, and 13 equal masses about 20. Ten
+  tangled signals with second-order blocks can take as long. Naming the blocks, and giving them as
   `values:`, usually helps.
-- **Values that bring in many symbols or high powers.** With `K1/(s + a1)` and so on for each forward
-  block of a ladder of 12, the answer is over 4 MB of text, and takes about five seconds. Refusing
-  values that leave no single solution takes about as long as it would with them typed in.
+- **Values that bring in many symbols or high powers.** With `K1/(s + a1)` and so on for each
+  forward block of a ladder of 12, the answer is over 4 MB of text, and takes about five seconds.
+  Refusing values that leave no single solution takes about as long as it would with them typed in.
 
 ## How sure it is
 
@@ -165,9 +165,9 @@ brackets, and use every spelling. Others have four signals that may all read eac
   tangles of 12 signals.
 - A block is outlined if the next step uses it, and not if it's left alone.
 - Nothing overlaps or runs off the page, except that a dashed outline crosses its block's wires.
-  That's in any font, since the SVG fits each text to its width in Times. The tests take the letters'
-  heights to be about those of Times. Latin, Greek and Cyrillic widths are checked against Liberation
-  Serif, without its kerning, and the examples are also set in DejaVu Serif.
+  That's in any font, since the SVG fits each text to its width in Times. The tests take the
+  letters' heights to be about those of Times. Latin, Greek and Cyrillic widths are checked against
+  Liberation Serif, without its kerning, and the examples are also set in DejaVu Serif.
 - Fractions are in lowest terms.
 - The formulas under "With the values" are written just as the Result would be if the values were in
   the equations, and the text before them is as it is without values. Well-formed values, apart from
@@ -176,6 +176,7 @@ brackets, and use every spelling. Others have four signals that may all read eac
   they have no single solution, in any order and whatever is kept.
 
 The wording of the captions, the refusals of inputs and of names in values, the names that new
-blocks and sums avoid, and which blocks are colored have only a few examples. A script tests that the equations' own file is never overwritten.
+blocks and sums avoid, and which blocks are colored have only a few examples. A script tests that
+the equations' own file is never overwritten.
 
 NOTES.md has the open questions and the smaller rules.

@@ -30,8 +30,12 @@ fn Position.open_count(self) -> Int { @is_open.count(it => it) }
 // Returns none if the open nodes don't lead from `node` to the goal.
 fn Search.position_at(self, node: Size, is_open: [Bool]) -> Position? {
   if node == @goal { return Position { node, is_open: [] } }
+
+  // allow(slow-guard): it checks a list of one node
   is_ahead = @ahead.reached_along([node], (from, to) => from != @goal and is_open[to])
   if not is_ahead[@goal] { return none }
+
+  // allow(slow-guard): so does this
   Position { node, is_open: @behind.reached_along([@goal], (_, to) => to != node and is_ahead[to]) }
 }
 

@@ -12,7 +12,7 @@ from pathlib import Path
 def font(family, style):
     """Returns a font's widths, or skips the script if this machine doesn't have it."""
     command = ["fc-list", "-f", "%{file}\n", f"{family}:style={style}:width=100"]
-    found = shutil.which("fc-list") and subprocess.run(command, capture_output=True, text=True).stdout
+    found = shutil.which("fc-list") and subprocess.check_output(command, text=True)
     if not found:
         Path(os.environ["SKIP_FILE"]).write_text(f"{family} isn't installed")
         sys.exit(0)
