@@ -29,13 +29,14 @@ Symbols work as well as words, and a coefficient can be any ratio of polynomials
     ω = K_t / (J*s + b) * i
 
 - The signals are the inputs and each name on the left of an equation. Any other name is a symbol.
-- Each term is one signal, perhaps times a coefficient. A product needs its `*` or `times`, so write
-  `G` and not `G(s)`. There are also `/` or `over`, `^` with a whole number, decimals and brackets.
+- Each term is one signal, perhaps times a coefficient, and any other term is refused. A product
+  needs its `*` or `times`, so write `G` and not `G(s)`. There are also `/` or `over`, `^` with a
+  whole number, decimals and brackets.
 - `G1` and `K_p` are drawn with subscripts.
 - Without `input:`, the input is the first name that has no equation and is a term by itself, as
   `target` is above. Without `output:`, the output is the signal called `output`.
 - `keep:` lists signals, with commas between them. The reduction then stops at a diagram with no
-  loops that still has them, and gives a formula for each.
+  loops, whose only signals are the input, the output and those, and gives a formula for each.
 
 Each step combines two blocks in series, combines two in parallel or closes a loop. When none of
 those fits, it eliminates an inner signal.
@@ -179,4 +180,4 @@ The wording of the captions, the refusals of inputs and of names in values, the 
 blocks and sums avoid, and which blocks are colored have only a few examples. A script tests that
 the equations' own file is never overwritten.
 
-NOTES.md has the open questions and the smaller rules.
+NOTES.md has the rules that must always hold, and the smaller ones.
