@@ -582,6 +582,163 @@ test "loops with a gain of 1 that feed each other are solved" with scenarios {
   expect_ending("input: r\noutput: y\n{equations}", results)
 }
 
+test "a # starts a comment, except in the title" with scenarios {
+  steps = """
+    Lab #2 # a servo
+
+    The equations
+    The input is `target`, and the output is `output`.
+      error = target - measurement
+      output = motor*error
+      measurement = sensor*output
+
+    Step 1: Close a feedback loop
+    The loop from `output` back to `error` becomes its forward gain over one minus its loop gain. The name `measurement` only labels a wire, so it is left out.
+      T1 = motor/(1 + motor*sensor)
+      output = T1*target
+
+    Result
+    The whole diagram is one block.
+      output/target = motor/(1 + motor*sensor)
+
+    """
+  equations = """
+    # Week 4
+    title: Lab #2 # a servo
+    error equals target minus measurement # the comparator
+    output equals motor times error
+    measurement equals sensor times output
+    """
+  expect_steps(equations, steps)
+}
+
+test "an inner signal is eliminated when no pattern fits" with scenarios {
+  steps = """
+    Block diagram reduction
+
+    The equations
+    The input is `r`, and the output is `y`.
+      e = r - y
+      y = G*e + F*r
+
+    Step 1: Eliminate an inner signal
+    No series, parallel or loop pattern fits, so the equation for `e` takes its place wherever it is read.
+      y = G*r - G*y + F*r
+
+    Step 2: Combine blocks in parallel
+    The two paths from `r` to `y` add, each with its sign.
+      T1 = G + F = F + G
+      y = T1*r - G*y
+
+    Step 3: Close a feedback loop
+    A loop leads from `y` back to itself, so each other path into `y` is divided by one minus the loop gain.
+      T2 = T1/(1 + G) = (F + G)/(1 + G)
+      y = T2*r
+
+    Result
+    The whole diagram is one block.
+      y/r = (F + G)/(1 + G)
+
+    """
+  expect_steps("input: r\noutput: y\ne = r - y\ny = G*e + F*r\n", steps)
+}
+
+test "an unused branch is dropped, and what's left of a sum gets a prime" with scenarios {
+  steps = """
+    Block diagram reduction
+
+    The equations
+    The input is `r`, and the output is `y`.
+      e = K1*r - y
+      y = G*e
+      m = K1*y
+
+    Step 1: Drop an unused branch
+    Nothing reads `m`, so it has no effect on the output.
+      y = G*e
+
+    Step 2: Close a feedback loop
+    The loop from `y` back to `e` becomes its forward gain over one minus its loop gain. What is left of `e` is called `e′`.
+      T1 = G/(1 + G)
+      y = T1*e′
+      e′ = K1*r
+
+    Step 3: Combine blocks in series
+    The blocks on each side of `e′` multiply.
+      T2 = K1*T1 = G*K1/(1 + G)
+      y = T2*r
+
+    Result
+    The whole diagram is one block.
+      y/r = G*K1/(1 + G)
+
+    """
+  expect_steps("input: r\noutput: y\ne = K_1×r − y\ny = G·e\nm = K1*y\n", steps)
+}
+
+test "s = 0 gives a kept error's steady state too" with scenarios {
+  steps = """
+    Block diagram reduction
+
+    The equations
+    The input is `r`, and the output is `y`. Every step keeps `e`.
+      e = r - y
+      y = (K/s)*e
+
+    Step 1: Move a branch point
+    No pattern fits, and `y` cannot be eliminated. It stays, but its equation takes its place in `e`.
+      e = r - (K/s)*e
+
+    Step 2: Close a feedback loop
+    A loop leads from `e` back to itself, so each other path into `e` is divided by one minus the loop gain.
+      T1 = 1/(1 + K/s) = s/(s + K)
+      e = T1*r
+
+    Result
+    No loops remain. The diagram stops short of one block, to keep `e`.
+      y/r = K/(s + K)
+      e/r = s/(s + K)
+
+    With the values
+    The Result, with these values put in.
+      s = 0
+      y/r = 1
+      e/r = 0
+
+    """
+  expect_steps("input: r\noutput: y\nkeep: e\ne = r - y\ny = K/s*e\nvalues: s = 0\n", steps)
+}
+
+test "s = 0 is refused with a kept integral, and accepted without the keep" with scenarios {
+  equations = "input: r\noutput: y\ny = K/(s + 1)*r\nangle = y/s\nvalues: s = 0\n"
+  expect_refusal("keep: angle\n{equations}", "angle/r divides by zero with s = 0")
+  expect_ending(equations, "  s = 0\n  y/r = K\n")
+}
+
+test "values that make a loop's gain 1 are refused by the Result's formula" with scenarios {
+  expect_refusal(
+    "input: r\noutput: y\ne = r - H*y\ny = G*e\nvalues: G = -2, H = 0.5\n",
+    "y/r divides by zero with G = -2, H = 0.5",
+  )
+}
+
+test "G(s) is refused, since a product needs its *" with scenarios {
+  expect_refusal(
+    "input: r\noutput: y\ne = r - y\ny = G(s)*e\n",
+    "line 4: column 6: expected the end of the line (a product needs a *)",
+  )
+}
+
+test "the equations aren't overwritten by their handout" with scenarios {
+  equations = "input: r\noutput: y\ne = r - y\ny = G*e\n"
+  with_tool(() => {
+    write_file("loop.txt", equations)
+    expect run_command("loop.txt -o loop.txt")
+      == refusal(2, "the handout would overwrite the equations")
+    expect read_file("loop.txt") == equations
+  })
+}
+
 test "whatever fails, the handout is the old one or the new one" with scenarios {
   with_tool(() => check_all_or_nothing("servo -o old"))
 }
