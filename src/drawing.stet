@@ -2,8 +2,8 @@
 import markup
 import ./diagram { Diagram, Use }
 import ./scene { Box, Circle, Point, Scene, Wire, Writing }
-import ./times
 import ./typeset { Mark, Setting }
+import ./widths
 
 pub const ink = "#1d2530"
 const kept_color = "#0b7a53"
@@ -30,8 +30,7 @@ fn mark(drawn: Mark) -> Html {
   match drawn {
     :glyphs(center, y, size, is_italic, text) => {
       style = if is_italic { "italic" } else { "normal" }
-      natural = times.width(text, size, if is_italic { :italic } else { :upright })
-      length = px(min(natural, typeset.text_width(text, size)))
+      length = px(widths.length_in_room(text, size, if is_italic { :italic } else { :upright }))
       "<text x='{px(center)}' y='{px(y)}' font-size='{px(size)}' font-style='{style}' textLength='{length}' lengthAdjust='spacingAndGlyphs'>{text}</text>"
     }
     :bar(left, y, width) =>
@@ -110,7 +109,7 @@ fn box(block: Box, role: Role, is_next: Bool) -> Html {
 
 fn circle(sum: Circle) -> Html {
   signs = sum.signs.map(it => {
-    length = px(times.width(it.sign.glyph, 18.0, :bold))
+    length = px(widths.length(it.sign.glyph, 18.0, :bold))
     sign: Html = "<text class='sign' x='{px(it.center.x)}' y='{px(it.center.y + 6.0)}' font-size='18' font-weight='bold' text-anchor='middle' textLength='{length}' lengthAdjust='spacingAndGlyphs'>{it.sign.glyph}</text>"
     sign
   })

@@ -4,8 +4,8 @@ import unicode/wrapping
 import ./drawing { px }
 import ./lesson { Identity, Lesson, Stage }
 import ./scene { Point, Scene }
-import ./times
 import ./typeset
+import ./widths
 
 const margin = 44.0
 const least_width = 760.0  // of the text, which a wider diagram stretches
@@ -44,24 +44,25 @@ pub fn svg(taught: Lesson) -> Text {
   document.xml()
 }
 
-// Upright and bold letters are a little wider than the italics that typeset measures.
-fn row_width(text: Str, size: F64) -> F64 { 1.1 * typeset.text_width(text.replace("`", ""), size) }
+// The backticks around a name aren't drawn.
+fn row_room(row: Str, size: F64) -> F64 { widths.prose_room(row.replace("`", ""), size) }
 
 // A word with nowhere to break widens the page, so that it isn't cut off.
 fn Page.rows_of(edit self, text: Str, size: F64) -> List<Text> {
-  rows = wrapping.at_spaces(text, @width, word => row_width(word, size))
-  for row in rows { @right = max(@right, row_width(row, size).floor()) }
+  rows = wrapping.at_spaces(text, @width, word => row_room(word, size))
+  for row in rows { @right = max(@right, row_room(row, size).floor()) }
   rows
 }
 
-// A row of wide capitals can be longer than `row_width` says, so it's squeezed to stay on the page.
-fn Page.length_for(self, natural: F64) -> Text {
-  px(min(natural, max(@width, @right) + margin - 4.0))
+// A row of wide capitals can be longer than its room. It may run into the margin, and is only
+// squeezed to stay on the page.
+fn Page.length_on_page(self, length: F64) -> Text {
+  px(min(length, max(@width, @right) + margin - 4.0))
 }
 
 fn Page.add_title(edit self, title: Str) {
   for row in @rows_of(title, 28.0) {
-    length = @length_for(times.width(row, 28.0, :bold))
+    length = @length_on_page(widths.length(row, 28.0, :bold))
     @parts.push(
       "<text y='{px(@y + 22.0)}' font-size='28' font-weight='bold' textLength='{length}' lengthAdjust='spacingAndGlyphs'>{row}</text>\n"
     )
@@ -92,11 +93,11 @@ fn Page.add_legend(edit self, taught: Lesson) {
 
 // Returns where the next key starts.
 fn Page.add_key(edit self, x: F64, y: F64, meaning: Str) -> F64 {
-  length = px(times.width(meaning, 14.0, :upright))
+  length = px(widths.length(meaning, 14.0, :upright))
   @parts.push(
     "<text x='{px(x + 30.0)}' y='{px(y + 4.5)}' font-size='14' fill='{muted}' textLength='{length}' lengthAdjust='spacingAndGlyphs'>{meaning}</text>\n"
   )
-  x + 56.0 + typeset.text_width(meaning, 14.0)
+  x + 56.0 + widths.room(meaning, 14.0)
 }
 
 fn Page.add_stage(edit self, stage: Stage, drawn: Scene) {
@@ -132,9 +133,9 @@ fn Page.add_picture(edit self, drawn: Scene, picture: Html) {
 fn Page.add_heading(edit self, heading: Str, caption: Str) {
   for at, row in @rows_of(heading, 20.0) {
     @y += if at == 0 { 46.0 } else { 24.0 }
-    (words, width) = spans(row, 20.0, 14.0, is_bold: true)
+    (words, length) = spans(row, 20.0, 14.0, is_bold: true)
     @parts.push(
-      "<text y='{px(@y)}' font-size='20' font-weight='bold' textLength='{@length_for(width)}' lengthAdjust='spacingAndGlyphs'>{words}</text>\n"
+      "<text y='{px(@y)}' font-size='20' font-weight='bold' textLength='{@length_on_page(length)}' lengthAdjust='spacingAndGlyphs'>{words}</text>\n"
     )
   }
 
@@ -142,35 +143,35 @@ fn Page.add_heading(edit self, heading: Str, caption: Str) {
   @y += 7.0
   for row in @rows_of(caption, caption_size) {
     @y += 21.0
-    (words, width) = spans(row, caption_size, 11.0, is_bold: false)
+    (words, length) = spans(row, caption_size, 11.0, is_bold: false)
     @parts.push(
-      "<text y='{px(@y)}' font-size='{px(caption_size)}' fill='{muted}' textLength='{@length_for(width)}' lengthAdjust='spacingAndGlyphs'>{words}</text>\n"
+      "<text y='{px(@y)}' font-size='{px(caption_size)}' fill='{muted}' textLength='{@length_on_page(length)}' lengthAdjust='spacingAndGlyphs'>{words}</text>\n"
     )
   }
 }
 
-// Typesets the names that are in backticks. Also returns the row's width in Times.
+// Typesets the names that are in backticks. Also returns the row's length.
 fn spans(row: Str, size: F64, script_size: F64, is_bold: Bool) -> (List<Html>, F64) {
-  (upright, italic): (times.Face, times.Face) = if is_bold {
+  (upright, italic): (widths.Face, widths.Face) = if is_bold {
     (:bold, :bold_italic)
   } else {
     (:upright, :italic)
   }
 
-  var all = List<Html>(), width = 0.0
+  var all = List<Html>(), length = 0.0
   for at, text in row.split('`').list() {
     if at % 2 == 0 {
       all.push("{text}")
-      width += times.width(text, size, upright)
+      length += widths.length(text, size, upright)
     } else {
       name = typeset.Name.new(text)
       all.push(name_span(name, script_size))
-      width += times.width("{name.base}{name.primes}", size, italic)
-      width += times.width(name.subscript, script_size, italic)
+      length += widths.length("{name.base}{name.primes}", size, italic)
+      length += widths.length(name.subscript, script_size, italic)
     }
   }
 
-  (all, width)
+  (all, length)
 }
 
 fn name_span(name: typeset.Name, script_size: F64) -> Html {

@@ -1,7 +1,7 @@
 // Sets formulas in type, with stacked fractions, subscripts and powers.
-import unicode
 import ./formula { Addend, Formula }
 import ./symbols
+import ./widths
 
 // Positions are in pixels from the left end of the baseline, with y downward.
 pub type Mark =
@@ -18,38 +18,6 @@ const font_size = 18.0
 const script_size = 12.5
 const axis = 4.6  // how far the bar of a fraction is above the baseline
 const row_gap = 7.0
-
-// The widths of A to Z and a to z in Times Italic, in thousandths of the font size.
-const capital_widths = [
-  611, 611, 667, 722, 611, 611, 722, 722, 333, 444, 667, 556, 833,
-  667, 722, 611, 722, 611, 500, 556, 722, 611, 833, 611, 556, 556,
-]
-
-const small_widths = [
-  500, 500, 444, 500, 444, 278, 500, 500, 278, 278, 444, 278, 722,
-  500, 500, 500, 500, 389, 389, 278, 500, 444, 667, 444, 444, 389,
-]
-
-// Other letters get one of a few widths, which test/letters.py checks are enough.
-fn char_width(c: Char) -> Int {
-  match c {
-    'A'..='Z' => capital_widths[Int(c) - Int('A')]
-    'a'..='z' => small_widths[Int(c) - Int('a')]
-    '0'..='9' | '_' => 500
-    ' ' | '.' | ',' | '·' | '′' => 250
-    '(' | ')' | ':' | '-' => 333
-    '+' | '−' | '=' => 564
-    'Ш' | 'Щ' | 'Ю' => 1050
-    'Æ' | 'Œ' | 'Љ' | 'Њ' | 'Ж' | 'ж' | 'Ы' => 950
-    'Ĳ' | 'Ŵ' | 'Ή' | 'Μ' | 'Φ' | 'Ђ' | 'Ћ' | 'М' | 'Ф' | 'ш' | 'щ' => 840
-    'æ' | 'œ' | 'ŵ' | 'ω' | 'ώ' | 'т' | 'ф' | 'ы' | 'ю' | 'љ' | 'њ' => 730
-    else => if unicode.char_width(c) == 2 { 1000 } else if unicode.is_upper(c) { 730 } else { 660 }
-  }
-}
-
-pub fn text_width(text: Str, size: F64) -> F64 {
-  F64(text.char_list().sum(char_width)) * size / 1000.0
-}
 
 pub fn Setting.height(self) -> F64 { @above + @below }
 
@@ -73,7 +41,7 @@ fn Setting.place(edit self, take part: Setting, left: F64, down: F64) {
 fn Setting.append(edit self, take part: Setting, down: F64 = 0.0) { @place(part, @width, down) }
 
 fn glyphs(text: Str, size: F64 = font_size, is_italic: Bool = false, margin: F64 = 0.0) -> Setting {
-  width = text_width(text, size) + 2.0 * margin
+  width = widths.room(text, size) + 2.0 * margin
   marks: List<Mark> = [:glyphs(width / 2.0, 0.0, size, is_italic, text)]
   Setting { width, above: 0.72 * size, below: 0.24 * size, marks }
 }
