@@ -20,9 +20,32 @@ const hop_radius = 5.0
 
 pub fn px(length: F64) -> Text { "{(length * 10.0).round() / 10.0}" }
 
+// The attributes of a `<text>`. One that's none is left out, so it's inherited or has its default.
+pub data Lettering {
+  class: Str? = none,
+  x: F64? = none,
+  y: F64,
+  size: F64,
+  style: Str? = none,
+  weight: Str? = none,
+  fill: Str? = none,
+  anchor: Str? = none,
+  length: F64,
+}
+
+// Every text is drawn by this, so that it has the same length in any font.
+pub fn fitted_text(words: Html, lettering: Lettering) -> Html {
+  Lettering { class, x, y, size, style, weight, fill, anchor, length } = lettering
+  "<text class='{class}' x='{x.map(px)}' y='{px(y)}' font-size='{px(size)}' font-style='{style}' font-weight='{weight}' fill='{fill}' text-anchor='{anchor}' textLength='{px(length)}' lengthAdjust='spacingAndGlyphs'>{words}</text>"
+}
+
+// Html leaves a spare space where a tag's first attribute is none, as it often is in `fitted_text`.
+pub fn xml(drawn: Html) -> Text { drawn.xml().replace("<text  ", "<text ") }
+
 // Draws a formula in the current color. `spoken` is what a screen reader says for it.
 pub fn setting(drawn: Setting, x: F64, y: F64, spoken: Str) -> Html {
-  marks = drawn.marks.map(it => mark(it))
+  var marks: Html = ""
+  for it in drawn.marks { marks.add(mark(it)) }
   "<g role='img' aria-label='{spoken}' transform='translate({px(x)} {px(y)})' text-anchor='middle'>{marks}</g>\n"
 }
 
@@ -30,8 +53,8 @@ fn mark(drawn: Mark) -> Html {
   match drawn {
     :glyphs(center, y, size, is_italic, text) => {
       style = if is_italic { "italic" } else { "normal" }
-      length = px(widths.length_in_room(text, size, if is_italic { :italic } else { :upright }))
-      "<text x='{px(center)}' y='{px(y)}' font-size='{px(size)}' font-style='{style}' textLength='{length}' lengthAdjust='spacingAndGlyphs'>{text}</text>"
+      length = widths.length_in_room(text, size, if is_italic { :italic } else { :upright })
+      fitted_text("{text}", Lettering { x: center, y, size, style, length })
     }
     :bar(left, y, width) =>
       "<rect x='{px(left)}' y='{px(y - 0.5)}' width='{px(width)}' height='1'/>"
@@ -109,9 +132,15 @@ fn box(block: Box, role: Role, is_next: Bool) -> Html {
 
 fn circle(sum: Circle) -> Html {
   signs = sum.signs.map(it => {
-    length = px(widths.length(it.sign.glyph, 18.0, :bold))
-    sign: Html = "<text class='sign' x='{px(it.center.x)}' y='{px(it.center.y + 6.0)}' font-size='18' font-weight='bold' text-anchor='middle' textLength='{length}' lengthAdjust='spacingAndGlyphs'>{it.sign.glyph}</text>"
-    sign
+    fitted_text("{it.sign.glyph}", Lettering {
+      class: "sign",
+      x: it.center.x,
+      y: it.center.y + 6.0,
+      size: 18.0,
+      weight: "bold",
+      anchor: "middle",
+      length: widths.length(it.sign.glyph, 18.0, :bold),
+    })
   })
 
   "<circle class='sum' cx='{px(sum.center.x)}' cy='{px(sum.center.y)}' r='{px(scene.radius)}' fill='#ffffff' stroke='{ink}' stroke-width='1.5'/>{signs}\n"

@@ -28,3 +28,11 @@ test "and so does each side of an identity" (left: Recipe, right: Recipe) {
   sides: List<Formula> = [:name("T1"), left.formula(), right.formula()]
   for width in [200.0, 724.0] { expect_reads_as(typeset.set_identity(sides, width), sides) }
 }
+
+test "a text has just the attributes that it's given" {
+  fit = "textLength='30' lengthAdjust='spacingAndGlyphs'>a</text>"
+  plain = Lettering { y: 2.0, size: 14.0, length: 30.0 }
+  expect xml(fitted_text("a", plain)) == "<text y='2' font-size='14' {fit}"
+  expect xml(fitted_text("a", Lettering { ..plain, class: "sign", x: 1.0, weight: "bold" }))
+    == "<text class='sign' x='1' y='2' font-size='14' font-weight='bold' {fit}"
+}

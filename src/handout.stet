@@ -1,7 +1,7 @@
 // Lays a lesson out as one SVG page.
 import markup
 import unicode/wrapping
-import ./drawing { px }
+import ./drawing { Lettering, px }
 import ./lesson { Identity, Lesson, Stage }
 import ./scene { Point, Scene }
 import ./typeset
@@ -31,17 +31,22 @@ pub fn svg(taught: Lesson) -> Text {
   page.add_result(taught, totals)
   if not taught.given.is_empty() { page.add_values(taught.valued()) }
 
-  (width, height) = (px(page.right + 2.0 * margin), px(page.y.ceil() + 2.0 * margin))
-  document: Html = """
+  page.into_file(taught.title)
+}
+
+fn Page.into_file(take self, title: Str) -> Text {
+  (width, height) = (px(@right + 2.0 * margin), px(@y.ceil() + 2.0 * margin))
+  opening: Html = """
     <svg xmlns='http://www.w3.org/2000/svg' width='{width}' height='{height}' viewBox='0 0 {width} {height}' font-family='Times New Roman, Times, Liberation Serif, serif' fill='{drawing.ink}'>
-    <title>{taught.title}</title>
+    <title>{title}</title>
     <rect width='{width}' height='{height}' fill='#ffffff'/>
     <g transform='translate({px(margin)} {px(margin)})'>
-    {page.parts}</g>
-    </svg>
 
     """
-  document.xml()
+  var file = opening.xml()
+  for part in take @parts { file.add(drawing.xml(part)) }
+  file.add("</g>\n</svg>\n")
+  file
 }
 
 // The backticks around a name aren't drawn.
@@ -56,16 +61,16 @@ fn Page.rows_of(edit self, text: Str, size: F64) -> List<Text> {
 
 // A row of wide capitals can be longer than its room. It may run into the margin, and is only
 // squeezed to stay on the page.
-fn Page.length_on_page(self, length: F64) -> Text {
-  px(min(length, max(@width, @right) + margin - 4.0))
+fn Page.length_on_page(self, length: F64) -> F64 { min(length, max(@width, @right) + margin - 4.0) }
+
+fn Page.add_text(edit self, words: Html, lettering: Lettering) {
+  @parts.push("{drawing.fitted_text(words, lettering)}\n")
 }
 
 fn Page.add_title(edit self, title: Str) {
   for row in @rows_of(title, 28.0) {
     length = @length_on_page(widths.length(row, 28.0, :bold))
-    @parts.push(
-      "<text y='{px(@y + 22.0)}' font-size='28' font-weight='bold' textLength='{length}' lengthAdjust='spacingAndGlyphs'>{row}</text>\n"
-    )
+    @add_text("{row}", Lettering { y: @y + 22.0, size: 28.0, weight: "bold", length })
     @y += 34.0
   }
 }
@@ -93,10 +98,8 @@ fn Page.add_legend(edit self, taught: Lesson) {
 
 // Returns where the next key starts.
 fn Page.add_key(edit self, x: F64, y: F64, meaning: Str) -> F64 {
-  length = px(widths.length(meaning, 14.0, :upright))
-  @parts.push(
-    "<text x='{px(x + 30.0)}' y='{px(y + 4.5)}' font-size='14' fill='{muted}' textLength='{length}' lengthAdjust='spacingAndGlyphs'>{meaning}</text>\n"
-  )
+  length = widths.length(meaning, 14.0, :upright)
+  @add_text("{meaning}", Lettering { x: x + 30.0, y: y + 4.5, size: 14.0, fill: muted, length })
   x + 56.0 + widths.room(meaning, 14.0)
 }
 
@@ -134,9 +137,12 @@ fn Page.add_heading(edit self, heading: Str, caption: Str) {
   for at, row in @rows_of(heading, 20.0) {
     @y += if at == 0 { 46.0 } else { 24.0 }
     (words, length) = spans(row, 20.0, 14.0, is_bold: true)
-    @parts.push(
-      "<text y='{px(@y)}' font-size='20' font-weight='bold' textLength='{@length_on_page(length)}' lengthAdjust='spacingAndGlyphs'>{words}</text>\n"
-    )
+    @add_text(words, Lettering {
+      y: @y,
+      size: 20.0,
+      weight: "bold",
+      length: @length_on_page(length),
+    })
   }
 
   @parts.push("<rect y='{px(@y + 7.0)}' width='{px(@width)}' height='1' fill='#c5ccd6'/>\n")
@@ -144,14 +150,17 @@ fn Page.add_heading(edit self, heading: Str, caption: Str) {
   for row in @rows_of(caption, caption_size) {
     @y += 21.0
     (words, length) = spans(row, caption_size, 11.0, is_bold: false)
-    @parts.push(
-      "<text y='{px(@y)}' font-size='{px(caption_size)}' fill='{muted}' textLength='{@length_on_page(length)}' lengthAdjust='spacingAndGlyphs'>{words}</text>\n"
-    )
+    @add_text(words, Lettering {
+      y: @y,
+      size: caption_size,
+      fill: muted,
+      length: @length_on_page(length),
+    })
   }
 }
 
 // Typesets the names that are in backticks. Also returns the row's length.
-fn spans(row: Str, size: F64, script_size: F64, is_bold: Bool) -> (List<Html>, F64) {
+fn spans(row: Str, size: F64, script_size: F64, is_bold: Bool) -> (Html, F64) {
   (upright, italic): (widths.Face, widths.Face) = if is_bold {
     (:bold, :bold_italic)
   } else {
@@ -171,7 +180,7 @@ fn spans(row: Str, size: F64, script_size: F64, is_bold: Bool) -> (List<Html>, F
     }
   }
 
-  (all, length)
+  (Html.join(all), length)
 }
 
 fn name_span(name: typeset.Name, script_size: F64) -> Html {

@@ -50,7 +50,8 @@ fn glyphs(text: Str, size: F64 = font_size, is_italic: Bool = false, margin: F64
 pub data Name { base: Text, subscript: Text, primes: Text }
 
 pub fn Name.new(text: Str) -> Name {
-  unprimed = text.replace("′", "")
+  var unprimed = text
+  while unprimed.strip_suffix("′") is some(shorter) { unprimed = shorter }
   primes = text[unprimed.size..]
   if unprimed.cut('_') is (base, some(subscript)) {
     if base.char_count() == 1 and not subscript.is_empty() {
