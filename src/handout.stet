@@ -2,7 +2,7 @@
 import markup
 import unicode/wrapping
 import ./drawing { Lettering, px }
-import ./lesson { Identity, Lesson, Stage }
+import ./lesson { Identity, Lesson, Section, Stage }
 import ./scene { Point, Scene }
 import ./typeset
 import ./widths
@@ -10,28 +10,30 @@ import ./widths
 const margin = 44.0
 const least_width = 760.0  // of the text, which a wider diagram stretches
 const muted = "#4a5563"
-const result_tint = "#fdf6e3"
+const stage_tint = "#f4f6f9"
+const section_tint = "#fdf6e3"
 const caption_size = 16.0
 
 // `y` and `right` are how far the page is filled.
 type Page { width: F64, right: F64 = 0.0, y: F64 = 0.0, parts: List<Html> = [] }
 
 pub fn svg(taught: Lesson) -> Text {
-  scenes = taught.stages.map(it => scene.of(it.diagram, taught.symbols))
-
-  // With one input, the last stage already shows the result.
-  totals = taught.totals.filter(it => it.inputs.size > 1).map(it => scene.of(it, taught.symbols))
+  closing = taught.closing()
+  stage_scenes = taught.stages.map(it => scene.of(it.diagram, taught.symbols))
+  section_scenes = closing.map(section => section.diagrams.map(it => scene.of(it, taught.symbols)))
   var page = Page { width: least_width }
-  for drawn in scenes { page.width = max(page.width, drawn.width.ceil()) }
-  for drawn in totals { page.width = max(page.width, drawn.width.ceil()) }
+  page.widen_for(stage_scenes)
+  for scenes in section_scenes { page.widen_for(scenes) }
 
   page.add_title(taught.title)
   page.add_legend(taught)
-  for at, stage in taught.stages { page.add_stage(stage, scenes[at]) }
-  page.add_result(taught, totals)
-  if not taught.given.is_empty() { page.add_values(taught.valued()) }
-
+  for at, stage in taught.stages { page.add_stage(stage, stage_scenes[at]) }
+  for at, section in closing { page.add_section(section, section_scenes[at]) }
   page.into_file(taught.title)
+}
+
+fn Page.widen_for(edit self, scenes: [Scene]) {
+  for drawn in scenes { @width = max(@width, drawn.width.ceil()) }
 }
 
 fn Page.into_file(take self, title: Str) -> Text {
@@ -106,22 +108,17 @@ fn Page.add_key(edit self, x: F64, y: F64, meaning: Str) -> F64 {
 fn Page.add_stage(edit self, stage: Stage, drawn: Scene) {
   @add_heading(stage.heading, stage.caption)
   @add_picture(drawn, drawing.picture(drawn, stage.diagram, stage.made, stage.used_next))
-  @add_identities(stage.identities, "#f4f6f9")
+  @add_identities(stage.identities, stage_tint)
 }
 
-fn Page.add_result(edit self, taught: Lesson, totals: [Scene]) {
-  @add_heading("Result", taught.conclusion)
-  for at, drawn in totals {
+fn Page.add_section(edit self, section: Section, scenes: [Scene]) {
+  @add_heading(section.heading, section.caption)
+  for at, drawn in scenes {
     if at > 0 { @y += 24.0 }
-    @add_picture(drawn, drawing.picture(drawn, taught.totals[at]))
+    @add_picture(drawn, drawing.picture(drawn, section.diagrams[at]))
   }
 
-  @add_identities(taught.results, result_tint)
-}
-
-fn Page.add_values(edit self, identities: [Identity]) {
-  @add_heading(lesson.values_heading, lesson.values_caption)
-  @add_identities(identities, result_tint)
+  @add_identities(section.identities, section_tint)
 }
 
 fn Page.add_picture(edit self, drawn: Scene, picture: Html) {

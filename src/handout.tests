@@ -496,7 +496,7 @@ test "every formula on the page is true, and nothing is drawn over it" (generate
   formulas = shapes.filter(it => it.groups.formula != 0).chunks_by(it => it.groups.formula)
   on_panels = formulas.filter(it => it[0].groups.picture == 0).map(it => marks.identity(it))
   known = generated.known_values(on_panels)
-  meant = taught.stages.flat_map(it => it.identities) + taught.results
+  meant = taught.stages.flat_map(it => it.identities) + taught.result_section().identities
   expect on_panels.map(it => it.map(side => side.names()))
     == meant.map(it => it.map(side => side.names()))
   for identity in on_panels {
@@ -590,7 +590,8 @@ test "the values are typeset after the Result, with no picture" (valued: Valued)
     .chunks_by(it => it.groups.formula)
     .map(it => marks.identity(it))
   expect shown.map(it => it.map(side => (side.names(), value_of(side, Map()))))
-    == taught.valued().map(it => it.map(side => (side.names(), value_of(side, Map()))))
+    == taught.values_section().identities
+      .map(it => it.map(side => (side.names(), value_of(side, Map()))))
 }
 
 test "a value with nowhere to break isn't cut off" {

@@ -4,11 +4,12 @@ import ./diagram { Diagram, Use }
 import ./feasibility
 import ./formula { Formula }
 import ./meaning
+import ./outcome { Outcome }
 import ./reduce { Step }
 import ./responses { Response }
 import ./solution
-import ./source { Given }
-import ./substitution { Answer }
+import ./source
+import ./substitution
 import ./symbols
 
 // Formulas that are all equal, as in T1 = G1*G2 = K/s.
@@ -23,19 +24,15 @@ pub data Stage {
   used_next: List<Use> = [],  // the terms whose blocks the next stage works on, if it's a step
 }
 
-pub data Lesson {
-  title: Text,
-  symbols: symbols.Symbols,
-  stages: List<Stage>,
-  conclusion: Text,
-  totals: List<Diagram>,    // the output, and then each kept signal, as the sum of its responses
-  results: List<Identity>,  // what each of their blocks equals
-  given: List<Given>,
-  answers: List<Answer>,  // each result with those values put in, if there are any
+// What follows the stages.
+pub data Section {
+  heading: Text,
+  caption: Text,
+  diagrams: List<Diagram>,
+  identities: List<Identity>,
 }
 
-pub const values_heading = "With the values"
-pub const values_caption = "The Result, with these values put in."
+pub data Lesson { title: Text, symbols: symbols.Symbols, stages: List<Stage>, outcome: Outcome }
 
 // Reports whether a diagram has the same relationship between its input, output and kept signals as
 // the one that opens a part.
@@ -80,23 +77,19 @@ pub fn of(text: Str) -> Lesson {
       and source.parse(text) returns written
       and build.system(written) returns built
       and responses.of(built) returns found {
-    (every signal in [built.diagram.output] + built.diagram.kept {
-      any total in result.totals { total.output == signal }
-    }) and every total in result.totals { responses.is_total(total, built.diagram, found) }
+    outcome.are_totals(result.outcome.totals, built.diagram, found)
   }
 
-  // If the file has values, each result has an answer, which is its formula with them put in.
+  // If the file has values, each ratio has an answer, which is its formula with them put in.
   claim if succeeds and source.parse(text) returns written {
-    result.given == written.given
-      and result.answers.size == (if written.given.is_empty() { 0 } else { result.results.size })
-      and every at, answer in result.answers { answer.is_for(result.results[at], written.given) }
+    result.outcome.has_values(written.given)
   }
 
   // No lesson is made without the check of its answer.
   claim if succeeds { solution.verified returned some(_) }
 
   // Nor is one made with values that haven't been checked against the equations.
-  claim if succeeds and not result.given.is_empty() { feasibility.check returned _ }
+  claim if succeeds and not result.outcome.given.is_empty() { feasibility.check returned _ }
 
   parsed = source.parse(text)
   system = build.system(parsed)
@@ -113,34 +106,15 @@ pub fn of(text: Str) -> Lesson {
     }
   }
 
-  others = whole.kept.filter(it => it != whole.output)
-  totals = ([whole.output] + others).map(signal => responses.total(signal, whole, found))
-  results = totals.flat_map(total => total.equations[total.output].map(term => {
-    identity: Identity = [term.label(), system.symbols.formula_of(term.gain())]
-    identity
-  }))
-
-  conclusion = if whole.inputs.size > 1 {
-    "Each formula is for one input alone. When the inputs act together, their responses add."
-  } else if others.is_empty() {
-    "The whole diagram is one block."
-  } else {
-    "No loops remain. The diagram stops short of one block, to keep {listed(others)}."
+  var reached = outcome.of(system, found)
+  if not parsed.given.is_empty() {
+    reached.ratios = substitution.answered(reached.ratios, parsed.given)
+    reached.given = parsed.given
+    feasibility.check(system, parsed.given)
   }
 
   title = parsed.title?.text else "Block diagram reduction"
-  given = parsed.given
-  answers: List<Answer> = if given.is_empty() { [] } else { substitution.answers(results, given) }
-  if not given.is_empty() { feasibility.check(system, given) }
-  Lesson { title, symbols: system.symbols, stages, conclusion, totals, results, given, answers }
-}
-
-// Returns the values, and then each result with them put in. Without values, there's nothing.
-pub fn Lesson.valued(self) -> List<Identity> {
-  var identities = List<Identity>()
-  for given in @given { identities.push([:name(given.name), given.formula]) }
-  for at, answer in @answers { identities.push([@results[at][0], answer.formula()]) }
-  identities
+  Lesson { title, symbols: system.symbols, stages, outcome: reached }
 }
 
 // Reports whether a diagram is the one that opens a part, or the one after some step of it.
@@ -341,6 +315,46 @@ fn describe(step: Step, after: Diagram) -> (Text, Text) {
   }
 }
 
+// Returns the sections that close the handout, for both the text and the SVG.
+pub fn Lesson.closing(self) -> List<Section> {
+  var sections: List<Section> = [@result_section()]
+  if not @outcome.given.is_empty() { sections.push(@values_section()) }
+  sections
+}
+
+pub fn Lesson.result_section(self) -> Section {
+  has_several_inputs = @stages[0].diagram.inputs.size > 1
+  others = @outcome.totals[1..].map(it => it.output)
+  caption = if has_several_inputs {
+    "Each formula is for one input alone. When the inputs act together, their responses add."
+  } else if others.is_empty() {
+    "The whole diagram is one block."
+  } else {
+    "No loops remain. The diagram stops short of one block, to keep {listed(others)}."
+  }
+
+  // With one input, the last stage already shows the result.
+  diagrams: List<Diagram> = if has_several_inputs { @outcome.totals } else { [] }
+  var identities = List<Identity>()
+  for ratio in @outcome.ratios { identities.push([ratio.name, ratio.formula]) }
+  Section { heading: "Result", caption, diagrams, identities }
+}
+
+pub fn Lesson.values_section(self) -> Section {
+  var identities = List<Identity>()
+  for given in @outcome.given { identities.push([:name(given.name), given.formula]) }
+  for ratio in @outcome.ratios {
+    if ratio.with_values is some(answer) { identities.push([ratio.name, answer.formula()]) }
+  }
+
+  Section {
+    heading: "With the values",
+    caption: "The Result, with these values put in.",
+    diagrams: [],
+    identities,
+  }
+}
+
 fn listed(names: [Text]) -> Text {
   marked = names.map(it => "`{it}`")
   if marked.size < 2 { return marked.join("") }
@@ -353,14 +367,16 @@ pub fn plain(identity: Identity) -> Text { identity.map(it => it.plain()).join("
 pub fn Lesson.plain(self) -> Text {
   var text = "{@title}\n"
   for stage in @stages {
-    text.add(section(stage.heading, stage.caption, stage.identities))
+    text.add(paragraph(stage.heading, stage.caption, stage.identities))
   }
 
-  text.add(section("Result", @conclusion, @results))
-  if not @given.is_empty() { text.add(section(values_heading, values_caption, @valued())) }
+  for section in @closing() {
+    text.add(paragraph(section.heading, section.caption, section.identities))
+  }
+
   text
 }
 
-fn section(heading: Str, caption: Str, identities: [Identity]) -> Text {
+fn paragraph(heading: Str, caption: Str, identities: [Identity]) -> Text {
   "\n{heading}\n{caption}\n{identities.map(it => "  {plain(it)}\n").join("")}"
 }

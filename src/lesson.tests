@@ -27,7 +27,8 @@ test "each kind of caption names the right signals" {
 }
 
 test "each kept signal has its own result" {
-  results = of("keep: e\ne = r - output\noutput = K/s*e").results.map(it => plain(it))
+  results =
+    of("keep: e\ne = r - output\noutput = K/s*e").result_section().identities.map(it => plain(it))
   expect results == ["output/r = K/(s + K)", "e/r = s/(s + K)"]
 }
 
@@ -44,7 +45,8 @@ test "every formula in the plain text is true of the plain solution" (generated:
 
   expect lesson.stages.all(it => not it.identities.is_empty())
   identities = lesson.plain().lines().filter(it => it.starts_with("  ")).map(reading.plain_identity)
-  expect identities.size == lesson.stages.sum(it => it.identities.size) + lesson.results.size
+  expect identities.size
+    == lesson.stages.sum(it => it.identities.size) + lesson.result_section().identities.size
   known = generated.known_values(identities)
   for identity in identities {
     values = identity.map(it => systems.value_of(it, known))
@@ -71,7 +73,7 @@ test "equations are accepted just if they have one solution, in any order and wh
   tangle: Tangle,
 ) {
   if tangle.solution() is some(solution) {
-    expect_solution(of(tangle.file()).results, solution)
+    expect_solution(of(tangle.file()).result_section().identities, solution)
   } else {
     expect of(tangle.file()) fails source.Mistake { line: none, .. }
   }
@@ -222,7 +224,7 @@ test "an answer with values is the only solution of the equations with them, or 
   (file, known) = (systems.with_values(tangle.file(), values), numbers_of(values))
   is_defined = not tangle.terms().any(it => divides_by_zero(it.coefficient.formula(), known))
   if is_defined and tangle.solution(known) is some(solution) {
-    expect_solution(of(file).valued()[values.size..], solution)
+    expect_solution(of(file).values_section().identities[values.size..], solution)
   } else {
     reason = {
       _ = of(file)
@@ -251,7 +253,8 @@ test "the formulas are written just as if the values had been in the equations" 
   direct = of(typed_in(valued.disturbed.file(), valued.values())) catch _ { return }
   lesson = of(valued.file())
   if not valued.values().is_empty() {
-    expect lesson.valued()[valued.values().size..] == direct.results
+    expect lesson.values_section().identities[valued.values().size..]
+      == direct.result_section().identities
   }
 }
 

@@ -2,6 +2,7 @@
 import ./formula { Addend, Formula }
 import ./fraction { Fraction }
 import ./meaning { Values, is_finite, value }
+import ./outcome { Ratio }
 import ./source { Given, Mistake }
 import ./symbols { Symbols }
 
@@ -23,11 +24,11 @@ pub spec fn are_put_in(after: Values, before: Values, all: [Given]) -> Bool {
     }
 }
 
-// Reports whether it equals a result's right side with the values put in, wherever that doesn't
+// Reports whether it equals a formula with the values put in, wherever that doesn't
 // divide by zero.
-pub spec fn Answer.is_for(self, sides: [Formula], all: [Given]) -> Bool {
+pub spec fn Answer.is_for(self, written: Formula, all: [Given]) -> Bool {
   opaque
-  sides.get(1) is some(written) and every p: [Int] {
+  every p: [Int] {
     every before: Values {
       every after: Values {
         if @symbols.are_at(p, before)
@@ -42,29 +43,31 @@ pub spec fn Answer.is_for(self, sides: [Formula], all: [Given]) -> Bool {
 
 pub fn Answer.formula(self) -> Formula { @symbols.formula_of(@exact) }
 
-// Puts the values into the right side of each result. Fails if one then divides by zero.
-pub fn answers(results: [List<Formula>], all: [Given]) -> List<Answer> {
-  claim if succeeds {
-    result.size == results.size and every at, answer in result { answer.is_for(results[at], all) }
-  }
-
+// Puts the values into each ratio. Fails if one then divides by zero.
+pub fn answered(take ratios: List<Ratio>, all: [Given]) -> List<Ratio> {
   replacements = replacements_of(all)
-  var found = List<Answer>()
-  for done, sides in results {
-    invariant found.size == done and every at, answer in found { answer.is_for(results[at], all) }
-
-    filled = replaced(sides[1], replacements)
-    symbols = Symbols.new(filled.names())
-    exact = symbols.value_of(filled) else fail division_by_zero(sides[0], sides[1], all)
-    found.push(Answer { exact, symbols })
-    proof is_the_answer(found[done], filled, sides, replacements, all)
+  for edit ratio in ratios {
+    ratio.with_values =
+      answer(ratio.formula, replacements, all) else fail division_by_zero(ratio, all)
   }
 
+  ratios
+}
+
+// Returns none if the values make the formula divide by zero.
+pub fn answer(written: Formula, replacements: Replacements, all: [Given]) -> Answer? {
+  proved require are_replacements(replacements, all)
+  claim if result is some(found) { found.is_for(written, all) }
+
+  filled = replaced(written, replacements)
+  symbols = Symbols.new(filled.names())
+  found = Answer { exact: try symbols.value_of(filled), symbols }
+  proof is_the_answer(found, filled, written, replacements, all)
   found
 }
 
-fn division_by_zero(ratio: Formula, written: Formula, all: [Given]) -> Mistake {
-  message = "{ratio.plain()} divides by zero with {values_in(written.names(), all)}"
+fn division_by_zero(ratio: Ratio, all: [Given]) -> Mistake {
+  message = "{ratio.name.plain()} divides by zero with {values_in(ratio.formula.names(), all)}"
   Mistake { line: none, message }
 }
 

@@ -2,11 +2,9 @@ import ./source
 
 fn put_in(values: Str, text: Str) -> Text {
   parsed = source.parse("values: {values}\nx = {text}")
-  found = answers([[:name("x"), parsed.equations[0].formula]], parsed.given) catch _ {
-    return "undefined"
-  }
-
-  found[0].formula().plain()
+  found = answer(parsed.equations[0].formula, replacements_of(parsed.given), parsed.given)
+    else return "undefined"
+  found.formula().plain()
 }
 
 test "a value goes in whole, as if it were in brackets" {

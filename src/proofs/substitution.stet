@@ -31,16 +31,15 @@ spec fn is_replaced(filled: Formula, written: Formula, replacements: Replacement
 proof fn is_the_answer(
   answer: Answer,
   filled: Formula,
-  sides: [Formula],
+  written: Formula,
   replacements: Replacements,
   all: [Given],
 ) {
   require answer.symbols.is_value(answer.exact, filled)
-  require sides.size > 1, is_replaced(filled, sides[1], replacements)
+  require is_replaced(filled, written, replacements)
   require are_replacements(replacements, all)
-  claim answer.is_for(sides, all)
+  claim answer.is_for(written, all)
 
-  written = sides[1]
   prove every before: Values {
     every after: Values {
       if are_put_in(after, before, all) and is_finite(written, after) {
