@@ -4,7 +4,7 @@ import ./diagram { Block, Diagram, Term }
 import ./formula { Addend, Formula, Sign }
 import ./meaning { Values, labeled_total, unit, value }
 import ./rational
-import ./source { Equation, Given, Mistake, Source }
+import ./source { Equation, Mistake, Source }
 import ./symbols { Symbols }
 
 part proofs/build
@@ -161,7 +161,6 @@ pub fn system(source: Source) -> System {
   proof says_what_is_written(diagram, source, all_signals)
   if diagram.inputs.size > 1 { check_inputs_reach_output(diagram, source) }
   check_connected(diagram, source)
-  check_given(source.given, signals, mentioned)
   System { diagram, symbols, names: builder.names }
 }
 
@@ -288,50 +287,6 @@ fn check_connected(diagram: Diagram, source: Source) {
   if source.equations.first_where(it => not reached.has(it.signal)) is some(equation) {
     start = if diagram.inputs is [only] { "the input, {only}," } else { "any input" }
     fail Mistake { line: equation.line, message: "no path leads from {start} to {equation.signal}" }
-  }
-}
-
-// `mentioned` is the names on the right sides of the equations.
-fn check_given(all: [Given], signals: Set<Text>, mentioned: [Text]) {
-  if all.is_empty() { return }
-
-  in_equations = Set.of(mentioned)
-  var named = Set<Text>()
-  for given in all {
-    (name, line) = (given.name, given.line)
-    if named.has(name) {
-      fail Mistake { line, message: "{name} is given a value twice" }
-    }
-
-    if signals.has(name) {
-      fail Mistake { line, message: "{name} can't be given a value, since it's a signal" }
-    }
-
-    if not in_equations.has(name) {
-      fail Mistake { line, message: "{name} is given a value, but it's in no equation" }
-    }
-
-    named.add(name)
-  }
-
-  for given in all { check_value(given, signals, named) }
-}
-
-fn check_value(given: Given, signals: Set<Text>, named: Set<Text>) {
-  (place, line) = ("the value of {given.name}", given.line)
-  inside = given.formula.names()
-  for name in inside {
-    if signals.has(name) {
-      fail Mistake { line, message: "{name} can't be in {place}, since it's a signal" }
-    }
-
-    if named.has(name) {
-      fail Mistake { line, message: "{name} can't be in {place}, since it's given a value itself" }
-    }
-  }
-
-  if Symbols.new(inside).value_of(given.formula) is none {
-    fail Mistake { line, message: "{place}, `{given.formula.plain()}`, divides by zero" }
   }
 }
 

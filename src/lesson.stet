@@ -9,8 +9,8 @@ import ./reduce { Step }
 import ./responses { Response }
 import ./solution
 import ./source
-import ./substitution
 import ./symbols
+import ./values
 
 // Formulas that are all equal, as in T1 = G1*G2 = K/s.
 pub type Identity = List<Formula>
@@ -88,12 +88,14 @@ pub fn of(text: Str) -> Lesson {
   // No lesson is made without the check of its answer.
   claim if succeeds { solution.verified returned some(_) }
 
-  // Nor is one made with values that haven't been checked against the equations.
+  // Nor is one made with values that haven't been checked, by themselves and in the equations.
+  claim if succeeds { values.check_as_written returned _ }
   claim if succeeds and not result.outcome.given.is_empty() { feasibility.check returned _ }
 
   parsed = source.parse(text)
   system = build.system(parsed)
   whole = system.diagram
+  values.check_as_written(parsed, whole.inputs)
   found = responses.of(system)
   stages = stages_of(system, found)
   prove every stage in stages[1..] {
@@ -107,12 +109,7 @@ pub fn of(text: Str) -> Lesson {
   }
 
   var reached = outcome.of(system, found)
-  if not parsed.given.is_empty() {
-    reached.ratios = substitution.answered(reached.ratios, parsed.given)
-    reached.given = parsed.given
-    feasibility.check(system, parsed.given)
-  }
-
+  values.put_into(edit reached, parsed.given, system)
   title = parsed.title?.text else "Block diagram reduction"
   Lesson { title, symbols: system.symbols, stages, outcome: reached }
 }

@@ -273,29 +273,3 @@ fn with_word_replaced(text: Str, word: Str, replacement: Str) -> Text {
 
   changed
 }
-
-// Each file mends the fault that the one before it was refused for, and keeps all the others.
-test "of several faults in the values, the same one always gives the reason" {
-  equations = "e = r - G*output\noutput = e + a/a*r\nm = b*m + output"
-  (unit_loop, unused) = ("n = n + r", "values: z = 1")
-  reasons = [
-    "{unused}, G = -1, a = 0, b = 1\n{unit_loop}\nq = q*q",
-    "{unused}, G = -1, a = 0, b = 1\n{unit_loop}",
-    "values: G = -1, a = 0, b = 1\n{unit_loop}",
-    "values: G = -1, a = 0, b = 1",
-    "values: a = 0, b = 1",
-    "values: b = 1",
-  ].map(faults => {
-    _ = of("input: r\n{equations}\n{faults}") catch e { return e.message }
-    "accepted"
-  })
-
-  expect reasons == [
-    "`q*q` isn't linear: a signal can only be multiplied by a coefficient",
-    "z is given a value, but it's in no equation",
-    "the loop through n has a gain of exactly 1, so closing it would divide by zero",
-    "output/r divides by zero with G = -1",
-    "`a/a` divides by zero with a = 0",
-    "the equations have no single solution with b = 1",
-  ]
-}

@@ -2,8 +2,7 @@
 import ./formula { Addend, Formula }
 import ./fraction { Fraction }
 import ./meaning { Values, is_finite, value }
-import ./outcome { Ratio }
-import ./source { Given, Mistake }
+import ./source { Given }
 import ./symbols { Symbols }
 
 part proofs/substitution
@@ -43,32 +42,22 @@ pub spec fn Answer.is_for(self, written: Formula, all: [Given]) -> Bool {
 
 pub fn Answer.formula(self) -> Formula { @symbols.formula_of(@exact) }
 
-// Puts the values into each ratio. Fails if one then divides by zero.
-pub fn answered(take ratios: List<Ratio>, all: [Given]) -> List<Ratio> {
-  replacements = replacements_of(all)
-  for edit ratio in ratios {
-    ratio.with_values =
-      answer(ratio.formula, replacements, all) else fail division_by_zero(ratio, all)
-  }
-
-  ratios
-}
-
 // Returns none if the values make the formula divide by zero.
-pub fn answer(written: Formula, replacements: Replacements, all: [Given]) -> Answer? {
-  proved require are_replacements(replacements, all)
-  claim if result is some(found) { found.is_for(written, all) }
+pub fn answer(written: Formula, replacements: Replacements) -> Answer? {
+  claim every all: [Given] {
+    if result is some(found) and are_replacements(replacements, all) { found.is_for(written, all) }
+  }
 
   filled = replaced(written, replacements)
   symbols = Symbols.new(filled.names())
   found = Answer { exact: try symbols.value_of(filled), symbols }
-  proof is_the_answer(found, filled, written, replacements, all)
-  found
-}
+  prove every all: [Given] {
+    if are_replacements(replacements, all) { found.is_for(written, all) }
+  } by {
+    is_the_answer(found, filled, written, replacements, all)
+  }
 
-fn division_by_zero(ratio: Ratio, all: [Given]) -> Mistake {
-  message = "{ratio.name.plain()} divides by zero with {values_in(ratio.formula.names(), all)}"
-  Mistake { line: none, message }
+  found
 }
 
 // Lists the values that any of these names have, for a refusal.

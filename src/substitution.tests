@@ -2,8 +2,7 @@ import ./source
 
 fn put_in(values: Str, text: Str) -> Text {
   parsed = source.parse("values: {values}\nx = {text}")
-  found = answer(parsed.equations[0].formula, replacements_of(parsed.given), parsed.given)
-    else return "undefined"
+  found = answer(parsed.equations[0].formula, replacements_of(parsed.given)) else return "undefined"
   found.formula().plain()
 }
 
