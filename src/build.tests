@@ -1,4 +1,4 @@
-import ./systems { Generated }
+import ./testing/systems { Generated }
 
 fn equations_of(text: Str) -> List<Text> {
   built = system(source.parse(text)).diagram

@@ -1,4 +1,4 @@
-import ./samples { Sample, Small }
+import ./testing/samples { Sample, Small }
 
 // Gives symbol 3 a power that follows symbol 0's, and multiplies by symbol 0 to the power `shift`.
 fn tied(sample: Sample, rate: Int, shift: Size) -> Polynomial {

@@ -1,5 +1,5 @@
 import big { Integer }
-import ./samples { Sample }
+import ./testing/samples { Sample }
 
 fn ratio(top: Polynomial, bottom: Polynomial) -> Fraction? { whole(top).divided_by(whole(bottom)) }
 

@@ -1,6 +1,6 @@
 import ./build
 import ./source
-import ./systems { Generated }
+import ./testing/systems { Generated }
 
 fn grid_of(text: Str, inputs: Str = "r") -> Grid {
   of(build.system(source.parse("input: {inputs}\noutput: y\n{text}")).diagram)

@@ -1,12 +1,12 @@
 import ./build
 import ./diagram { Diagram }
-import ./marks
-import ./picture { Names, Picture, Wire }
-import ./reading
 import ./responses
 import ./source
-import ./svg as viewer
-import ./systems { Disturbed, Edge, Flow, Generated, Valued, value_of }
+import ./testing/marks
+import ./testing/picture { Names, Picture, Wire }
+import ./testing/reading
+import ./testing/svg as viewer
+import ./testing/systems { Disturbed, Edge, Flow, Generated, Valued, value_of }
 
 fn page(text: Str) -> Text { svg(lesson.of("input: r\noutput: y\n{text}")) }
 

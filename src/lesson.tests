@@ -1,6 +1,6 @@
-import ./reading
-import ./systems { Disturbed, Generated, Valued, value_of }
-import ./tangles { Choices, Tangle }
+import ./testing/reading
+import ./testing/systems { Disturbed, Generated, Valued, value_of }
+import ./testing/tangles { Choices, Tangle }
 
 fn headings(text: Str) -> List<Text> {
   of("input: r\noutput: y\n{text}").stages[1..].map(it => it.heading)

@@ -1,4 +1,4 @@
-import ./samples { Sample, Small }
+import ./testing/samples { Sample, Small }
 
 fn Polynomial.value(self, point: [Small; 3]) -> Int {
   @monomials.sum(monomial => {

@@ -1,5 +1,5 @@
 import ./source
-import ./systems { Flow, Generated }
+import ./testing/systems { Flow, Generated }
 
 // Returns each step's move, with the rule and the value of each block that it makes.
 fn story(text: Str) -> List<Text> {

@@ -1,5 +1,5 @@
 import ./divisors
-import ./samples { Sample }
+import ./testing/samples { Sample }
 
 fn number(value: Int) -> Polynomial { polynomial.constant(Integer.from_int(value)) }
 

@@ -1,6 +1,6 @@
 import ./build
 import ./source
-import ./systems { Disturbed }
+import ./testing/systems { Disturbed }
 
 fn remaining(text: Str, input: Str) -> List<Text> {
   left = alone(build.system(source.parse("input: r, d\noutput: y\n{text}")).diagram, input)

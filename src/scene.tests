@@ -1,6 +1,6 @@
 // What the picture says is tested in handout.tests, on the SVG.
 import ./lesson
-import ./systems { Generated }
+import ./testing/systems { Generated }
 
 fn Writing.corners(self) -> List<Point> {
   (x, y) = (@origin.x, @origin.y)

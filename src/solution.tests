@@ -1,7 +1,7 @@
 import ./build
-import ./samples { Sample }
 import ./source
-import ./tangles { Tangle }
+import ./testing/samples { Sample }
+import ./testing/tangles { Tangle }
 
 // Verifies stages that are written by hand, and returns y as a multiple of r.
 fn verdict(texts: [Str]) -> Text {

@@ -1,6 +1,6 @@
-import ./reading
-import ./recipes { Recipe }
-import ./systems { Spelling, value_of }
+import ./testing/reading
+import ./testing/recipes { Recipe }
+import ./testing/systems { Spelling, value_of }
 
 fn read_back(line: Str) -> Text {
   equation = parse(line).equations[0]

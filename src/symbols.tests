@@ -1,5 +1,5 @@
-import ./samples { Sample }
 import ./source
+import ./testing/samples { Sample }
 
 fn simplified(text: Str) -> Text {
   written = source.parse("x = {text}").equations[0].formula

@@ -1,7 +1,7 @@
 import ./build
 import ./lesson
 import ./source
-import ./systems { Disturbed, Generated }
+import ./testing/systems { Disturbed, Generated }
 
 // Lists each track's signals, with > before the one that it joins.
 fn signals_on(text: Str) -> List<Text> {

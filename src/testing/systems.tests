@@ -1,6 +1,6 @@
 // Generated systems of equations, and a plain model that solves them. The model works modulo a
 // prime, with a fixed number for each symbol, and shares no algebra with the program.
-import ./formula { Formula }
+import ../formula { Formula }
 
 const signal_count = 6
 const prime = 2_147_483_647

@@ -1,5 +1,5 @@
 // Generated formulas, in every shape that the parser and the steps can build.
-import ./formula { Addend, Formula, Sign }
+import ../formula { Addend, Formula, Sign }
 
 pub table Atom | text: Str {
   letter       | "s"

@@ -1,6 +1,6 @@
 // Reads a typeset formula from its shapes, as a student would: by where they lie, and how they
 // look.
-import ./formula { Formula }
+import ../formula { Formula }
 import ./reading { Token }
 import ./svg { Area, Shape, is_near }
 

@@ -1,6 +1,6 @@
 // Small generated polynomials, for the tests of the algebra.
 import big { Integer }
-import ./polynomial { Polynomial }
+import ../polynomial { Polynomial }
 
 pub type Small = Int where -4 <= it <= 4
 type SmallPower = Int where 0 <= it <= 2

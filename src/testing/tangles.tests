@@ -1,6 +1,6 @@
 // Small systems in which any signal may read any other, with gains that often make a loop's exactly
 // 1. The model in systems.tests solves them.
-import ./formula { Formula }
+import ../formula { Formula }
 import ./reading
 import ./systems { Flow, Value }
 

@@ -1,6 +1,6 @@
 // Reads one stage's picture from its shapes, as a student would: by where they lie and how they
 // look.
-import ./formula { Formula, Sign }
+import ../formula { Formula, Sign }
 import ./marks
 import ./svg { Area, Point, Shape, is_near }
 

@@ -1,6 +1,6 @@
 // Reads printed formulas by the rules of school algebra. It shares nothing with the program's
 // parser, which can't read a prime anyway.
-import ./formula { Addend, Formula, Sign }
+import ../formula { Addend, Formula, Sign }
 
 pub type Token = number(Text) | name(Text) | power(Size) | symbol(Char)
 
