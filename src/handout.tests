@@ -3,10 +3,14 @@ import ./diagram { Diagram }
 import ./responses
 import ./source
 import ./testing/marks
-import ./testing/picture { Names, Picture, Wire }
+import ./testing/layout {
+  expect_no_clutter, expect_textbook_layout, expect_tidy_page, line_from, wire_of,
+}
+import ./testing/picture { Picture, pictures_in }
 import ./testing/reading
 import ./testing/svg as viewer
-import ./testing/systems { Disturbed, Edge, Flow, Generated, Valued, value_of }
+import ./testing/systems { Disturbed, Generated, Valued, value_of }
+import ./testing/wiring { flows_in, placed_blocks, terms_of, to_show, traced, written_terms }
 
 fn page(text: Str) -> Text { svg(lesson.of("input: r\noutput: y\n{text}")) }
 
@@ -84,92 +88,6 @@ test "a title can't break the file" {
 
 // The tests below read the SVG itself, with no help from the scene that it was drawn from.
 
-fn pictures_in(shapes: [viewer.Shape]) -> List<Picture> {
-  shapes
-    .filter(it => it.groups.picture != 0)
-    .chunks_by(it => it.groups.picture)
-    .map(it => picture.of(it))
-}
-
-// A term, with the value of its block. Without a summing circle, the block has to carry the sign.
-data Input { from: Names, is_negative: Bool, gain: Int }
-
-Input is Ordered
-
-type Equations = Map<Names, List<Input>>
-
-fn traced(drawn: Picture, known: Map<Text, Int>) -> Equations {
-  Map.of_pairs(drawn.equations().map((names, inputs) => {
-    terms = inputs.map(it => Input {
-      from: it.from,
-      is_negative: it.sign is :minus,
-      gain: value_of(it.block, known),
-    })
-
-    (copy names, terms.sorted())
-  }))
-}
-
-// A flow, with the sign that its gain includes.
-data SignedFlow { flow: Flow, is_negative: Bool, has_block: Bool }
-
-// Returns what the picture of these terms has to show.
-fn to_show(terms: [SignedFlow]) -> Equations {
-  var roots = Map<Text, Text>()
-  for signal in terms.map(it => it.flow.to) + terms.map(it => it.flow.from) {
-    var root = copy signal
-    while terms.filter(it => it.flow.to == root)
-        is [SignedFlow { flow, is_negative: false, has_block: false }] {
-      root = flow.from
-    }
-
-    roots[signal] = root
-  }
-
-  names = Map.of(
-    roots.keys(),
-    signal => (copy signal, roots.keys().filter(it => roots[it] == roots[signal]).sorted()),
-  )
-  Map.of(roots.values(), root => {
-    own = terms.filter(it => it.flow.to == root)
-    inputs = own.map(it => {
-      is_negative = it.is_negative and own.size > 1
-      gain = systems.reduced(if is_negative { -it.flow.gain } else { it.flow.gain })
-      Input { from: names[it.flow.from], is_negative, gain }
-    })
-
-    (copy names[root], inputs.sorted())
-  })
-}
-
-fn written_terms(edges: [Edge]) -> List<SignedFlow> {
-  flows = systems.flows_along(edges)
-  List.filled_by(edges.size, at => SignedFlow {
-    flow: flows[at],
-    is_negative: edges[at].is_negative,
-    has_block: edges[at].gain is not :wire or edges[at].form is :around,
-  })
-}
-
-fn terms_of(stage: Diagram, known: Map<Text, Int>) -> List<SignedFlow> {
-  stage.equations.entry_list().flat_map(entry => entry.value.map(term => {
-    gain = value_of(term.label(), known) * if term.sign is :plus { 1 } else { -1 }
-    SignedFlow {
-      flow: Flow { from: term.from, to: entry.key, gain },
-      is_negative: term.sign is :minus,
-      has_block: term.block is not none,
-    }
-  }))
-}
-
-fn flows_in(equations: Equations) -> List<Flow> {
-  equations.entry_list().flat_map(entry => entry.value.map(it => Flow {
-    from: it.from[0],
-    to: entry.key[0],
-    gain: if it.is_negative { -it.gain } else { it.gain },
-  }))
-}
-
 test "each picture has its equations' signs, blocks and wires, and their solution" (
   generated: Generated,
 ) {
@@ -196,27 +114,6 @@ test "each picture has its equations' signs, blocks and wires, and their solutio
     expect Set.of(drawn.labels.filter(it => it.is_kept).map(it => it.signal))
       == Set.of(generated.kept_signals())
   }
-}
-
-// A block in its place, which is the same in two pictures if a step leaves it alone.
-data Place { from: Names, to: Names, content: Text, tag: Text? }
-data Placed { place: Place, gain: Int, is_outlined: Bool }
-
-fn placed_blocks(drawn: Picture, known: Map<Text, Int>) -> List<Placed> {
-  var found = List<Placed>()
-  for to, inputs in drawn.equations() {
-    for input in inputs {
-      block = input.drawn else continue
-      tag = block.tag.map(it => it.formula.plain())
-      found.push(Placed {
-        place: Place { from: input.from, to, content: block.content.plain(), tag },
-        gain: value_of(block.content, known),
-        is_outlined: drawn.halos.any(it => it.holds(block.area)),
-      })
-    }
-  }
-
-  found
 }
 
 test "a block is outlined if the next step uses it, and not if it's left alone" (
@@ -249,107 +146,6 @@ test "a block is outlined if the next step uses it, and not if it's left alone" 
             and (it.gain == block.gain or it.gain == systems.reduced(-block.gain))
         })
       }
-    }
-  }
-}
-
-fn expect_no_clutter(drawn: Picture) {
-  bodies = drawn.blocks.map(it => it.area) + drawn.circles
-  labels = drawn.labels + drawn.zeros
-  var solids = bodies + labels.map(it => it.area) + drawn.signs.map(it => it.area)
-  solids.append(drawn.blocks.filter_map(block => block.tag.map(it => it.area)))
-  segments = drawn.wires.flat_map(it => it.segments())
-  ornaments = drawn.wires.map(it => it.head)
-    + drawn.dots.map(it => viewer.around(it, 7.0, 7.0))
-    + drawn.wires.flat_map(wire => wire.hops.map(it => viewer.around(it, 10.0, 10.0)))
-  for at, solid in solids {
-    expect not (solids[..at] + segments + ornaments).any(it => it.overlaps(solid))
-  }
-
-  for at, ornament in ornaments { expect not ornaments[..at].any(it => it.overlaps(ornament)) }
-
-  // A dashed outline has to cross its block's two wires, but it's clear of everything else.
-  for halo in drawn.halos {
-    expect drawn.blocks.count(it => halo.holds(it.area)) == 1
-    expect solids.count(it => it.overlaps(halo)) == 1
-      and segments.count(it => it.overlaps(halo)) == 2
-  }
-
-  for at, segment in segments {
-    is_level = segment.height() == 0.0
-    expect is_level != (segment.width() == 0.0)
-
-    // Wires may cross, but two never run along each other.
-    expect not segments[..at].any(it => (it.height() == 0.0) == is_level and it.meets(segment, 6.0))
-  }
-
-  // Where two wires meet, there's a dot if they join, and a hop if they don't.
-  var joins = List<viewer.Point>()
-  for wire in drawn.wires {
-    var crossings = List<viewer.Point>()
-    for level in wire.segments().filter(it => it.height() == 0.0) {
-      for upright in drawn.wires.filter(it => it != wire).flat_map(it => it.segments()) {
-        if upright.width() > 0.0 or not upright.meets(level, viewer.rounding) { continue }
-        point = viewer.Point { x: upright.left, y: level.top }
-        if drawn.wires.any(it => it.start() == point) {
-          joins.push(point)
-        } else {
-          crossings.push(point)
-        }
-      }
-    }
-
-    expect are_same_points(wire.hops, crossings)
-  }
-
-  expect are_same_points(drawn.dots, joins)
-  expect drawn.signs.size == 2 * drawn.circles.size
-  expect bodies.all(body => drawn.wires.count(it => body.touches(it.start())) == 1)
-}
-
-fn are_same_points(a: [viewer.Point], b: [viewer.Point]) -> Bool {
-  a.size == b.size and a.all(point => b.any(it => it.area().touches(point)))
-}
-
-// Follows a wire straight on through blocks and circles, and returns the wires that it's made of.
-fn line_from(first: Wire, drawn: Picture) -> List<Wire> {
-  is_level = first.segments().last()?.height() == 0.0
-  bodies = drawn.blocks.map(it => it.area) + drawn.circles
-  body = bodies.first_where(it => is_level and it.touches(first.tip())) else return [first]
-  next = drawn.wires.first_where(it => body.touches(it.start())) else panic("nothing leaves {body}")
-  [first] + line_from(next, drawn)
-}
-
-fn wire_of(signal: Str, drawn: Picture) -> Wire {
-  drawn.wire_under(
-    drawn.labels.first_where(it => it.signal == signal) else panic("{signal} has no label")
-  )
-}
-
-fn expect_textbook_layout(drawn: Picture, input: Str, output: Str) {
-  forward = line_from(wire_of(input, drawn), drawn)
-  level = forward[0].start().y
-  expect forward.all(it => it.points.all(point => point.y == level) and it.start().x < it.tip().x)
-  expect forward.last() == wire_of(output, drawn)
-
-  // No wire crosses it.
-  expect forward.all(it => it.hops.is_empty())
-
-  // Every loop has a wire that leads back to the left, and all such wires are beneath the path.
-  for wire in drawn.wires.filter(it => it.tip().x < it.start().x) {
-    expect wire.points.all(it => it.y >= level)
-  }
-
-  // A branch that comes back to the forward path is beneath it if it leads backward. Otherwise it's
-  // above, unless another branch starts or ends on it.
-  for branch in drawn.wires.filter(it => it.start().y == level and not forward.has(it)) {
-    line = line_from(branch, drawn)
-    end = line[line.size - 1].tip()
-    has_junction = drawn.dots.any(dot => dot.y != level and line.any(it => it.passes(dot)))
-      or line[1..].any(wire => drawn.circles.any(it => it.touches(wire.start())))
-    if has_junction and end.x > branch.start().x { continue }
-    if drawn.circles.any(it => it.touches(end) and it.center().y == level) {
-      expect (branch.points[1].y > level) == (end.x < branch.start().x)
     }
   }
 }
@@ -461,31 +257,6 @@ test "a ratio of long names has room above its small block" {
     "input: target_position, load_disturbance\noutput = target_position + load_disturbance"
   )
   for drawn in pictures_in(viewer.shapes(svg(taught))) { expect_no_clutter(drawn) }
-}
-
-// Each picture, formula and line of text has a part of the page to itself.
-fn expect_tidy_page(shapes: [viewer.Shape]) {
-  paper = shapes[0].area
-  pieces = shapes[1..]
-    .filter(it => it.fill is :ink or it.groups.picture != 0)
-    .chunks_by(it => if it.groups.picture != 0 {
-      (it.groups.picture, 0.0, 0.0)
-    } else if it.groups.formula != 0 {
-      (it.groups.formula, 0.0, 0.0)
-    } else {
-      (0, it.area.left, it.area.top)
-    })
-    .map(piece => viewer.bounds(piece.map(it => it.area)))
-  for at, piece in pieces {
-    expect paper.holds(piece) and not pieces[..at].any(it => it.overlaps(piece))
-  }
-
-  // A background is painted before what it's behind.
-  for at, shape in shapes {
-    if shape.fill is :tint {
-      expect not shapes[..at].any(it => it.fill is :ink and it.area.overlaps(shape.area))
-    }
-  }
 }
 
 test "every formula on the page is true, and nothing is drawn over it" (generated: Generated) {

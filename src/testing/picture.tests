@@ -22,6 +22,11 @@ pub data Picture {
   halos: List<Area> = [],   // the dashed outlines of the blocks that the next step uses
 }
 
+// Reads each picture on a page.
+pub fn pictures_in(shapes: [Shape]) -> List<Picture> {
+  shapes.filter(it => it.groups.picture != 0).chunks_by(it => it.groups.picture).map(it => of(it))
+}
+
 // Panics at a shape that means nothing, or that lacks its partner.
 pub fn of(shapes: [Shape]) -> Picture {
   var picture = Picture {}, lines = List<Shape>(), heads = List<Shape>()
