@@ -1,3 +1,4 @@
+import ./testing/model
 import ./testing/systems { Generated }
 
 fn equations_of(text: Str) -> List<Text> {
@@ -26,8 +27,8 @@ test "each term has its sign, gain and signal, however it's written" (generated:
     expect terms.map(it => it.sign is :minus)
       == edges.filter(it => it.to == signal).map(it => it.is_negative)
     expect flows.filter(it => it.to == signal) == terms.map(term => {
-      gain = systems.value_of(built.symbols.formula_of(term.signed_gain()), Map())
-      systems.Flow { from: term.from, to: signal, gain }
+      gain = model.value_of(built.symbols.formula_of(term.signed_gain()), Map())
+      model.Flow { from: term.from, to: signal, gain }
     })
   }
 }

@@ -1,8 +1,8 @@
 import ./formula { Formula }
 import ./testing/marks
+import ./testing/model { value_of }
 import ./testing/recipes { Recipe }
 import ./testing/svg
-import ./testing/systems { value_of }
 
 fn expect_reads_as(set: Setting, sides: [Formula]) {
   shapes = svg.shapes(setting(set, 0.0, 0.0, "").xml())

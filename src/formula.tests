@@ -1,6 +1,6 @@
+import ./testing/model { value_of }
 import ./testing/reading
 import ./testing/recipes { Recipe }
-import ./testing/systems { value_of }
 
 test "plain text says what its formula says, with every bracket" (recipe: Recipe) {
   written = recipe.formula()

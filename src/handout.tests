@@ -2,14 +2,17 @@ import ./build
 import ./diagram { Diagram }
 import ./responses
 import ./source
-import ./testing/marks
+import ./testing/disturbances { Disturbed }
 import ./testing/layout {
   expect_no_clutter, expect_textbook_layout, expect_tidy_page, line_from, wire_of,
 }
+import ./testing/marks
+import ./testing/model { value_of }
 import ./testing/picture { Picture, pictures_in }
 import ./testing/reading
 import ./testing/svg as viewer
-import ./testing/systems { Disturbed, Generated, Valued, value_of }
+import ./testing/systems { Generated }
+import ./testing/valuations { Valued }
 import ./testing/wiring { flows_in, placed_blocks, terms_of, to_show, traced, written_terms }
 
 fn page(text: Str) -> Text { svg(lesson.of("input: r\noutput: y\n{text}")) }
@@ -100,7 +103,7 @@ test "each picture has its equations' signs, blocks and wires, and their solutio
     equations = traced(drawn, known)
     expect equations == to_show(terms_of(taught.stages[at].diagram, known))
 
-    solution = systems.solve(flows_in(equations)) else panic("the picture has no solution")
+    solution = model.solve(flows_in(equations)) else panic("the picture has no solution")
     for names, inputs in equations {
       expect names.all(it => known[it] == if inputs.is_empty() { 1 } else { solution[names[0]] })
     }
@@ -143,7 +146,7 @@ test "a block is outlined if the next step uses it, and not if it's left alone" 
         // Its signals may have been renamed, and a minus sign may have moved in or out of it.
         expect after.any(it => {
           known[it.place.from[0]] == known[block.place.from[0]]
-            and (it.gain == block.gain or it.gain == systems.reduced(-block.gain))
+            and (it.gain == block.gain or it.gain == model.reduced(-block.gain))
         })
       }
     }
@@ -289,7 +292,7 @@ test "each part's pictures are true and clear, and show every kept signal" (dist
 
   (pictures, output) = (pictures_in(shapes), disturbed.system.output_signal())
   kept = Set.of(disturbed.system.kept_signals())
-  blocks = systems.with_definitions(Map(), taught.stages.flat_map(it => it.identities))
+  blocks = model.with_definitions(Map(), taught.stages.flat_map(it => it.identities))
   var parts_begun = 0
   for at, stage in taught.stages {
     drawn = pictures[at]
@@ -305,7 +308,7 @@ test "each part's pictures are true and clear, and show every kept signal" (dist
     expect equations == to_show(terms_of(stage.diagram, blocks))
 
     expected = disturbed.solution([(input, 1)])
-    solution = systems.solve(flows_in(equations)) else panic("the picture has no solution")
+    solution = model.solve(flows_in(equations)) else panic("the picture has no solution")
     for names, inputs in equations {
       value = if inputs.is_empty() { 1 } else { solution[names[0]] }
       expect names.all(it => it.ends_with("′") or expected[it] == value)
@@ -314,7 +317,7 @@ test "each part's pictures are true and clear, and show every kept signal" (dist
     expect Set.of((drawn.labels + drawn.zeros).filter(it => it.is_kept).map(it => it.signal))
       == kept
     expect Set.of(drawn.zeros.map(it => it.signal))
-      == kept.difference(systems.reached(disturbed.edges(), input))
+      == kept.difference(disturbances.reached(disturbed.edges(), input))
   }
 }
 

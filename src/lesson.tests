@@ -1,6 +1,9 @@
+import ./testing/disturbances { Disturbed }
+import ./testing/model { value_of }
 import ./testing/reading
-import ./testing/systems { Disturbed, Generated, Valued, value_of }
+import ./testing/systems { Generated }
 import ./testing/tangles { Choices, Tangle }
+import ./testing/valuations { Valued }
 
 fn headings(text: Str) -> List<Text> {
   of("input: r\noutput: y\n{text}").stages[1..].map(it => it.heading)
@@ -39,7 +42,7 @@ test "a new block avoids the names in the values" {
 
 test "every formula in the plain text is true of the plain solution" (generated: Generated) {
   lesson = of(generated.file()) catch _ {
-    expect systems.solve(generated.flows()) is none
+    expect model.solve(generated.flows()) is none
     return
   }
 
@@ -49,7 +52,7 @@ test "every formula in the plain text is true of the plain solution" (generated:
     == lesson.stages.sum(it => it.identities.size) + lesson.result_section().identities.size
   known = generated.known_values(identities)
   for identity in identities {
-    values = identity.map(it => systems.value_of(it, known))
+    values = identity.map(it => model.value_of(it, known))
     expect values.size >= 2 and values.all(it => it == values[0])
   }
 
@@ -93,7 +96,7 @@ fn sections(lesson: Lesson) -> (List<Text>, Text) {
 
 test "every formula in a part is true when the other inputs are zero" (disturbed: Disturbed) {
   lesson = of(disturbed.file()) catch _ {
-    expect systems.solve(disturbed.flows()) is none
+    expect model.solve(disturbed.flows()) is none
     return
   }
 
@@ -102,7 +105,7 @@ test "every formula in a part is true when the other inputs are zero" (disturbed
   expect parts.size == inputs.size
   for at, input in inputs {
     identities = identities_in(parts[at])
-    known = systems.with_definitions(disturbed.solution([(input, 7)]), identities)
+    known = model.with_definitions(disturbed.solution([(input, 7)]), identities)
     for identity in identities {
       expect identity.all(it => value_of(it, known) == value_of(identity[0], known))
     }
@@ -111,14 +114,15 @@ test "every formula in a part is true when the other inputs are zero" (disturbed
     lines = parts[at].lines()
     expect lines[0] == "`{input}`"
     named = lines[1].split('`').list().chunks(2).filter_map(pair => pair.get(1).map(it => Text(it)))
-    expect Set.of(named) == Set.of(edges.map(it => it.to)).difference(systems.reached(edges, input))
+    expect Set.of(named)
+      == Set.of(edges.map(it => it.to)).difference(disturbances.reached(edges, input))
   }
 }
 
 test "the responses add up, for any values of the inputs" (disturbed: Disturbed, sizes: [i32; 3]) {
   lesson = of(disturbed.file()) catch _ { return }
   inputs = disturbed.inputs()
-  given = List.filled_by(inputs.size, at => (copy inputs[at], systems.reduced(sizes[at])))
+  given = List.filled_by(inputs.size, at => (copy inputs[at], model.reduced(sizes[at])))
   expected = disturbed.solution(given)
   signals = Set.of([disturbed.system.output_signal()] + disturbed.system.kept_signals()).keys()
   results = identities_in(sections(lesson).1)
@@ -126,8 +130,8 @@ test "the responses add up, for any values of the inputs" (disturbed: Disturbed,
     == signals.flat_map(signal => inputs.map(input => "{signal}/{input}"))
   for at, ratios in results.chunks(inputs.size).list() {
     shares =
-      List.filled_by(inputs.size, i => systems.reduced(given[i].1 * value_of(ratios[i][1], Map())))
-    expect systems.reduced(shares.sum()) == expected[signals[at]]
+      List.filled_by(inputs.size, i => model.reduced(given[i].1 * value_of(ratios[i][1], Map())))
+    expect model.reduced(shares.sum()) == expected[signals[at]]
   }
 }
 
@@ -185,7 +189,7 @@ fn expect_values_go_in(equations: Str, values: Map<Text, Text>) {
   }
 
   undefined = results.first_where(it => divides_by_zero(it[1], known))
-  told = of(systems.with_values(equations, values)).plain() catch e {
+  told = of(valuations.with_values(equations, values)).plain() catch e {
     expect not is_possible
     if undefined is some(first) {
       expect e.message.starts_with("{first[0].plain()} divides by zero")
@@ -221,7 +225,7 @@ test "an answer with values is the only solution of the equations with them, or 
 ) {
   values = tangle.values(choices)
   if values.is_empty() or tangle.solution() is none { return }
-  (file, known) = (systems.with_values(tangle.file(), values), numbers_of(values))
+  (file, known) = (valuations.with_values(tangle.file(), values), numbers_of(values))
   is_defined = not tangle.terms().any(it => divides_by_zero(it.coefficient.formula(), known))
   if is_defined and tangle.solution(known) is some(solution) {
     expect_solution(of(file).values_section().identities[values.size..], solution)
@@ -245,7 +249,7 @@ test "each formula with the values is the Result's, and the rest is as without t
 
 test "a loop's values are refused just when they'd be refused in its equations" {
   var values = Map<Text, Text>()
-  for name in ["H", "G"] { values[name] = each(systems.Value.all).text }
+  for name in ["H", "G"] { values[name] = each(valuations.Value.all).text }
   expect_values_go_in("keep: e\ne = r - output/H\noutput = G*e", values)
 }
 

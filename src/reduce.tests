@@ -1,5 +1,6 @@
 import ./source
-import ./testing/systems { Flow, Generated }
+import ./testing/model { Flow }
+import ./testing/systems { Generated }
 
 // Returns each step's move, with the rule and the value of each block that it makes.
 fn story(text: Str) -> List<Text> {
@@ -93,7 +94,7 @@ test "an outer loop is shortened until it joins a loop with a gain of 1" {
 
 fn flows_of(diagram: Diagram, system: System) -> List<Flow> {
   diagram.equations.entry_list().flat_map(entry => entry.value.map(term => {
-    gain = systems.value_of(system.symbols.formula_of(term.signed_gain()), Map())
+    gain = model.value_of(system.symbols.formula_of(term.signed_gain()), Map())
     Flow { from: term.from, to: entry.key, gain }
   }))
 }
@@ -101,15 +102,15 @@ fn flows_of(diagram: Diagram, system: System) -> List<Flow> {
 test "every step agrees with a plain solution of the equations" (generated: Generated) {
   system = build.system(source.parse(generated.file()))
   taken = steps(system) catch _ {
-    expect systems.solve(generated.flows()) is none
+    expect model.solve(generated.flows()) is none
     return
   }
 
-  expected = systems.solve(generated.flows()) else panic("equations with no solution were reduced")
+  expected = model.solve(generated.flows()) else panic("equations with no solution were reduced")
   protected = Set.of(generated.kept_signals() + [generated.output_signal()])
   var named_blocks = Map<Text, Int>(), last = copy system.diagram
   for step in taken {
-    solution = systems.solve(flows_of(step.diagram, system)) else panic("a stage has no solution")
+    solution = model.solve(flows_of(step.diagram, system)) else panic("a stage has no solution")
     expect protected.all(signal => solution.has(signal))
     for signal, value in solution {
       if not signal.ends_with("′") { expect value == expected[signal] }
@@ -117,8 +118,8 @@ test "every step agrees with a plain solution of the equations" (generated: Gene
 
     // The rule that's printed for a block gives the value that's printed for it.
     for definition in step.definitions {
-      value = systems.value_of(system.symbols.formula_of(definition.block.gain), Map())
-      expect systems.value_of(definition.rule, named_blocks) == value
+      value = model.value_of(system.symbols.formula_of(definition.block.gain), Map())
+      expect model.value_of(definition.rule, named_blocks) == value
       named_blocks[definition.block.label.plain()] = value
     }
 

@@ -1,6 +1,7 @@
 import ./build
 import ./source
-import ./testing/systems { Disturbed }
+import ./testing/disturbances { Disturbed }
+import ./testing/model
 
 fn remaining(text: Str, input: Str) -> List<Text> {
   left = alone(build.system(source.parse("input: r, d\noutput: y\n{text}")).diagram, input)
@@ -23,7 +24,7 @@ test "what remains has just the terms that the input reaches" (disturbed: Distur
   whole = build.system(source.parse(disturbed.file())).diagram
   edges = disturbed.edges()
   for input in disturbed.inputs() {
-    (left, reached) = (alone(whole, input), systems.reached(edges, input))
+    (left, reached) = (alone(whole, input), disturbances.reached(edges, input))
     expect Set.of(left.equations.keys() + left.inputs)
       == reached.union(Set.of(disturbed.system.kept_signals()))
     for signal, terms in left.equations {
@@ -37,7 +38,7 @@ test "what remains has just the terms that the input reaches" (disturbed: Distur
 test "each response is the plain solution with the other inputs at zero" (disturbed: Disturbed) {
   system = build.system(source.parse(disturbed.file()))
   found = of(system) catch _ {
-    expect systems.solve(disturbed.flows()) is none
+    expect model.solve(disturbed.flows()) is none
     return
   }
 
@@ -45,7 +46,7 @@ test "each response is the plain solution with the other inputs at zero" (distur
   for response in found {
     expected = disturbed.solution([(response.start.inputs[0], 1)])
     for signal, value in expected {
-      expect systems.value_of(system.symbols.formula_of(response.ratios[signal]), Map()) == value
+      expect model.value_of(system.symbols.formula_of(response.ratios[signal]), Map()) == value
     }
   }
 

@@ -1,6 +1,7 @@
+import ./testing/model { value_of }
 import ./testing/reading
 import ./testing/recipes { Recipe }
-import ./testing/systems { Spelling, value_of }
+import ./testing/systems { Spelling }
 
 fn read_back(line: Str) -> Text {
   equation = parse(line).equations[0]

@@ -1,7 +1,8 @@
 import ./build
 import ./lesson
 import ./source
-import ./testing/systems { Disturbed, Generated }
+import ./testing/disturbances { Disturbed }
+import ./testing/systems { Generated }
 
 // Lists each track's signals, with > before the one that it joins.
 fn signals_on(text: Str) -> List<Text> {

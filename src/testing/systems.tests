@@ -1,11 +1,11 @@
-// Generated systems of equations, and a plain model that solves them. The model works modulo a
-// prime, with a fixed number for each symbol, and shares no algebra with the program.
+// Generates systems of equations with one input, as a file for the program and as flows for the
+// model.
 import ../formula { Formula }
+import ./model { Flow, inverse, raised, reduced, symbol_value }
 
 const signal_count = 6
-const prime = 2_147_483_647
 
-type Index = Int where 0 <= it < 6
+pub type Index = Int where 0 <= it < 6
 
 // `own_symbol` gets a number that no other term has.
 pub table Gain  | text: Str {
@@ -51,7 +51,7 @@ pub data Knot { first: Link, second: Link }
 // `is_negative` is the sign that the term's summing circle has to show.
 pub data Edge { from: Text, to: Text, is_negative: Bool, gain: Gain, form: Form }
 
-fn Link.edge(self, from: Str, to: Str) -> Edge {
+pub fn Link.edge(self, from: Str, to: Str) -> Edge {
   Edge { from, to, is_negative: @is_negative, gain: @gain, form: @form }
 }
 
@@ -105,7 +105,7 @@ pub fn Generated.kept_signals(self) -> List<Text> {
 
 pub fn Generated.file(self) -> Text { @file_with(["x0"], @edges()) }
 
-fn Generated.file_with(self, inputs: [Text], edges: [Edge]) -> Text {
+pub fn Generated.file_with(self, inputs: [Text], edges: [Edge]) -> Text {
   var text = "input: {inputs.join(", ")}\noutput: {@output_signal()}\n"
   for signal in @kept_signals() { text.add("keep: {signal}\n") }
   for at in 0..signal_count {
@@ -114,120 +114,6 @@ fn Generated.file_with(self, inputs: [Text], edges: [Edge]) -> Text {
   }
 
   text
-}
-
-// A term that reads one of three inputs. If it `takes_over`, it's a term that the system already
-// has, so that x0 may no longer reach every signal.
-pub data Disturbance { link: Link, takes_over: Bool }
-
-// A system with further inputs, d1 and perhaps d2. Any of its inputs may be listed first.
-pub data Disturbed {
-  system: Generated,
-  first: Disturbance,
-  others: [Disturbance?; 4],
-  rotation: Index,
-}
-
-fn Disturbed.disturbances(self) -> List<(Text, Disturbance)> {
-  names: List<Text> = ["d1", "d2", "d2", "d1", "x0", "d2"]
-  [("d1", @first)] + @others.filter_map(it => it).map(it => (copy names[it.link.from], it))
-}
-
-pub fn Disturbed.inputs(self) -> List<Text> {
-  names = Set.of(["x0"] + @disturbances().map(it => it.0)).keys()
-  names[@rotation % names.size..] + names[..@rotation % names.size]
-}
-
-// An input that would miss the output gets a term there.
-pub fn Disturbed.edges(self) -> List<Edge> {
-  var edges = @system.edges()
-  for (input, disturbance) in @disturbances() {
-    edge = disturbance.link.edge(input, "x{disturbance.link.to + 1}")
-    if disturbance.takes_over
-        and edges.find_where(it => it.to == edge.to and it.from.starts_with("x")) is some(at) {
-      edges[at].from = input
-    } else {
-      edges.push(edge)
-    }
-  }
-
-  output = @system.output_signal()
-  for input in @inputs() {
-    if not reached(edges, input).has(output) { edges.push(@first.link.edge(input, output)) }
-  }
-
-  edges
-}
-
-pub fn Disturbed.file(self) -> Text { @system.file_with(@inputs(), @edges()) }
-
-pub fn Disturbed.flows(self) -> List<Flow> { flows_along(@edges()) }
-
-// Returns the value of every signal when some inputs have these values, and the others are zero.
-pub fn Disturbed.solution(self, given: [(Text, Int)]) -> Map<Text, Int> {
-  var inputs = Map.of(@inputs(), it => (copy it, 0))
-  for (input, value) in given { inputs[input] = value }
-
-  scaled = @flows().map(it => Flow { ..it, gain: reduced(it.gain * (inputs.get(it.from) else 1)) })
-  var all = solve(scaled) else panic("equations with no solution were reduced")
-  for input, value in inputs { all[input] = value }
-  all
-}
-
-// `opposite`, `zero` and `lead` make it likely that something cancels or divides by zero.
-pub table Value | text: Str {
-  zero          | "0"
-  unit          | "1"
-  opposite      | "-1"
-  decimal       | "0.25"
-  new_symbol    | "b"
-  difference    | "b - J"
-  lag           | "10/(s + 1)"
-  lead          | "s + 2"
-  controller    | "b + 3/s"
-  resonance     | "J^2/(s^2 + 0.5*s + J^2)"
-}
-
-// Gives a value to one of the symbols that the system has.
-pub data Choice { symbol: u8, value: Value }
-pub data Valued { disturbed: Disturbed, first: Choice, others: [Choice?; 3] }
-
-// Returns each name and its value, in the order that they're written.
-pub fn Valued.values(self) -> Map<Text, Text> {
-  var names = List<Text>(), values = Map<Text, Text>()
-  for at, edge in @disturbed.edges() {
-    match edge.gain {
-      :own_symbol => names.push("A{at}")
-      :common_symbol | :cube => names.push_unique("G")
-      :lag => names.push_unique("K")
-      :word => names.push_unique("motor")
-      :controller => names.push_unique("K_p")
-      :wire | :half | :integrator | :negative | :double_lag => {}
-    }
-  }
-
-  if names.is_empty() { return values }
-  for choice in [@first] + @others.filter_map(it => it) {
-    values[names[choice.symbol % names.size]] = choice.value.text
-  }
-
-  values
-}
-
-pub fn Valued.file(self) -> Text { with_values(@disturbed.file(), @values()) }
-
-pub fn with_values(equations: Str, values: Map<Text, Text>) -> Text {
-  values.map((name, value) => "values: {name} = {value}\n").join("") + equations
-}
-
-// Returns an input and every signal that it leads to.
-pub fn reached(edges: [Edge], input: Str) -> Set<Text> {
-  var found = Set.of([Text(input)])
-  while edges.first_where(it => found.has(it.from) and not found.has(it.to)) is some(edge) {
-    found.add(edge.to)
-  }
-
-  found
 }
 
 fn right_side(edges: [Edge], signal: Str) -> Text {
@@ -275,49 +161,6 @@ pub fn spelled(line: Str, spelling: Spelling) -> Text {
   }
 }
 
-pub fn reduced(number: Int) -> Int { number.floor_mod(prime) }
-
-fn raised(base: Int, power: Int) -> Int {
-  if power == 0 { return 1 }
-  half = raised(reduced(base * base), power / 2)
-  if power % 2 == 0 { half } else { reduced(half * base) }
-}
-
-fn inverse(number: Int) -> Int { raised(number, prime - 2) }
-
-fn symbol_value(name: Str) -> Int {
-  var value = 12_345
-  for byte in name.bytes { value = raised(value + byte, 65_537) }
-  value
-}
-
-fn number_value(digits: Str) -> Int {
-  var whole = 0
-  for digit in digits.replace(".", "").bytes { whole = reduced(10 * whole + Int(digit - '0')) }
-  reduced(whole * inverse(raised(10, (digits.cut('.').1 else "").size)))
-}
-
-// A name has its value in `known`, or else it's a symbol.
-pub fn value_of(written: Formula, known: Map<Text, Int>) -> Int {
-  match written {
-    :number(digits) => number_value(digits)
-    :name(name) => known.get(name) else symbol_value(name)
-    :sum(addends) => reduced(
-      addends.sum(it => value_of(it.formula, known) * if it.sign is :plus { 1 } else { -1 })
-    )
-    :product(factors) => {
-      var product = 1
-      for factor in factors { product = reduced(product * value_of(factor, known)) }
-      product
-    }
-    :quotient(top, bottom) => reduced(value_of(top, known) * inverse(value_of(bottom, known)))
-    :power(base, power) => raised(value_of(base, known), power)
-  }
-}
-
-// A term of a model's equation: `to` gets `from` times `gain`.
-pub data Flow { from: Text, to: Text, gain: Int }
-
 pub fn Generated.flows(self) -> List<Flow> { flows_along(@edges()) }
 
 // Returns a flow for each edge.
@@ -349,55 +192,9 @@ pub fn flows_along(edges: [Edge]) -> List<Flow> {
   flows
 }
 
-// Returns each signal's value when the others that it reads are 1, by Gaussian elimination. Returns
-// none unless there's exactly one solution.
-pub fn solve(flows: [Flow]) -> Map<Text, Int>? {
-  signals = Set.of(flows.map(it => it.to)).keys()
-  size = signals.size
-  var rows = List.filled_by(size, row => List.filled_by(size + 1, column => if row == column {
-    1
-  } else {
-    0
-  }))
-
-  for flow in flows {
-    edit row = rows[signals.find(flow.to) else panic("it's listed")]
-    if signals.find(flow.from) is some(column) {
-      row[column] = reduced(row[column] - flow.gain)
-    } else {
-      row[size] = reduced(row[size] + flow.gain)
-    }
-  }
-
-  for column in 0..size {
-    rows.swap(column, column + try rows[column..].find_where(row => row[column] != 0))
-    scale = inverse(rows[column][column])
-    pivot = rows[column].map(it => reduced(it * scale))
-    for edit row in rows {
-      factor = row[column]
-      for at in 0..=size { row[at] = reduced(row[at] - factor * pivot[at]) }
-    }
-
-    rows[column] = pivot
-  }
-
-  Map.of(List.filled_by(size, at => at), at => (copy signals[at], rows[at][size]))
-}
-
 // Returns the value of each signal when the input is 1.
 pub fn Generated.known_values(self, identities: [List<Formula>]) -> Map<Text, Int> {
-  var known = solve(@flows()) else panic("equations with no solution were reduced")
+  var known = model.solve(@flows()) else panic("equations with no solution were reduced")
   known["x0"] = 1
-  with_definitions(known, identities)
-}
-
-// Adds each new block and primed signal, which is defined by the first identity for it.
-pub fn with_definitions(take known: Map<Text, Int>, identities: [List<Formula>]) -> Map<Text, Int> {
-  for identity in identities {
-    if identity[0] is :name(name) and not known.has(name) {
-      known[name] = value_of(identity[1], known)
-    }
-  }
-
-  known
+  model.with_definitions(known, identities)
 }

@@ -1,8 +1,9 @@
 // Small systems in which any signal may read any other, with gains that often make a loop's exactly
-// 1. The model in systems.tests solves them.
+// 1. The plain model solves them.
 import ../formula { Formula }
+import ./model { Flow }
 import ./reading
-import ./systems { Flow, Value }
+import ./valuations { Value }
 
 type Index = Int where 0 <= it < 4
 
@@ -69,10 +70,10 @@ pub fn Coefficient.formula(self) -> Formula { reading.plain_identity(@text)[0] }
 
 // Returns each signal's value when the input is 1, or none unless there's exactly one solution.
 pub fn Tangle.solution(self, known: Map<Text, Int> = Map()) -> Map<Text, Int>? {
-  systems.solve(@terms().map(it => Flow {
+  model.solve(@terms().map(it => Flow {
     from: it.from,
     to: it.to,
-    gain: systems.value_of(it.coefficient.formula(), known),
+    gain: model.value_of(it.coefficient.formula(), known),
   }))
 }
 

@@ -1,7 +1,8 @@
 // Compares what a picture's wires, signs and blocks say with what its equations say.
 import ../diagram { Diagram }
+import ./model { Flow, value_of }
 import ./picture { Names, Picture }
-import ./systems { Edge, Flow, value_of }
+import ./systems { Edge }
 
 // A term, with the value of its block. Without a summing circle, the block has to carry the sign.
 pub data Input { from: Names, is_negative: Bool, gain: Int }
@@ -47,7 +48,7 @@ pub fn to_show(terms: [SignedFlow]) -> Equations {
     own = terms.filter(it => it.flow.to == root)
     inputs = own.map(it => {
       is_negative = it.is_negative and own.size > 1
-      gain = systems.reduced(if is_negative { -it.flow.gain } else { it.flow.gain })
+      gain = model.reduced(if is_negative { -it.flow.gain } else { it.flow.gain })
       Input { from: names[it.flow.from], is_negative, gain }
     })
 
