@@ -1,9 +1,8 @@
-import ./build
-import ./source
+import ./testing/files { system_of }
 import ./testing/systems { Generated }
 
 fn grid_of(text: Str, inputs: Str = "r") -> Grid {
-  of(build.system(source.parse("input: {inputs}\noutput: y\n{text}")).diagram)
+  of(system_of("input: {inputs}\noutput: y\n{text}").diagram)
 }
 
 // Spells out the forward path, with each circle and tap followed by the row that it leads to.
@@ -71,7 +70,7 @@ test "an input that's read in two places isn't drawn as feedback" {
 test "a lone minus sign gets a block" { expect forward_line("y = -r") == "| r [] y |" }
 
 test "a loop on the forward path is always beneath it" (generated: Generated) {
-  diagram = build.system(source.parse(generated.file())).diagram
+  diagram = system_of(generated.file()).diagram
   grid = of(diagram)
   lanes = grid.lanes
   forward = [diagram.inputs[0]] + lanes[0].track.links.map(it => it.reader)

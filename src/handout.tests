@@ -1,8 +1,8 @@
 import ./build
 import ./diagram { Diagram }
 import ./responses
-import ./source
 import ./testing/disturbances { Disturbed }
+import ./testing/files { system_of }
 import ./testing/layout {
   expect_no_clutter, expect_textbook_layout, expect_tidy_page, line_from, wire_of,
 }
@@ -186,13 +186,13 @@ fn picture_of(shown: Diagram, system: build.System) -> Picture {
 }
 
 fn whole_picture(text: Str) -> Picture {
-  system = build.system(source.parse(text))
+  system = system_of(text)
   picture_of(system.diagram, system)
 }
 
 test "a kept signal that an input doesn't reach is marked as kept and zero" {
   text = "input: r, d\nkeep: f, e, g_long1\nf = F*r\ng_long1 = f\ne = f - output\noutput = G*e + d"
-  system = build.system(source.parse(text))
+  system = system_of(text)
   drawn = picture_of(responses.alone(system.diagram, "d"), system)
   expect drawn.zeros.map(it => it.signal) == ["f", "g_long1"] and drawn.zeros.all(it => it.is_kept)
   expect drawn.labels.filter(it => it.is_kept).map(it => it.signal) == ["e"]

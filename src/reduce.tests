@@ -1,10 +1,10 @@
-import ./source
+import ./testing/files { system_of }
 import ./testing/model { Flow }
 import ./testing/systems { Generated }
 
 // Returns each step's move, with the rule and the value of each block that it makes.
 fn story(text: Str) -> List<Text> {
-  system = build.system(source.parse("input: r\noutput: y\n{text}"))
+  system = system_of("input: r\noutput: y\n{text}")
   steps(system).map(step => {
     made = step.definitions.map(it => {
       " {it.block.label.plain()} = {it.rule.plain()} = {system.symbols.formula_of(it.block.gain).plain()};"
@@ -15,7 +15,7 @@ fn story(text: Str) -> List<Text> {
 }
 
 fn ending(text: Str) -> List<Text> {
-  last = steps(build.system(source.parse("input: r\noutput: y\n{text}"))).pop() else return []
+  last = steps(system_of("input: r\noutput: y\n{text}")).pop() else return []
   last.diagram.equations.map((signal, _) => "{signal} = {last.diagram.formula_for(signal).plain()}")
 }
 
@@ -100,7 +100,7 @@ fn flows_of(diagram: Diagram, system: System) -> List<Flow> {
 }
 
 test "every step agrees with a plain solution of the equations" (generated: Generated) {
-  system = build.system(source.parse(generated.file()))
+  system = system_of(generated.file())
   taken = steps(system) catch _ {
     expect model.solve(generated.flows()) is none
     return

@@ -1,10 +1,9 @@
-import ./build
-import ./source
 import ./testing/disturbances { Disturbed }
+import ./testing/files { system_of }
 import ./testing/model
 
 fn remaining(text: Str, input: Str) -> List<Text> {
-  left = alone(build.system(source.parse("input: r, d\noutput: y\n{text}")).diagram, input)
+  left = alone(system_of("input: r, d\noutput: y\n{text}").diagram, input)
   left.equations.map((signal, _) => "{signal} = {left.formula_for(signal).plain()}")
 }
 
@@ -21,7 +20,7 @@ test "a signal that isn't reached goes, unless it's kept" {
 }
 
 test "what remains has just the terms that the input reaches" (disturbed: Disturbed) {
-  whole = build.system(source.parse(disturbed.file())).diagram
+  whole = system_of(disturbed.file()).diagram
   edges = disturbed.edges()
   for input in disturbed.inputs() {
     (left, reached) = (alone(whole, input), disturbances.reached(edges, input))
@@ -36,7 +35,7 @@ test "what remains has just the terms that the input reaches" (disturbed: Distur
 }
 
 test "each response is the plain solution with the other inputs at zero" (disturbed: Disturbed) {
-  system = build.system(source.parse(disturbed.file()))
+  system = system_of(disturbed.file())
   found = of(system) catch _ {
     expect model.solve(disturbed.flows()) is none
     return
@@ -55,6 +54,6 @@ test "each response is the plain solution with the other inputs at zero" (distur
 }
 
 test "a new block's letter is free in every part" {
-  found = of(build.system(source.parse("input: r, d\noutput = A*r + B*r + T*d")))
+  found = of(system_of("input: r, d\noutput = A*r + B*r + T*d"))
   expect found[0].steps[0].definitions[0].block.label.plain() == "W1"
 }

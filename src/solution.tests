@@ -1,12 +1,11 @@
-import ./build
-import ./source
+import ./testing/files { system_of }
 import ./testing/samples { Sample }
 import ./testing/tangles { Tangle }
 
 // Verifies stages that are written by hand, and returns y as a multiple of r.
 fn verdict(texts: [Str]) -> Text {
   // The unused signal gives every stage the same symbols.
-  systems = texts.map(it => build.system(source.parse("input: r\noutput: y\nall = G*H*r\n{it}")))
+  systems = texts.map(it => system_of("input: r\noutput: y\nall = G*H*r\n{it}"))
   solution = verified(systems.map(it => it.diagram)) else return "rejected"
   systems[0].symbols.formula_of(solution["y"]).plain()
 }
@@ -42,13 +41,13 @@ test "a total by shares is the plain total" (tangle: Tangle, ratios: [(Sample, S
     solution["x{at}"] = fraction.whole(top).divided_by(fraction.whole(bottom)) else fraction.one()
   }
 
-  for _, terms in build.system(source.parse(tangle.file())).diagram.equations {
+  for _, terms in system_of(tangle.file()).diagram.equations {
     expect total_by_shares(terms, solution) == total(terms, solution)
   }
 }
 
 test "a response has to satisfy the whole system" {
-  whole = build.system(source.parse("input: r, d\nf = 2*r\noutput = f + d")).diagram
+  whole = system_of("input: r, d\nf = 2*r\noutput = f + d").diagram
   (zero, one) = (fraction.zero(), fraction.one())
   expect satisfies(Map.of_pairs([("r", zero), ("d", one), ("f", zero), ("output", one)]), whole)
   expect not satisfies(

@@ -1,3 +1,4 @@
+import ./testing/files { refusal }
 import ./testing/model { value_of }
 import ./testing/reading
 import ./testing/recipes { Recipe }
@@ -6,11 +7,6 @@ import ./testing/systems { Spelling }
 fn read_back(line: Str) -> Text {
   equation = parse(line).equations[0]
   "{equation.signal} = {equation.formula.plain()}"
-}
-
-fn refusal(text: Str) -> Text {
-  _ = parse(text) catch e { return e.text() }
-  "accepted"
 }
 
 test "an equation can be in words or in symbols" {
@@ -61,52 +57,53 @@ test "values can be on several lines, and are written like any coefficient" {
 }
 
 test "a mistake in a value is refused, with its place" {
-  expect refusal("values:") == "line 1: column 8: expected a name"
-  expect refusal("values: G") == "line 1: column 10: expected ="
-  expect refusal("values: G =") == "line 1: column 12: expected a name, a number or ("
-  expect refusal("values: G = 0,5") == "line 1: column 15: expected a name"
-  expect refusal("values: G = 1/2s")
+  expect refusal(parse, "values:") == "line 1: column 8: expected a name"
+  expect refusal(parse, "values: G") == "line 1: column 10: expected ="
+  expect refusal(parse, "values: G =") == "line 1: column 12: expected a name, a number or ("
+  expect refusal(parse, "values: G = 0,5") == "line 1: column 15: expected a name"
+  expect refusal(parse, "values: G = 1/2s")
     == "line 1: column 16: expected the end of the line (a product needs a *)"
-  expect refusal("values: G = s^1001").ends_with("a power can't be above 1000")
+  expect refusal(parse, "values: G = s^1001").ends_with("a power can't be above 1000")
 }
 
 test "a mistake is refused, with its place" {
-  expect refusal("\ny = G(s)*e")
+  expect refusal(parse, "\ny = G(s)*e")
     == "line 2: column 6: expected the end of the line (a product needs a *)"
-  expect refusal("output = G(s)*e")
+  expect refusal(parse, "output = G(s)*e")
     == "line 1: column 11: expected the end of the line (a product needs a *)"
-  expect refusal("y G") == "line 1: column 3: expected ="
-  expect refusal("y = (a + b") == "line 1: column 11: expected an operator or )"
-  expect refusal("y = a +") == "line 1: column 8: expected a name, a number or ("
-  expect refusal("y = 1.*a") == "line 1: column 5: expected a name, a number or ("
-  expect refusal("y = times") == "line 1: column 5: expected a name"
-  expect refusal("y = s^-1") == "line 1: column 7: expected a whole number as the power"
-  expect refusal("input: a\ninput: b") == "line 2: column 1: there's already an input"
-  expect refusal("input: a b") == "line 1: column 10: expected the end of the line"
-  expect refusal("input: a,") == "line 1: column 10: expected a name"
-  expect refusal("output: a, b") == "line 1: column 10: expected the end of the line"
-  expect refusal("kept: a")
+  expect refusal(parse, "y G") == "line 1: column 3: expected ="
+  expect refusal(parse, "y = (a + b") == "line 1: column 11: expected an operator or )"
+  expect refusal(parse, "y = a +") == "line 1: column 8: expected a name, a number or ("
+  expect refusal(parse, "y = 1.*a") == "line 1: column 5: expected a name, a number or ("
+  expect refusal(parse, "y = times") == "line 1: column 5: expected a name"
+  expect refusal(parse, "y = s^-1") == "line 1: column 7: expected a whole number as the power"
+  expect refusal(parse, "input: a\ninput: b") == "line 2: column 1: there's already an input"
+  expect refusal(parse, "input: a b") == "line 1: column 10: expected the end of the line"
+  expect refusal(parse, "input: a,") == "line 1: column 10: expected a name"
+  expect refusal(parse, "output: a, b") == "line 1: column 10: expected the end of the line"
+  expect refusal(parse, "kept: a")
     .ends_with("only title, input, output, keep or values can come before a colon")
-  expect refusal("y = {"(".repeat(500)}") == "line 1: the brackets are nested too deeply"
+  expect refusal(parse, "y = {"(".repeat(500)}") == "line 1: the brackets are nested too deeply"
 }
 
 test "a signal that's named like a heading is read like any other" {
   name = each("title", "input", "output", "keep", "values")
   side = each("G*e", "G(s)*e", "2 e", "(a + b", "a, b", "")
   other = "y".repeat(name.size)
-  expect refusal("{name} = {side}") == refusal("{other} = {side}")
+  expect refusal(parse, "{name} = {side}") == refusal(parse, "{other} = {side}")
 }
 
 test "powers are bounded, even when they're nested" {
-  expect refusal("y = s^1000*(s^10 + 1)^100") == "accepted"
+  expect refusal(parse, "y = s^1000*(s^10 + 1)^100") == "accepted"
   for power in ["s^1001", "(s^10 + 1)^101", "s^99999999999999999999"] {
-    expect refusal("y = {power}").ends_with("a power can't be above 1000")
+    expect refusal(parse, "y = {power}").ends_with("a power can't be above 1000")
   }
 }
 
 test "divisions are bounded, since each one nests the formula" {
-  expect refusal("y = r{"/a".repeat(200)}") == "accepted"
-  expect refusal("y = r{"/a".repeat(201)}").ends_with("divisions can't nest more than 200 deep")
+  expect refusal(parse, "y = r{"/a".repeat(200)}") == "accepted"
+  expect refusal(parse, "y = r{"/a".repeat(201)}")
+    .ends_with("divisions can't nest more than 200 deep")
 }
 
 fn depth(written: Formula) -> Int {
@@ -135,5 +132,5 @@ test "whatever is repeated, in brackets or not, a formula is refused or stays sh
 }
 
 test "any text is read or refused" (text: Text) {
-  _ = refusal("y = {text}") + refusal("values: {text}") + refusal(text)
+  _ = refusal(parse, "y = {text}") + refusal(parse, "values: {text}") + refusal(parse, text)
 }

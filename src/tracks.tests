@@ -1,12 +1,11 @@
-import ./build
 import ./lesson
-import ./source
 import ./testing/disturbances { Disturbed }
+import ./testing/files { system_of }
 import ./testing/systems { Generated }
 
 // Lists each track's signals, with > before the one that it joins.
 fn signals_on(text: Str) -> List<Text> {
-  of(build.system(source.parse("input: r\noutput: y\n{text}")).diagram).map(track => {
+  of(system_of("input: r\noutput: y\n{text}").diagram).map(track => {
     signals = [track.source] + track.links.map(it => it.reader)
     if track.join is some(join) { "{signals.join(" ")} > {join.reader}" } else { signals.join(" ") }
   })
@@ -54,7 +53,7 @@ test "the longest loop gets a shared sensor, and a meter just ends" {
 }
 
 test "every term is on exactly one track" (generated: Generated) {
-  diagram = build.system(source.parse(generated.file())).diagram
+  diagram = system_of(generated.file()).diagram
   var drawn = List<Use>()
   for track in of(diagram) {
     drawn.extend(track.links)
@@ -107,7 +106,7 @@ test "nor in a tangle of 12 signals" (extras: [(Number, Number, Bool); 24], outp
     text.add("x{number} = {terms.join(" ")} + x{number / 2}\n")
   }
 
-  expect_long_forward_path(build.system(source.parse(text)).diagram)
+  expect_long_forward_path(system_of(text).diagram)
 }
 
 test "a long row of small tangles is still compared in full" {

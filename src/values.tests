@@ -1,9 +1,12 @@
 import ./lesson
+import ./testing/files { refusal, system_of }
+
+fn check_file(text: Str) {
+  check_as_written(source.parse(text), system_of(text).diagram.inputs)
+}
 
 fn refusal_of_values(values: Str) -> Text {
-  parsed = source.parse("values: {values}\ne = r - output\noutput = K1*G*(e - r)/s\nunread = M*e")
-  check_as_written(parsed, build.system(parsed).diagram.inputs) catch e { return e.text() }
-  "accepted"
+  refusal(check_file, "values: {values}\ne = r - output\noutput = K1*G*(e - r)/s\nunread = M*e")
 }
 
 test "a value for anything but a symbol of the equations is refused by name" {
@@ -55,14 +58,11 @@ test "of several faults in the values, the same one always gives the reason" {
     "values: G = -1, a = 0, b = 1",
     "values: a = 0, b = 1",
     "values: b = 1",
-  ].map(faults => {
-    _ = lesson.of("input: r\n{equations}\n{faults}") catch e { return e.message }
-    "accepted"
-  })
+  ].map(faults => refusal(lesson.of, "input: r\n{equations}\n{faults}"))
 
   expect reasons == [
-    "`q*q` isn't linear: a signal can only be multiplied by a coefficient",
-    "z is given a value, but it's in no equation",
+    "line 7: `q*q` isn't linear: a signal can only be multiplied by a coefficient",
+    "line 5: z is given a value, but it's in no equation",
     "the loop through n has a gain of exactly 1, so closing it would divide by zero",
     "output/r divides by zero with G = -1",
     "`a/a` divides by zero with a = 0",
