@@ -24,7 +24,7 @@ test "a drawn formula says what its tree says, however its rows break" (recipe: 
   }
 }
 
-test "and so does each side of an identity" (left: Recipe, right: Recipe) {
+test "each side of a drawn identity says what its tree says" (left: Recipe, right: Recipe) {
   sides: List<Formula> = [:name("T1"), left.formula(), right.formula()]
   for width in [200.0, 724.0] { expect_reads_as(typeset.set_identity(sides, width), sides) }
 }

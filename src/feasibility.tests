@@ -25,7 +25,7 @@ test "a signal that the output doesn't need still has to have one value" {
   expect verdict("a = 1", "input: r, d\ny = r + (1 - a)*m\nm = a*m + d") != "accepted"
 }
 
-test "a value for s is left out, but the others beside it aren't" {
+test "a value for s isn't judged against the equations, but the others beside it are" {
   expect verdict("s = 0", "y = r + (s + 1)*y + y/s - y/s") == "accepted"
   expect verdict("s = 0, T = 0", "y = r - y/(T*s)") == "`1/(T*s)` divides by zero with T = 0"
 }

@@ -41,7 +41,7 @@ fn sum_of(monomials: [(Int, [Size; 3])]) -> Polynomial {
 }
 
 // Euclid's algorithm took over half a minute on this.
-test "three symbols that all have high powers" {
+test "fractions with high powers of three symbols are added and divided quickly" {
   p = sum_of([(1, [0, 2, 0]), (3, [2, 2, 0]), (2, [1, 2, 2])])
   q = sum_of([(2, [1, 0, 2]), (-1, [2, 2, 2])])
   r = sum_of([(3, [2, 0, 2]), (4, [1, 2, 2]), (2, [0, 1, 1])])

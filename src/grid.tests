@@ -36,11 +36,11 @@ test "loops that follow each other share a row, and interlocked ones don't" {
     == "| r O2 a [] O1 b [] c .2 [] .1 y |"
 }
 
-test "parallel paths nest above it" {
+test "parallel paths nest above the forward path" {
   expect forward_line("y = A*r + B*r + C*r") == "| r .-2 .-1 [] O-1 O-2 y |"
 }
 
-test "feedback from a parallel path is beneath it, along with that path" {
+test "a parallel path that feeds back is beneath the forward path, along with its feedback" {
   expect forward_line("e = r - H*a\nv = G*e\nw = P*v\na = F*e\ny = w + a")
     == "| r O2 e .1 [] v [] w O1 y |"
 }

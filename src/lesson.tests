@@ -253,7 +253,9 @@ test "a loop's values are refused just when they'd be refused in its equations" 
   expect_values_go_in("keep: e\ne = r - output/H\noutput = G*e", values)
 }
 
-test "the formulas are written just as if the values had been in the equations" (valued: Valued) {
+test "the formulas with values are written just as if the values had been in the equations" (
+  valued: Valued,
+) {
   direct = of(typed_in(valued.disturbed.file(), valued.values())) catch _ { return }
   lesson = of(valued.file())
   if not valued.values().is_empty() {

@@ -36,7 +36,7 @@ fn refusal(exit_code: u8, message: Str) -> CommandResult {
   CommandResult { exit_code, stderr: "blockdiagram: {message}\n" }
 }
 
-test "the spec's example, from a file or from standard input" with scenarios {
+test "the spec's example gives the same steps from a file or from standard input" with scenarios {
   with_tool(() => {
     expect run_command("servo --text") == CommandResult { stdout: servo_steps }
     expect run_command("--text", input: servo) == CommandResult { stdout: servo_steps }
@@ -122,7 +122,7 @@ test "a disturbance gets a part of its own" with scenarios {
   expect_steps("input: r, d\noutput: y\ne = r - y\nu = C*e\ny = P*(u + d)\n", steps)
 }
 
-test "so does sensor noise" with scenarios {
+test "sensor noise gets a part of its own, after the disturbance's" with scenarios {
   steps = """
     Block diagram reduction
 
@@ -676,7 +676,7 @@ test "an unused branch is dropped, and what's left of a sum gets a prime" with s
   expect_steps("input: r\noutput: y\ne = K_1×r − y\ny = G·e\nm = K1*y\n", steps)
 }
 
-test "s = 0 gives a kept error's steady state too" with scenarios {
+test "s = 0 gives the steady state of a kept error" with scenarios {
   steps = """
     Block diagram reduction
 

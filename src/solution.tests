@@ -26,7 +26,7 @@ test "a wrong reduction is rejected" {
   expect verdict([servo, "e = r\ny = G/(1 + G*H)*e"]) == "rejected"
 }
 
-test "so is one with large blocks" {
+test "a reduction with large blocks is solved if it's right, and rejected if it's wrong" {
   large = "(G + H + 1)^5"
   start = "e = r - H*y\ny = e/{large}"
   (middle, last) = ("y = r/{large} - H/{large}*y", "y = r/({large} + H)")

@@ -43,7 +43,7 @@ test "a numbered name is the same with or without its underscore" {
   expect read_back("x_1 = G_12*K_p*a1_2") == "x1 = G12*K_p*a1_2"
 }
 
-test "the lines that aren't equations" {
+test "the title, input, output and keep lines are read, and comments are skipped" {
   source = parse("\u{feff}# note\r\ntitle: Lab #2\n\ninput: r\noutput: y # c\nkeep: a, b\nkeep: c")
   expect source.title?.text == "Lab #2" and source.inputs == [Mention { text: "r", line: 4 }]
   expect source.output?.text == "y" and source.kept.map(it => it.text) == ["a", "b", "c"]

@@ -99,7 +99,10 @@ test "in every stage, no route with nothing subtracted has more signals than the
 
 type Number = Int where 0 <= it < 12
 
-test "nor in a tangle of 12 signals" (extras: [(Number, Number, Bool); 24], output: Number) {
+test "in a tangle of 12 signals, no route with nothing subtracted is longer than the forward path" (
+  extras: [(Number, Number, Bool); 24],
+  output: Number,
+) {
   var text = "input: x0\noutput: x{max(output, 1)}\n"
   for number in 1..12 {
     terms = extras.filter(it => it.0 == number).map(it => "{if it.2 { "-" } else { "+" }} x{it.1}")
@@ -109,7 +112,7 @@ test "nor in a tangle of 12 signals" (extras: [(Number, Number, Bool); 24], outp
   expect_long_forward_path(system_of(text).diagram)
 }
 
-test "a long row of small tangles is still compared in full" {
+test "the forward path passes every signal in a long row of small tangles" {
   var text = "v0 = r\ny = v40\n"
   for at in 1..=40 {
     before = "v{at - 1}"
@@ -120,7 +123,7 @@ test "a long row of small tangles is still compared in full" {
   expect signals_on(text)[0].words().count() == 3 + 4 * 40
 }
 
-test "a diagram that's too tangled to compare still gets a long route" {
+test "a diagram with too many routes to compare still gets a long forward path" {
   // Each a reads every b and each b every a, so a route has to take turns, and leave some b out.
   (a, b) = (List.filled_by(12, at => "a{at}"), List.filled_by(20, at => "b{at}"))
   lines = a.map(it => "{it} = r + {b.join(" + ")}") + b.map(it => "{it} = {a.join(" + ")}")
