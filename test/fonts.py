@@ -1,15 +1,11 @@
 #!/usr/bin/env python3
 # Sets handouts in real fonts, as a browser would, and looks for text that overlaps or is cut off.
-import os
-import subprocess
 from collections import namedtuple
 from itertools import combinations
-from pathlib import Path
-from xml.etree import ElementTree
 
+from program import EXAMPLES, handout
 from truetype import font
 
-EXAMPLES = Path(__file__).resolve().parent.parent / "examples"
 UPRIGHT = {"DejaVu Serif": "Book", "Liberation Serif": "Regular"}
 
 # `natural` is how wide the font would make it, if it were left to itself.
@@ -39,12 +35,6 @@ def texts(element, family, x=0.0, y=0.0, inherited={}):
 
     right, down = map(float, element.get("transform", "translate(0 0)")[10:-1].split())
     return [each for child in element for each in texts(child, family, x + right, y + down, style)]
-
-
-def handout(equations):
-    run = subprocess.run([os.environ["PROGRAM"]], input=equations.encode(), capture_output=True)
-    assert run.returncode == 0, run.stderr
-    return ElementTree.fromstring(run.stdout)
 
 
 def expect_clear(page, family):

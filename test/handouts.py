@@ -1,19 +1,9 @@
 #!/usr/bin/env python3
 # Runs the built program on the examples and on large systems, and reads its SVG as XML.
-import os
 import re
-import subprocess
 from fractions import Fraction
-from pathlib import Path
-from xml.etree import ElementTree
 
-EXAMPLES = Path(__file__).resolve().parent.parent / "examples"
-
-
-def handout(equations):
-    run = subprocess.run([os.environ["PROGRAM"]], input=equations.encode(), capture_output=True)
-    assert run.returncode == 0, run.stderr
-    return ElementTree.fromstring(run.stdout)
+from program import EXAMPLES, handout, spoken
 
 
 def of_class(element, name):
@@ -21,7 +11,7 @@ def of_class(element, name):
 
 
 def results(page, count=1):
-    return [each.get("aria-label") for each in page.iter() if each.get("aria-label")][-count:]
+    return spoken(page)[-count:]
 
 
 def expect_one_block(page):

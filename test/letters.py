@@ -1,9 +1,6 @@
 #!/usr/bin/env python3
 # Measures names with a real font. The other tests have only the program's own table of widths.
-import os
-import subprocess
-from xml.etree import ElementTree
-
+from program import handout
 from truetype import font
 
 # Latin with its accents, Greek and Cyrillic.
@@ -14,9 +11,7 @@ ems = font("Liberation Serif", "Italic")
 too_wide = ""
 for letter in LETTERS:
     name = letter * 40
-    equations = f"input: r\noutput = {name}*r".encode()
-    run = subprocess.run([os.environ["PROGRAM"]], input=equations, capture_output=True, check=True)
-    page = ElementTree.fromstring(run.stdout)
+    page = handout(f"input: r\noutput = {name}*r")
     text = next(each for each in page.iter() if each.text == name)
 
     # A name is centered on its room, which starts at 0.

@@ -1,39 +1,33 @@
 #!/usr/bin/env python3
 # Runs textbook systems whose formulas are large, and gives each a limit on its time.
-import os
 import random
 import re
-import subprocess
-from xml.etree import ElementTree
+
+from program import handout, run, spoken
 
 # Each takes a few seconds at most, so this leaves room for a slow machine.
 SECONDS = 20
 
 
-def run(equations, *options):
-    command = [os.environ["PROGRAM"], *options]
-    done = subprocess.run(command, input=equations.encode(), capture_output=True, timeout=SECONDS)
-    assert done.returncode == 0, done.stderr
-    return done.stdout.decode()
-
-
-def results(text):
+def results(equations):
+    text = run(equations, "--text", seconds=SECONDS)
     return re.findall(r"^  (\w+/.*)", text.split("\n\n")[-1], re.MULTILINE)
 
 
-def masses(count):
+def masses(count, mass="1/(m{0}*s^2)", spring="(k{0}+c{0}*s)"):
+    """Returns a chain of masses. In each block, {0} stands for its number."""
     lines = ["input: f", f"output: x{count}"]
     for i in range(1, count + 1):
-        push = "f" if i == 1 else f"(k{i - 1}+c{i - 1}*s)*(x{i - 1} - x{i})"
+        push = "f" if i == 1 else f"{spring.format(i - 1)}*(x{i - 1} - x{i})"
         stretch = f"x{i}" if i == count else f"(x{i} - x{i + 1})"
-        lines.append(f"x{i} = 1/(m{i}*s^2)*({push} - (k{i}+c{i}*s)*{stretch})")
+        lines.append(f"x{i} = {mass.format(i)}*({push} - {spring.format(i)}*{stretch})")
     return "\n".join(lines)
 
 
-def rod(count):
+def rod(count, block="k/s"):
     lines = ["input: x0", f"output: x{count}"]
-    lines += [f"x{i} = k/s*(x{i - 1} - 2*x{i} + x{i + 1})" for i in range(1, count)]
-    return "\n".join(lines + [f"x{count} = k/s*(x{count - 1} - x{count})"])
+    lines += [f"x{i} = {block}*(x{i - 1} - 2*x{i} + x{i + 1})" for i in range(1, count)]
+    return "\n".join(lines + [f"x{count} = {block}*(x{count - 1} - x{count})"])
 
 
 MOTOR = """input: r, TL
@@ -51,21 +45,18 @@ th = wl/s
 """
 
 for equations in [rod(80), MOTOR, masses(6), masses(7)]:
-    answers = results(run(equations, "--text"))
-    spoken = [each.get("aria-label") for each in ElementTree.fromstring(run(equations)).iter()]
-    assert answers and [each for each in spoken if each][-len(answers) :] == answers
+    answers = results(equations)
+    assert answers and spoken(handout(equations, SECONDS))[-len(answers) :] == answers
 
 
 # Each of these draws equations with named blocks, and what goes in each block.
 def drawn_rod(draw):
-    equations = rod(draw.randint(50, 80)).replace("k/s", "A")
+    equations = rod(draw.randint(50, 80), block="A")
     return equations, {"A": draw.choice(["k/s", "1/(R*C*s)", "k/(h^2*s)", "c^2/s^2", "2*k/s"])}
 
 
 def drawn_masses(draw):
-    equations = re.sub(r"1/\(m(\d)\*s\^2\)", r"P\1", masses(6))
-    equations = re.sub(r"\(k(\d)\+c\d\*s\)", r"Z\1", equations)
-    blocks = {}
+    equations, blocks = masses(6, mass="P{0}", spring="Z{0}"), {}
     for i in range(1, 7):
         blocks[f"P{i}"] = draw.choice([f"1/(m{i}*s^2)", f"1/(J{i}*s)"])
         blocks[f"Z{i}"] = draw.choice([f"k{i} + c{i}*s", f"k{i}/s + c{i}", f"k{i}"])
@@ -94,5 +85,5 @@ for seed in range(18):
 
     written = re.sub(r"\w+", lambda it: f"({blocks[it[0]]})" if it[0] in blocks else it[0], named)
     values = "".join(f"\nvalues: {name} = {value}" for name, value in blocks.items())
-    answers = results(run(written, "--text"))
-    assert answers and answers == results(run(named + values, "--text")), written
+    answers = results(written)
+    assert answers and answers == results(named + values), written
