@@ -76,14 +76,17 @@ pub fn Diagram.formula_for(self, signal: Str) -> Formula {
 // Where a signal is read: by the term at `at` in the equation of `reader`.
 pub data Use { reader: Text, at: Size }
 
+// Where each signal is read.
+pub type Uses = Map<Text, List<Use>>
+
 // Returns the uses of every signal, including the inputs.
-pub fn Diagram.all_uses(self) -> Map<Text, List<Use>> {
+pub fn Diagram.all_uses(self) -> Uses {
   claim @has_uses(result)
   claim every reader, terms in @equations {
     every at, term in terms { is_listed(result, term.from, reader, at) }
   }
 
-  var found = Map<Text, List<Use>>()
+  var found = Uses()
   for input in @inputs { found[input] = [] }
   for signal, _ in @equations { found[signal] = [] }
   for reader, terms in @equations {
@@ -109,7 +112,7 @@ pub fn Diagram.all_uses(self) -> Map<Text, List<Use>> {
 }
 
 // Reports whether each use that's listed is a real one.
-pub spec fn Diagram.has_uses(self, all_uses: Map<Text, List<Use>>) -> Bool {
+pub spec fn Diagram.has_uses(self, all_uses: Uses) -> Bool {
   every signal, listed in all_uses {
     every use in listed { @reads_at(use.reader, use.at, signal) }
   }
@@ -119,7 +122,7 @@ pub spec fn Diagram.reads_at(self, reader: Str, at: Int, signal: Str) -> Bool {
   @equations.get(reader) is some(terms) and 0 <= at < terms.size and terms[at].from == signal
 }
 
-pub spec fn is_listed(all_uses: Map<Text, List<Use>>, signal: Str, reader: Str, at: Int) -> Bool {
+pub spec fn is_listed(all_uses: Uses, signal: Str, reader: Str, at: Int) -> Bool {
   all_uses.get(signal) is some(listed)
     and any use in listed { use.reader == reader and use.at == at }
 }

@@ -1,6 +1,6 @@
 // Chooses the next simplification. The algebra for each is in reduce.stet.
 import graph
-import ./diagram { Diagram, Term, Use }
+import ./diagram { Diagram, Term, Use, Uses }
 import ./fraction
 
 pub type Move =
@@ -177,7 +177,7 @@ fn elimination_cost(diagram: Diagram, signal: Str, signal_uses: [Use]) -> (Int, 
 
 // Opens a loop whose signals all have to stay. The one furthest from the input is taken out of the
 // loop, by giving its equation to the others in the loop.
-fn find_bypass(diagram: Diagram, all_uses: Map<Text, List<Use>>) -> Move? {
+fn find_bypass(diagram: Diagram, all_uses: Uses) -> Move? {
   claim if result is some(move) { move.is_allowed(diagram) and move.fits(diagram) }
 
   nearest_first = graph.reachable(diagram.inputs, it => all_uses[it].map(use => use.reader)).keys()
@@ -194,7 +194,7 @@ fn find_bypass(diagram: Diagram, all_uses: Map<Text, List<Use>>) -> Move? {
 // By now, each signal on a loop also reads itself with a gain of exactly 1. One that's on a longer
 // loop too takes the equation of the signal before it on the shortest. That shortens the loop,
 // until it joins the inner one and changes its gain. With no such loop, there's no single solution.
-fn find_outer_loop(diagram: Diagram, all_uses: Map<Text, List<Use>>) -> Move? {
+fn find_outer_loop(diagram: Diagram, all_uses: Uses) -> Move? {
   claim if result is some(move) { move.is_allowed(diagram) and move.fits(diagram) }
 
   for signal, terms in diagram.equations {
