@@ -1,7 +1,7 @@
 // Greatest common divisors of polynomials, which put fractions in lowest terms.
 import big { Integer, Nat }
+import ./degree_bounds
 import ./polynomial { Polynomial, power_of, symbols_in }
-import ./residues
 
 // Returns the greatest common divisor, with a positive coefficient on its highest monomial.
 pub fn gcd(a: Polynomial, b: Polynomial) -> Polynomial {
@@ -11,7 +11,7 @@ pub fn gcd(a: Polynomial, b: Polynomial) -> Polynomial {
   if a.monomials.size == 1 or b.monomials.size == 1 { return common_monomial(a, b) }
 
   // Most often their only common factor is a number, or one divides the other.
-  bounds = residues.common_degrees(a, b)
+  bounds = degree_bounds.common_degrees(a, b)
   if bounds.is_empty() { return shared_number(a, b) }
   (a_degrees, b_degrees) = (a.degrees(), b.degrees())
   if a_degrees == bounds and a.divides(b) { return made_positive(a) }

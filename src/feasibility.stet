@@ -4,13 +4,13 @@ import graph
 import ./build { System }
 import ./diagram { Block, Diagram, Term }
 import ./reduce
-import ./residues { Residue }
+import ./screening
 import ./source { Given, Mistake }
 import ./substitution { Replacements, replaced, values_in }
 import ./symbols { Symbols }
 
 // Fails if the values make a written coefficient divide by zero, or leave the equations with no
-// single solution. Most files are cleared by residues, and only exact arithmetic refuses one.
+// single solution. Most files are cleared by screening, and only exact arithmetic refuses one.
 pub fn check(system: System, all: [Given]) {
   // A value for s asks for the gain at one frequency, and isn't part of the system.
   given = all.filter(it => it.name != symbols.laplace)
@@ -27,7 +27,10 @@ pub fn check(system: System, all: [Given]) {
   // There's one solution just if there is for each group of signals that all lead to each other.
   for members in graph.strongly_connected_components(whole.equations.keys(), edges) {
     group = Set.of(members)
-    if is_surely_solvable(group, whole, values) or is_solvable(group, system, values) { continue }
+    if screening.is_surely_solvable(group, whole, values) or is_solvable(group, system, values) {
+      continue
+    }
+
     names = inner_terms(group, whole).flat_map(it => it.label().names())
     message = "the equations have no single solution with {values_in(names, given)}"
     fail Mistake { line: none, message }
@@ -37,7 +40,8 @@ pub fn check(system: System, all: [Given]) {
 fn check_coefficient(term: Term, values: Replacements, given: [Given]) {
   written = term.label()
   filled = replaced(written, values)
-  if residues.of_formula(filled) is none and Symbols.new(filled.names()).value_of(filled) is none {
+  if screening.is_surely_defined(filled) { return }
+  if Symbols.new(filled.names()).value_of(filled) is none {
     message = "`{written.plain()}` divides by zero with {values_in(written.names(), given)}"
     fail Mistake { line: none, message }
   }
@@ -46,24 +50,6 @@ fn check_coefficient(term: Term, values: Replacements, given: [Given]) {
 // Returns the terms that lead from one of the group to another.
 fn inner_terms(group: Set<Text>, whole: Diagram) -> List<Term> {
   group.keys().flat_map(signal => whole.equations[signal].filter(it => group.has(it.from)))
-}
-
-fn is_surely_solvable(group: Set<Text>, whole: Diagram, values: Replacements) -> Bool {
-  signals = group.keys()
-  var rows = List<List<Residue>>()
-  for at, signal in signals {
-    var row: List<Residue> = List.filled(signals.size, 0)
-    row[at] = 1
-    for term in whole.equations[signal] {
-      column = signals.find(term.from) else continue
-      gain = residues.of_formula(replaced(term.label(), values)) else return false
-      row[column] = residues.difference(row[column], residues.signed(term.sign, gain))
-    }
-
-    rows.push(row)
-  }
-
-  residues.is_invertible(rows)
 }
 
 // Reduces the group by itself, with the values in its blocks, and an input for whatever feeds it.
