@@ -268,32 +268,43 @@ pub fn Polynomial.degrees(self) -> Powers {
 
 // Treats this as a polynomial in one symbol, and returns what multiplies each power that it has.
 pub fn Polynomial.coefficients_of(self, symbol: Size) -> Map<Size, Polynomial> {
-  var coefficients = Map<Size, Polynomial>()
-  for monomial in @monomials {
-    var powers = copy monomial.powers
-    if symbol < powers.size { powers[symbol] = 0 }
-    edit coefficient = coefficients.get_or_insert(power_of(monomial.powers, symbol), zero())
-    coefficient.monomials.push(Monomial { ..monomial, powers: without_last_zeros(powers) })
-  }
-
-  coefficients
+  @coefficients_by(it => it == symbol, powers => power_of(powers, symbol))
 }
 
 // Treats this as a polynomial in the symbols that `inner` has no power of, and returns its
 // coefficients, which have only the others.
 pub fn Polynomial.coefficients_within(self, inner: Powers) -> List<Polynomial> {
-  var coefficients = Map<Powers, Polynomial>()
-  for monomial in @monomials {
-    var inside = copy monomial.powers, outside = copy monomial.powers
-    for symbol in 0..inside.size {
-      if power_of(inner, symbol) > 0 { outside[symbol] = 0 } else { inside[symbol] = 0 }
-    }
+  @coefficients_by(
+    it => power_of(inner, it) == 0,
+    powers => without_symbols(powers, it => power_of(inner, it) > 0),
+  ).values()
+}
 
-    edit coefficient = coefficients.get_or_insert(without_last_zeros(outside), zero())
-    coefficient.monomials.push(Monomial { ..monomial, powers: without_last_zeros(inside) })
+// Treats this as a polynomial in the outer symbols. `key_of` picks their powers out of a
+// monomial's.
+fn Polynomial.coefficients_by<K: Key + Copy>(
+  self,
+  is_outer: fn(Size) -> Bool,
+  key_of: fn(Powers) -> K,
+) -> Map<K, Polynomial> {
+  var coefficients = Map<K, Polynomial>()
+  for monomial in @monomials {
+    edit coefficient = coefficients.get_or_insert(key_of(monomial.powers), zero())
+    coefficient.monomials.push(Monomial {
+      ..monomial,
+      powers: without_symbols(monomial.powers, is_outer),
+    })
   }
 
-  coefficients.values()
+  coefficients
+}
+
+fn without_symbols(take powers: Powers, is_dropped: fn(Size) -> Bool) -> Powers {
+  for symbol in 0..powers.size {
+    if is_dropped(symbol) { powers[symbol] = 0 }
+  }
+
+  without_last_zeros(powers)
 }
 
 proof fn last_zeros_are_ignored(point: [Int], powers: [Size], count: Int) {

@@ -52,3 +52,9 @@ test "the coefficients of a symbol add back up" (a: Sample) {
 
   expect sum == a.polynomial()
 }
+
+test "the coefficients within some symbols are those of the other symbol" (a: Sample) {
+  outer = each(0..3)
+  inner: Powers = List.filled_by(3, symbol => if symbol == outer { 0 } else { 1 })
+  expect a.polynomial().coefficients_within(inner) == a.polynomial().coefficients_of(outer).values()
+}
