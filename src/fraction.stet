@@ -231,3 +231,10 @@ proof fn is_inverse(inverse: Fraction, a: Fraction, p: [Int]) {
   rational.inverse_of_ratio(a.top(p), a.bottom(p))
   rational.equal_ratios(inverse.top(p), inverse.bottom(p), a.bottom(p), a.top(p))
 }
+
+pub proof fn zero_is_zero(a: Fraction, p: [Int]) {
+  require a.is_zero(), a.is_defined(p)
+  claim a.at(p) == rational.zero()
+
+  rational.equal_ratios(0, a.bottom(p), 0, 1)
+}

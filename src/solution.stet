@@ -5,30 +5,13 @@ import ./fraction { Fraction }
 import ./meaning
 import ./rational { Rational }
 
+part proofs/solution
+
 // Each signal, as a multiple of the input.
 pub type Solution = Map<Text, Fraction>
 
 // A block with more monomials than this below its bar is large. This only affects the speed.
 const most_in_small_block = 16
-
-// Returns the one solution of the last stage, which has no loops, along with the signals that were
-// eliminated on the way. Returns none unless it satisfies every equation of every stage exactly.
-pub fn verified(stages: [Diagram]) -> Solution? {
-  var solution = Solution()
-  for at, stage in reverse stages {
-    solution[stage.inputs[0]] = fraction.one()
-    for signal in try unsolved_in_order(stage, solution) {
-      solution[signal] = quick_total(stage.equations[signal], solution)
-    }
-
-    for signal, terms in stage.equations {
-      was_checked = stages.get(at + 1) is some(later) and later.equations.get(signal) == terms
-      if not was_checked and quick_total(terms, solution) != solution[signal] { return none }
-    }
-  }
-
-  solution
-}
 
 // Reports whether no signal's ratio divides by zero.
 pub spec fn is_defined(solution: Solution, point: [Int]) -> Bool {
@@ -58,6 +41,45 @@ pub spec fn solves_equation(solution: Solution, signal: Str, terms: [Term]) -> B
   }
 }
 
+// Reports whether `sum` is what the terms add up to, wherever dividing by their signals is safe.
+spec fn is_total_where_divisible(sum: Fraction, terms: [Term], solution: Solution) -> Bool {
+  every p: [Int] {
+    if meaning.have_gains(terms, p)
+        and is_defined(solution, p)
+        and are_divisors(terms, solution, p) {
+      sum.equals_at(p, total_at(terms, solution, p))
+    }
+  }
+}
+
+// Reports whether each signal that the terms read is only zero at `point` if it's zero everywhere.
+spec fn are_divisors(terms: [Term], solution: Solution, point: [Int]) -> Bool {
+  every term in terms {
+    if solution.get(term.from) is some(ratio) and not ratio.is_zero() {
+      ratio.at(point) != rational.zero()
+    }
+  }
+}
+
+// Returns the one solution of the last stage, which has no loops, along with the signals that were
+// eliminated on the way. Returns none unless it satisfies every equation of every stage exactly.
+pub fn verified(stages: [Diagram]) -> Solution? {
+  var solution = Solution()
+  for at, stage in reverse stages {
+    solution[stage.inputs[0]] = fraction.one()
+    for signal in try unsolved_in_order(stage, solution) {
+      solution[signal] = quick_total(stage.equations[signal], solution)
+    }
+
+    for signal, terms in stage.equations {
+      was_checked = stages.get(at + 1) is some(later) and later.equations.get(signal) == terms
+      if not was_checked and quick_total(terms, solution) != solution[signal] { return none }
+    }
+  }
+
+  solution
+}
+
 // Reports whether it satisfies every equation exactly.
 pub fn satisfies(solution: Solution, diagram: Diagram) -> Bool {
   claim if result { solves(solution, diagram) }
@@ -82,28 +104,15 @@ fn unsolved_in_order(stage: Diagram, solution: Solution) -> List<Text>? {
   order
 }
 
+// Adds up the terms in whichever of the two ways below is quicker.
 fn quick_total(terms: [Term], solution: Solution) -> Fraction {
+  claim is_total_where_divisible(result, terms, solution)
+
   if terms.size > 1 and terms.any(it => size_below(it.gain()) > most_in_small_block) {
     total_by_shares(terms, solution)
   } else {
     total(terms, solution)
   }
-}
-
-fn size_below(ratio: Fraction) -> Int { ratio.denominator.monomials.size }
-
-// The same as `total`, which would multiply each block's denominator by its signal's, only to
-// cancel it again. Signals mostly share theirs, so this takes one of them outside the sum. It
-// starts with the largest blocks, whose denominators tend to cancel once they're added.
-fn total_by_shares(terms: [Term], solution: Solution) -> Fraction {
-  ratios = terms.map(it => solution[it.from]).filter(it => not it.is_zero())
-  unit =
-    ratios.max_by(it => (size_below(it), -it.numerator.monomials.size)) else return fraction.zero()
-  shares = Map.of(terms, term => {
-    (copy term.from, solution[term.from].divided_by(unit) else panic("the unit isn't zero"))
-  })
-
-  total(terms.sorted_by(it => -size_below(it.gain())), shares).times(unit)
 }
 
 fn total(terms: [Term], solution: Solution) -> Fraction {
@@ -127,3 +136,55 @@ fn total(terms: [Term], solution: Solution) -> Fraction {
 
   sum
 }
+
+// The same as `total`, which would multiply each block's denominator by its signal's, only to
+// cancel it again. Signals mostly share theirs, so this takes one of them outside the sum. It
+// starts with the largest blocks, whose denominators tend to cancel once they're added.
+fn total_by_shares(terms: [Term], solution: Solution) -> Fraction {
+  claim is_total_where_divisible(result, terms, solution)
+
+  ratios = terms.map(it => solution[it.from]).filter(it => not it.is_zero())
+  unit = ratios.max_by(it => (size_below(it), -it.numerator.monomials.size)) else {
+    proof zeros_add_up(terms, solution)
+    return fraction.zero()
+  }
+
+  shares = shares_of(unit, terms, solution)
+  largest_first = terms.sorted_by(it => -size_below(it.gain()))
+  sum = total(largest_first, shares).times(unit)
+  prove every p: [Int] {
+    if meaning.have_gains(terms, p)
+        and is_defined(solution, p)
+        and are_divisors(terms, solution, p) {
+      sum.equals_at(p, total_at(terms, solution, p))
+    }
+  } by {
+    prove unit.is_defined(p) and unit.at(p) != rational.zero()
+    prove meaning.have_gains(largest_first, p)
+    order_is_ignored(largest_first, terms, shares, p)
+    shares_add_up(terms, shares, solution, unit.at(p), p)
+  }
+
+  sum
+}
+
+// Divides each signal that the terms read by `unit`.
+fn shares_of(unit: Fraction, terms: [Term], solution: Solution) -> Solution {
+  claim every term in terms { result.has(term.from) }
+  claim every p: [Int] {
+    if is_defined(solution, p) and unit.is_defined(p) and unit.at(p) != rational.zero() {
+      every signal, share in result {
+        share.equals_at(p, ratio_at(solution, signal, p).over(unit.at(p)))
+      }
+    }
+  }
+
+  var shares = Solution()
+  for term in terms {
+    shares[term.from] = solution[term.from].divided_by(unit) else panic("the unit isn't zero")
+  }
+
+  shares
+}
+
+fn size_below(ratio: Fraction) -> Int { ratio.denominator.monomials.size }
