@@ -382,7 +382,7 @@ fn Builder.block(edit self, label: Formula) -> Frozen<Block>? {
   if label == formula.one() { return none }
   gain = @symbols.value_of(label) else fail @mistake("`{label.plain()}` divides by zero")
   @block_count += 1
-  Frozen.of(Block { id: @block_count, label, gain, is_derived: false })
+  Frozen.of(Block { origin: :written(@block_count), label, gain })
 }
 
 fn Builder.split(edit self, part: Formula) -> Scaled {

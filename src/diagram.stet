@@ -5,11 +5,16 @@ import ./fraction { Fraction }
 import ./meaning
 import ./rational
 
+// Where a block comes from. The numbers tell blocks apart, and a block's copies share its number.
+pub type Origin =
+  | written(Int)  // It's a coefficient in the instructor's equations.
+  | made(Int)     // A step made it.
+  | total         // It's one input's share of a total in the Result.
+
 pub data Block {
-  id: Int,
-  label: Formula,  // what formulas call it: the instructor's words, or a name such as T1
+  origin: Origin,
+  label: Formula,  // what formulas call it: the instructor's words, or a name such as T1 or y/d
   gain: Fraction,
-  is_derived: Bool,  // whether a step made it
 }
 
 // One input of a signal. Without a block, it's a plain wire.

@@ -1,6 +1,6 @@
 // Draws formulas and scenes as SVG.
 import markup
-import ./diagram { Diagram, Use }
+import ./diagram { Diagram, Origin, Use }
 import ./scene { Box, Circle, Point, Scene, Wire, Writing }
 import ./typeset { Mark, Setting }
 import ./widths
@@ -72,8 +72,8 @@ fn writing(drawn: Writing, color: Str) -> Html {
   "<g fill='{color}'>{formula}</g>"
 }
 
-// The blocks whose ids are in `made` are colored, and those in `used_next` are outlined.
-pub fn picture(drawn: Scene, shown: Diagram, made: [Int] = [], used_next: [Use] = []) -> Html {
+// The blocks whose origins are in `made` are colored, and those in `used_next` are outlined.
+pub fn picture(drawn: Scene, shown: Diagram, made: [Origin] = [], used_next: [Use] = []) -> Html {
   var parts = drawn.wires.map(it => wire(it, drawn))
   for dot in drawn.dots {
     parts.push("<circle class='branch' cx='{px(dot.x)}' cy='{px(dot.y)}' r='3.4'/>\n")
@@ -81,7 +81,7 @@ pub fn picture(drawn: Scene, shown: Diagram, made: [Int] = [], used_next: [Use] 
 
   for sum in drawn.circles { parts.push(circle(sum)) }
   for block in drawn.boxes {
-    is_new = shown.term(block.use).block is some(it) and made.has(it.id)
+    is_new = shown.term(block.use).block is some(it) and made.has(it.origin)
     role: Role = if is_new { :made } else { :plain }
     parts.push(box(block, role, is_next: used_next.has(block.use)))
   }

@@ -70,7 +70,8 @@ fn is_solvable(group: Set<Text>, system: System, values: Replacements) -> Bool {
 }
 
 fn with_values(term: Term, symbols: Symbols, values: Replacements) -> Term {
-  label = replaced(term.label(), values)
+  block = term.block else return term
+  label = replaced(block.label, values)
   gain = symbols.value_of(label) else panic("the coefficients were checked first")
-  Term { ..term, block: Frozen.of(Block { id: 0, label, gain, is_derived: false }) }
+  Term { ..term, block: Frozen.of(Block { origin: block.origin, label, gain }) }
 }

@@ -1,6 +1,6 @@
 // Decides what the handout says: its stages, each with a diagram, a caption and formulas.
 import ./build { System }
-import ./diagram { Diagram, Use }
+import ./diagram { Diagram, Origin, Use }
 import ./feasibility
 import ./formula { Formula }
 import ./meaning
@@ -20,7 +20,7 @@ pub data Stage {
   caption: Text,
   diagram: Diagram,
   identities: List<Identity>,
-  made: List<Int> = [],       // the ids of the blocks that are new in this stage
+  made: List<Origin> = [],    // the blocks that are new in this stage
   used_next: List<Use> = [],  // the terms whose blocks the next stage works on, if it's a step
 }
 
@@ -218,12 +218,12 @@ fn used_by(group: [Step], before: Diagram) -> List<Use> {
     return group[0].move.terms(before).filter(it => before.term(it).block is not none)
   }
 
-  // Only a part's first group can start with renames. No block has been copied by then, so each id
-  // is in one place.
+  // Only a part's first group can start with renames. No block has been copied by then, so each
+  // origin is in one place.
   renamed = group[at - 1].diagram
-  ids = group[at].move.terms(renamed).filter_map(it => renamed.term(it).block?.id)
+  origins = group[at].move.terms(renamed).filter_map(it => renamed.term(it).block?.origin)
   before.all_uses().values().flat_map(listed => {
-    listed.filter(it => before.term(it).block is some(block) and ids.has(block.id))
+    listed.filter(it => before.term(it).block is some(block) and origins.has(block.origin))
   })
 }
 
@@ -261,7 +261,7 @@ fn stage_for(number: Int, before: Diagram, group: [Step], system: System) -> Sta
     caption: "{explanation}{renaming}".trim(),
     diagram: after,
     identities,
-    made: main.definitions.map(it => it.block.id),
+    made: main.definitions.map(it => it.block.origin),
   }
 }
 

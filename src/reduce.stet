@@ -435,9 +435,7 @@ fn Workshop.define(edit self, rule: Formula, gain: Fraction) -> Frozen<Block> {
   claim result.gain == gain
 
   @made += 1
-
-  // The instructor's blocks have positive ids.
-  block = Frozen.of(Block { id: -@made, label: :name("{@letter}{@made}"), gain, is_derived: true })
+  block = Frozen.of(Block { origin: :made(@made), label: :name("{@letter}{@made}"), gain })
   @definitions.push(Definition { block, rule })
   block
 }

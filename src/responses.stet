@@ -177,7 +177,7 @@ pub fn total(signal: Str, whole: Diagram, all: [Response]) -> Diagram {
   terms = all.map(response => {
     from = response.start.inputs[0]
     label: Formula = :quotient(:name(signal), :name(from))
-    block = Block { id: 0, label, gain: response.ratios[signal], is_derived: true }
+    block = Block { origin: :total, label, gain: response.ratios[signal] }
     Term { sign: :plus, block: Frozen.of(block), from }
   })
 

@@ -90,7 +90,7 @@ fn measure(item: Item, diagram: Diagram, symbols: Symbols, widest: F64) -> Measu
       tag_height = if tag is some(name) { name.setting.height() + 7.0 } else { 0.0 }
 
       // A ratio of long names can be much wider than its block.
-      ratio_width = if diagram.term(use).label() is :quotient(_, _) and tag is some(ratio) {
+      ratio_width = if diagram.term(use).block?.origin is some(:total) and tag is some(ratio) {
         ratio.setting.width
       } else {
         0.0
@@ -125,7 +125,9 @@ fn block_writing(diagram: Diagram, use: Use, symbols: Symbols, widest: F64) -> (
   term = diagram.term(use)
   is_negation = diagram.is_negation(use)
   label = writing(formula.signed(if is_negation { :minus } else { :plus }, term.label()))
-  if term.block?.is_derived != true { return (label, none) }
+
+  // Only a block that the program named needs its gain spelled out.
+  if term.block?.origin is none | some(:written(_)) { return (label, none) }
 
   gain = if is_negation { term.signed_gain() } else { term.gain() }
   value = symbols.formula_of(gain)
