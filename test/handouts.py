@@ -2,8 +2,9 @@
 # Runs the built program on the examples and on large systems, and reads its SVG as XML.
 import re
 from fractions import Fraction
+from textwrap import indent
 
-from program import EXAMPLES, handout, spoken
+from program import EXAMPLES, handout, run, spoken
 
 
 def of_class(element, name):
@@ -37,6 +38,12 @@ for name, answer in [
     page = example(name)
     expect_one_block(page)
     assert results(page) == [answer], results(page)
+
+# README.md shows the servo's file, and just what the program prints for it.
+readme = (EXAMPLES.parent / "README.md").read_text(encoding="utf-8")
+servo = (EXAMPLES / "servo.txt").read_text(encoding="utf-8")
+for shown in [servo, run(servo, "--text")]:
+    assert indent(shown, "    ") in readme, shown
 
 # The motor keeps its current in every picture, and its answers satisfy the armature's equation.
 page = example("motor.txt")
