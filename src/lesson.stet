@@ -108,10 +108,10 @@ pub fn of(text: Str) -> Lesson {
     }
   }
 
-  var reached = outcome.of(system, found)
-  values.put_into(edit reached, parsed.given, system)
+  var ending = outcome.of(system, found)
+  values.put_into(edit ending, parsed.given, system)
   title = parsed.title?.text else "Block diagram reduction"
-  Lesson { title, symbols: system.symbols, stages, outcome: reached }
+  Lesson { title, symbols: system.symbols, stages, outcome: ending }
 }
 
 // Reports whether a diagram is the one that opens a part, or the one after some step of it.

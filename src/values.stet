@@ -25,19 +25,19 @@ pub fn check_as_written(source: Source, inputs: [Text]) {
 }
 
 // Makes checks 3 to 5. The last two are both in `feasibility.check`.
-pub fn put_into(edit reached: Outcome, all: [Given], system: System) {
-  proved require reached.has_values([])
+pub fn put_into(edit ending: Outcome, all: [Given], system: System) {
+  proved require ending.has_values([])
   claim if succeeds {
-    reached.has_values(all) and identical(reached.totals, old reached.totals)
+    ending.has_values(all) and identical(ending.totals, old ending.totals)
   }
 
   claim if succeeds and not all.is_empty() { feasibility.check returned _ }
 
   if all.is_empty() { return }
 
-  reached.given = all
+  ending.given = all
   replacements = substitution.replacements_of(all)
-  for edit ratio in reached.ratios {
+  for edit ratio in ending.ratios {
     ratio.with_values =
       substitution.answer(ratio.formula, replacements) else fail division_by_zero(ratio, all)
   }
