@@ -160,7 +160,6 @@ fn total_by_shares(terms: [Term], solution: Solution) -> Fraction {
     }
   } by {
     prove unit.is_defined(p) and unit.at(p) != rational.zero()
-    prove meaning.have_gains(largest_first, p)
     order_is_ignored(largest_first, terms, shares, p)
     shares_add_up(terms, shares, solution, unit.at(p), p)
   }

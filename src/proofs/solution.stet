@@ -10,7 +10,6 @@ proof fn zeros_add_up(terms: [Term], solution: Solution) {
       zeros_add_up(terms[..terms.size - 1], solution)
       fraction.zero_is_zero(solution[last.from], p)
       rational.zero_and_one(meaning.signed_gain(last, p))
-      rational.zero_and_one(rational.zero())
     }
   }
 
@@ -32,7 +31,6 @@ proof fn shares_add_up(
   claim total_at(terms, shares, p).times(unit) == total_at(terms, solution, p)
   decreases terms.size
 
-  rational.zero_and_one(unit)
   if terms.last() is some(last) {
     (earlier, gain) = (terms[..terms.size - 1], meaning.signed_gain(last, p))
     (share, ratio) = (ratio_at(shares, last.from, p), ratio_at(solution, last.from, p))
@@ -41,7 +39,6 @@ proof fn shares_add_up(
     rational.multiplication_associates(gain, share, unit)
     rational.factor_moves(share, ratio, unit)
     rational.multiplication_commutes(ratio, unit.inverse())
-    rational.multiplication_commutes(share, unit)
   }
 }
 
@@ -50,18 +47,9 @@ proof fn order_is_ignored(a: [Term], b: [Term], solution: Solution, p: [Int]) {
   claim total_at(a, solution, p) == total_at(b, solution, p)
   decreases a.size
 
-  permutation_size(a, b)
   if a.last() is some(last) {
-    permutation_count_of(a, b, last)
     at = position_of(last, b)
-    others = b[..at] + b[at + 1..]
-    prove every x: Term { a[..a.size - 1].count_of(x) == others.count_of(x) } by {
-      permutation_count_of(a, b, x)
-      count_of_concat(b[..at], b[at + 1..], x)
-      count_of_concat(b[..at + 1], b[at + 1..], x)
-      count_of_last(b[..at + 1], x)
-      count_of_last(a, x)
-    }
+    others = b[..at] + b[at + 1..]  // a permutation of the rest of a
 
     order_is_ignored(a[..a.size - 1], others, solution, p)
     term_moves_last(b, at, solution, p)
@@ -86,7 +74,6 @@ proof fn term_moves_last(terms: [Term], at: Int, solution: Solution, p: [Int]) {
   if at < earlier.size {
     others = earlier[..at] + earlier[at + 1..]
     term_moves_last(earlier, at, solution, p)
-    prove identical((terms[..at] + terms[at + 1..])[..earlier.size - 1], others)
     rational.addends_swap(
       total_at(others, solution, p),
       flow_at(terms[at], solution, p),
