@@ -21,13 +21,11 @@ const row_gap = 7.0
 
 pub fn Setting.height(self) -> F64 { @above + @below }
 
-fn Mark.moved(take self, right: F64, down: F64) -> Mark {
-  match take self {
-    :glyphs(center, y, size, is_italic, text) =>
-      :glyphs(center + right, y + down, size, is_italic, text)
-    :bar(left, y, width) => :bar(left + right, y + down, width)
+fn Mark.move(edit self, right: F64, down: F64) {
+  match edit self {
+    :glyphs(x, y, _, _, _) | :bar(x, y, _) => (x, y) = (x + right, y + down)
     :bracket(tips, belly, top, bottom) =>
-      :bracket(tips + right, belly + right, top + down, bottom + down)
+      (tips, belly, top, bottom) = (tips + right, belly + right, top + down, bottom + down)
   }
 }
 
@@ -35,7 +33,8 @@ fn Setting.place(edit self, take part: Setting, left: F64, down: F64) {
   @width = max(@width, left + part.width)
   @above = max(@above, part.above - down)
   @below = max(@below, part.below + down)
-  for mark in take part.marks { @marks.push(mark.moved(left, down)) }
+  for edit mark in part.marks { mark.move(left, down) }
+  if @marks.is_empty() { @marks = take part.marks } else { @marks.append(take part.marks) }
 }
 
 fn Setting.append(edit self, take part: Setting, down: F64 = 0.0) { @place(part, @width, down) }
